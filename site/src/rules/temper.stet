@@ -1,0 +1,121 @@
+// The buffalo's temper: where it itches, and what it's doing about that. Times are in milliseconds.
+import ./herd { Buffalo }
+import ./moves { Aim, Spot, aim_at, reaches }
+
+// No wind-up is shorter than this, so that a player always has time to react.
+pub const fair_warning = 800
+
+// Time passes in slices that are too short for anything to be skipped.
+pub const longest_slice = 20
+pub type Slice = Int where 1 <= it <= longest_slice
+
+pub type Mood = calm | winding_up(Aim) | striking(Aim) | recovering(Aim)
+
+pub fn Mood.aim(self) -> Aim? {
+  match self {
+    :calm => none
+    :winding_up(aim) | :striking(aim) | :recovering(aim) => aim
+  }
+}
+
+pub type Temper {
+  pub readonly buffalo: Buffalo,
+  pub readonly mood: Mood = :calm,
+  // How long it has been in this mood.
+  pub readonly elapsed: Int = 0,
+  itches: List<Int> where it.size == Spot.all.size,
+  last_aim: Aim? = none,
+}
+  claim if @mood.aim() is some(aim) { reaches(aim.move, aim.spot) }
+
+pub fn Temper.new(buffalo: Buffalo) -> Temper {
+  claim result.mood == :calm
+
+  Temper { buffalo, itches: List.filled(Spot.all.size, 0) }
+}
+
+pub fn Temper.itch(self, spot: Spot) -> Int { @itches[Int(spot)] }
+
+pub fn Temper.tickle(edit self, spot: Spot, amount: Int) {
+  require amount > 0
+  claim @itch(spot) > old @itch(spot)
+  claim every other: Spot { other == spot or @itch(other) == old @itch(other) }
+  claim @mood == old @mood and @elapsed == old @elapsed
+
+  @itches[Int(spot)] += amount * spot.ticklishness
+}
+
+// Of spots that itch equally, this gives the first.
+pub fn Temper.itchiest(self) -> Spot {
+  claim every spot: Spot { @itch(spot) <= @itch(result) }
+
+  Spot.all.max_by(spot => @itch(spot)) else panic("there are no spots")
+}
+
+// How long this mood lasts. Calm lasts at least this long, and then until something itches enough.
+pub fn Temper.duration(self) -> Int {
+  match @mood {
+    :calm => @buffalo.rest
+    :winding_up(aim) => @buffalo.wind_up + aim.move.extra_wind_up
+    :striking(aim) => aim.move.swing
+    :recovering(aim) => aim.move.recovery
+  }
+}
+
+// How far through its mood the buffalo is, from 0 to 1.
+pub fn Temper.progress(self) -> F64 { min(F64(@elapsed) / F64(@duration()), 1.0) }
+
+// How the mood may change in one slice of time. The moods come in order and keep their aim, the
+// clock is honest, and a wind-up isn't cut short.
+pub spec fn follows(was: Temper, now: Temper, ms: Int) -> Bool {
+  if now.mood == was.mood { return now.elapsed == was.elapsed + ms }
+  now.elapsed == 0 and match was.mood {
+    :calm => now.mood is :winding_up(_)
+    :winding_up(aim) => now.mood == :striking(aim) and was.elapsed + ms >= fair_warning
+    :striking(aim) => now.mood == :recovering(aim)
+    :recovering(_) => now.mood == :calm
+  }
+}
+
+// If a wind-up has just begun, no spot itches more than its target, and its move reaches that.
+pub spec fn aims_well(was: Temper, now: Temper) -> Bool {
+  if was.mood == :calm and now.mood is :winding_up(aim) {
+    reaches(aim.move, aim.spot) and every spot: Spot { now.itch(spot) <= now.itch(aim.spot) }
+  }
+}
+
+// Lets time pass, and returns the blow that lands, if one does.
+pub fn Temper.advance(edit self, ms: Slice) -> Aim? {
+  claim follows(old self, self, ms) and aims_well(old self, self)
+  claim if result is some(aim) { old @mood == :striking(aim) and @itch(aim.spot) == 0 }
+  claim (result is not none) == (old @mood is :striking(_) and @mood != old @mood)
+
+  // A rested buffalo answers an itch that it can't bear, and never lashes out without one.
+  claim if old @mood == :calm {
+    is_provoked = any spot: Spot { old @itch(spot) >= @buffalo.patience }
+    (@mood != :calm) == (is_provoked and old @elapsed + ms >= @buffalo.rest)
+  }
+
+  @elapsed += ms
+  if @elapsed < @duration() { return none }
+
+  match @mood {
+    :calm => {
+      spot = @itchiest()
+      if @itch(spot) < @buffalo.patience { return none }
+      @mood = :winding_up(aim_at(spot, @last_aim))
+    }
+    :winding_up(aim) => @mood = :striking(aim)
+    :striking(aim) => {
+      @mood = :recovering(aim)
+      @elapsed = 0
+      @itches[Int(aim.spot)] = 0
+      @last_aim = aim
+      return aim
+    }
+    :recovering(_) => @mood = :calm
+  }
+
+  @elapsed = 0
+  none
+}
