@@ -42,6 +42,12 @@ const head = rounded([
   (-72, 122), (-64, 62), (-92, 0), (-94, -78),
 ])
 
+// The far horn, on the head. The near one is its mirror image.
+pub const horn = rounded([
+  (2, -60), (2, -128), (44, -142), (100, -122), (150, -88), (192, -92), (212, -135), (186, -205),
+  (180, -218), (196, -210), (250, -145), (240, -72), (178, -36), (118, -50), (64, -58), (30, -46),
+])
+
 const ear =
   rounded([(-22, -16), (40, -24), (100, -44), (186, 0), (182, 12), (105, 48), (40, 26), (-22, 18)])
 

@@ -1,0 +1,25 @@
+import ./herd { Buffalo }
+
+test "every day has its full count of ticks, with six fat ones and some on every spot" (
+  buffalo: Buffalo,
+  seed: Int,
+) {
+  ticks = scatter(buffalo.tick_count, seed)
+  expect ticks.all.size == buffalo.tick_count and ticks.points == 0
+  expect ticks.all.count(tick => tick.kind == :fat) == 6
+  expect Spot.all.all(spot => ticks.tally_on(spot).total > 0)
+  expect ticks.all.all(tick => tick.patch.part.outline().contains(tick.patch.point))
+}
+
+test "no spot is so small that a neighbor's tick could crowd it out" {
+  for spot in Spot.all {
+    own = sites.filter(site => site.spot == spot)
+    for earlier in sites {
+      if Int(earlier.spot) < Int(spot) { expect own.any(site => has_room(site, [earlier])) }
+    }
+  }
+}
+
+test "another seed gives another day" {
+  expect scatter(30, 1) == scatter(30, 1) and scatter(30, 1) != scatter(30, 2)
+}
