@@ -7,6 +7,8 @@ import ./vector { Transform, Vector, at, ease, mix, polar, rotation, scale, shif
 // The body pitches and rolls about this point.
 pub const barrel_center = at(0, -330)
 
+pub const mud_depth = 48.0
+
 const belly_height = 135.0
 const stride = 150.0
 
@@ -67,6 +69,11 @@ pub fn Pose.patch_at(self, point: Vector) -> Patch? {
   }
 
   none
+}
+
+// The mud is only there while the buffalo is down in it.
+pub fn Pose.is_in_mud(self, patch: Patch) -> Bool {
+  @posture.kneel > 0.9 and @place(patch).y > -mud_depth
 }
 
 fn Pose.put(edit self, part: Part, transform: Transform) { @transforms[Int(part)] = transform }

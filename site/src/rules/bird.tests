@@ -1,0 +1,92 @@
+import ./anatomy { center_of }
+import ./moves { Spot }
+import ./pose { standing }
+import ./posture { Posture }
+
+fn bird_on(spot: Spot) -> Bird { Bird { stance: :clinging(center_of(spot)) } }
+
+// Holds the controls on a buffalo that stands still, and returns all that the bird does but step.
+fn hold(edit bird: Bird, controls: Controls, ms: Int) -> List<Deed> {
+  pose = standing()
+  var deeds = List<Deed>()
+  for i in 0..ms / 10 {
+    deed =
+      bird.advance(pose, Controls { ..controls, hop: controls.hop and i == 0 }, 10) else continue
+    if deed != :stepped { deeds.push(deed) }
+  }
+
+  deeds
+}
+
+fn steering(x: F64, y: F64) -> Controls { Controls { steer: at(x, y) } }
+
+fn spot_of(bird: Bird) -> Spot? { bird.patch().map(patch => patch.spot()) }
+
+test "it scrambles at 105 units a second, and not at all while it grips" {
+  var bird = bird_on(:flank)
+  _ = hold(edit bird, steering(1, 0), 1000)
+  expect (bird.position(standing()).x - -30.0).abs() < 0.01
+  before = copy bird
+  _ = hold(edit bird, Controls { steer: at(1, 0), grip: true }, 1000)
+  expect bird == before
+}
+
+test "it can get under the belly, and can't walk off it" {
+  var bird = bird_on(:back)
+  expect hold(edit bird, steering(0, 1), 8000).is_empty()
+  expect spot_of(bird) == :belly and bird.position(standing()).y > -145.0
+}
+
+test "it can scramble from the face out to the tip of the far ear" {
+  var bird = bird_on(:face)
+  _ = hold(edit bird, steering(0, -1), 200)
+  _ = hold(edit bird, steering(1, 0), 4000)
+  expect bird.patch() is some(patch) and patch.part == :far_ear and patch.point.x > 160.0
+}
+
+test "a hop along the back comes down on the back" {
+  var bird = Bird()
+  expect hold(edit bird, Controls { steer: at(-1, 0), hop: true }, 700) == [:hopped, :landed]
+  expect spot_of(bird) == :rump
+}
+
+test "it has three flaps, and gets them back by landing" {
+  var bird = Bird(), deeds = List<Deed>()
+  for _ in 0..6 { deeds += hold(edit bird, Controls { hop: true }, 100) }
+  deeds += hold(edit bird, Controls {}, 2000)
+  for _ in 0..2 { deeds += hold(edit bird, Controls { hop: true }, 100) }
+  expect deeds == [:hopped, :flapped, :flapped, :flapped, :landed, :hopped, :flapped]
+}
+
+test "a swoop passes the hide and ends in the dust, and the bird then makes its way back" {
+  var bird = Bird()
+  expect hold(edit bird, Controls { steer: at(0, 1), hop: true }, 2500) == [:hopped, :fell]
+  expect hold(edit bird, Controls { hop: true }, 2800).is_empty() and bird.stance is :fallen(_)
+  expect hold(edit bird, Controls {}, 1500) == [:landed] and spot_of(bird) == :back
+}
+
+test "gripping catches hold of the hide in the middle of a swoop" {
+  var bird = Bird()
+  _ = hold(edit bird, Controls { steer: at(0, 1), hop: true }, 1200)
+  expect hold(edit bird, Controls { steer: at(0, 1), grip: true }, 10) == [:landed]
+  expect spot_of(bird) == :flank
+}
+
+test "a swipe launches it to the face, and a toss to the rump" {
+  var bird = bird_on(:haunch)
+  expect bird.take_blow(Aim { move: :tail_swipe, spot: :haunch }, standing(), false)
+  expect hold(edit bird, Controls {}, 3000) == [:landed] and spot_of(bird) == :face
+  expect bird.take_blow(Aim { move: :head_toss, spot: :far_ear }, standing(), false)
+  expect hold(edit bird, Controls {}, 3000) == [:landed] and spot_of(bird) == :rump
+}
+
+test "mud halves its speed and stops it from fluttering, for three seconds" {
+  var bird = bird_on(:back)
+  _ = bird.advance(Pose(Posture { kneel: 1.0, roll: 1.0, heave: 0.3 }, 0.0, 0.0), Controls {}, 10)
+  _ = hold(edit bird, steering(-1, 0), 1000)
+  expect (bird.position(standing()).x - -112.5).abs() < 0.01
+  expect hold(edit bird, Controls { hop: true }, 100) == [:hopped]
+  expect hold(edit bird, Controls { hop: true }, 1890) == [:landed] and bird.is_muddy()
+  _ = hold(edit bird, Controls {}, 10)
+  expect not bird.is_muddy()
+}
