@@ -92,8 +92,8 @@ pub table center_of(spot: Spot) -> Patch {
   :back      => Patch { part: :body, point: at(-60, -415) }
   :ribs      => Patch { part: :body, point: at(35, -305) }
   :withers   => Patch { part: :body, point: at(135, -440) }
-  :shoulder  => Patch { part: :body, point: at(200, -270) }
-  :neck      => Patch { part: :body, point: at(325, -325) }
+  :shoulder  => Patch { part: :body, point: at(195, -290) }
+  :neck      => Patch { part: :body, point: at(340, -272) }
   :face      => Patch { part: :head, point: at(0, 25) }
   :near_ear  => Patch { part: :near_ear, point: at(100, 0) }
   :far_ear   => Patch { part: :far_ear, point: at(100, 0) }

@@ -111,7 +111,7 @@ fn Bird.scramble(edit self, patch: Patch, pose: Pose, controls: Controls, second
 // never walks off.
 fn foothold(pose: Pose, from: Patch, step: Vector) -> Patch? {
   start = pose.place(from)
-  for turn in [0.0, 0.45, -0.45, 0.9, -0.9, 1.2, -1.2] {
+  for turn in [0.0, 0.4, -0.4, 0.8, -0.8, 1.15, -1.15, 1.45, -1.45] {
     if pose.patch_at(start + step.turned(turn)) is some(patch) { return patch }
   }
 

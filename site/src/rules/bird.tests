@@ -82,7 +82,7 @@ test "a swipe launches it to the face, and a toss to the rump" {
 
 test "mud halves its speed and stops it from fluttering, for three seconds" {
   var bird = bird_on(:back)
-  _ = bird.advance(Pose(Posture { kneel: 1.0, roll: 1.0, heave: 0.3 }, 0.0, 0.0), Controls {}, 10)
+  _ = bird.advance(Pose(Posture { kneel: 1.0, roll: 1.0 }, 0.0, 0.0), Controls {}, 10)
   _ = hold(edit bird, steering(-1, 0), 1000)
   expect (bird.position(standing()).x - -112.5).abs() < 0.01
   expect hold(edit bird, Controls { hop: true }, 100) == [:hopped]

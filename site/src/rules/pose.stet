@@ -7,9 +7,10 @@ import ./vector { Transform, Vector, at, ease, mix, polar, rotation, scale, shif
 // The body pitches and rolls about this point.
 pub const barrel_center = at(0, -330)
 
-pub const mud_depth = 48.0
+pub const mud_depth = 56.0
 
 const belly_height = 135.0
+const sinking = 60.0
 const stride = 150.0
 
 // The share of each stride for which a hoof is on the ground.
@@ -34,7 +35,7 @@ pub type Pose {
 pub fn Pose.new(posture: Posture, walked: F64, seconds: F64) -> Pose {
   bob = 3.0 * (2.0 * tau * walked / stride).sin()
   upright = about(barrel_center, rotation(posture.pitch))
-    .then(shift(at(0.0, posture.kneel * belly_height + bob)))
+    .then(shift(at(0.0, posture.kneel * belly_height + posture.roll * sinking + bob)))
   frame = about(barrel_center, scale(1.0, foreshortening(posture.roll))).then(upright)
   breath = 0.006 * (seconds * 2.0).sin()
 

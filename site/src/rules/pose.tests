@@ -43,8 +43,8 @@ test "every move shifts its target's skin, or else strikes it with tail or horn"
 test "in a roll the belly comes uppermost, and the back goes into the mud" {
   (poses, impact) = answer_to(:belly)
   wallowing = poses[impact + 150]
-  expect wallowing.place(center_of(:belly)).y < -300.0
-  expect wallowing.place(center_of(:withers)).y > -110.0
+  expect wallowing.place(center_of(:belly)).y < wallowing.place(center_of(:back)).y - 200.0
+  expect wallowing.is_in_mud(center_of(:withers)) and not wallowing.is_in_mud(center_of(:belly))
 }
 
 test "no skin jumps, and skin that's in view is traced back to itself" (spot: Spot) {

@@ -104,6 +104,7 @@ fn wallowing(aim: Aim, progress: F64) -> Posture {
     ..struck(aim).toward(Posture {}, ease(0.84, 1.0, progress)),
     roll,
     pitch: 0.04 * wriggle,
+    head_y: 85.0 * roll,
     head_turn: 0.16 * wriggle,
   }
 }

@@ -1,0 +1,161 @@
+// One day on one buffalo. The page can change a game only through `advance`, so the claims there
+// are the rules of play.
+import ./anatomy { Patch }
+import ./bird { Bird, Controls, Deed }
+import ./herd { Buffalo }
+import ./moves { Aim }
+import ./pose { Pose, standing }
+import ./posture { posture_of }
+import ./temper { Slice, Temper, aims_well, follows }
+import ./ticks { Fate, Ticks, collected_once }
+import ./vector { Vector }
+
+// In milliseconds.
+pub const day_length = 75_000
+
+pub const points_for_a_spare_second = 10
+pub const walking_speed = 62.0
+
+const beak_reach = 34.0
+const snatch_reach = 46.0
+const footprint_gap = 17.0
+
+// A landing tickles as much as this many milliseconds of scrambling.
+const landing_tickle = 320
+
+// Something that the page may want to show or sound.
+pub type Event = bird(Deed) | collected(tick: Size) | wound_up(Aim) | struck(Aim) | launched
+
+// The tick that the bird is pulling at, and for how many milliseconds it has been.
+pub data Tug { tick: Size, elapsed: Int }
+
+pub type Game {
+  pub readonly temper: Temper,
+  pub readonly ticks: Ticks,
+  pub readonly bird: Bird = Bird(),
+  pub readonly pose: Pose,
+  pub readonly elapsed: Int = 0,
+  pub readonly walked: F64 = 0.0,
+  pub readonly tug: Tug? = none,
+  pub readonly footprints: List<Patch> = [],
+  pub readonly launches: Int = 0,
+  pub readonly falls: Int = 0,
+}
+
+pub fn Game.new(buffalo: Buffalo, take ticks: Ticks) -> Game {
+  claim result.temper.mood == :calm
+
+  Game { temper: Temper(buffalo), ticks, pose: standing() }
+}
+
+// The day ends at sunset, or with the last tick.
+pub fn Game.is_over(self) -> Bool { @elapsed >= day_length or @ticks.tally().is_clean() }
+
+pub fn Game.seconds_left(self) -> Int { max(day_length - @elapsed, 0).ceil_div(1000) }
+
+pub fn Game.bonus(self) -> Int {
+  if @ticks.tally().is_clean() { @seconds_left() * points_for_a_spare_second } else { 0 }
+}
+
+pub fn Game.score(self) -> Int { @ticks.points + @bonus() }
+
+pub fn Game.bird_position(self) -> Vector { @bird.position(@pose) }
+
+pub fn Game.advance(edit self, controls: Controls, ms: Slice) -> List<Event> {
+  claim if old @is_over() { identical(self, old self) } else { @elapsed == old @elapsed + ms }
+
+  // The buffalo aims at its most irritated spot with a move that can reach it, and winds up first.
+  claim aims_well(old @temper, @temper)
+  claim old @is_over() or follows(old @temper, @temper, ms)
+
+  // A bird that stays put keeps its patch of skin. Only a blow can shift it, and not if it grips.
+  claim if old @bird.stance is :clinging(_) and controls.is_staying() {
+    identical(@bird.stance, old @bird.stance)
+      or (not controls.grip and old @temper.mood is :striking(_) and @bird.is_launched())
+  }
+
+  // Every step tickles, though a blow that lands in the same instant may relieve the itch.
+  claim if old @bird.stance is :clinging(from) and @bird.stance is :clinging(to) {
+    identical(from, to)
+      or @temper.itch(to.spot()) > old @temper.itch(to.spot())
+      or (old @temper.mood is :striking(_) and @temper.mood is :recovering(_))
+  }
+
+  claim collected_once(old @ticks.all, @ticks.all)
+
+  if @is_over() { return [] }
+  var events = List<Event>()
+  @move_bird(controls, ms, edit events)
+  @hunt(controls, ms, edit events)
+  @move_buffalo(controls, ms, edit events)
+  events
+}
+
+fn Game.move_bird(edit self, controls: Controls, ms: Slice, edit events: List<Event>) {
+  deed = @bird.advance(@pose, controls, ms) else return
+  if deed == :fell { @falls += 1 }
+  if deed != :stepped { events.push(:bird(deed)) }
+
+  patch = @bird.patch() else return
+  @temper.tickle(patch.spot(), if deed == :landed { landing_tickle } else { ms })
+  gap = @footprints.last().map(last => @pose.place(last).distance_to(@pose.place(patch)))
+  if (gap else footprint_gap) >= footprint_gap { @footprints.push(patch) }
+}
+
+// A launched bird snatches the ticks that it passes. A clinging one tugs at the nearest, unless
+// it's busy gripping.
+fn Game.hunt(edit self, controls: Controls, ms: Slice, edit events: List<Event>) {
+  last_tug = @tug.take()
+  if @bird.is_launched() {
+    if @nearest_tick(snatch_reach) is some(tick) { @collect(tick, :snatched, edit events) }
+    return
+  }
+
+  if controls.grip or @bird.patch() is none { return }
+  tick = @nearest_tick(beak_reach) else return
+  elapsed = ms + if last_tug is some(tug) and tug.tick == tick { tug.elapsed } else { 0 }
+  @temper.tickle(@ticks.all[tick].patch.spot(), ms)
+  if elapsed < @ticks.all[tick].kind.tugging {
+    @tug = Tug { tick, elapsed }
+  } else {
+    @collect(tick, :pecked, edit events)
+  }
+}
+
+fn Game.collect(edit self, tick: Size, fate: Fate, edit events: List<Event>) {
+  if @ticks.collect(tick, fate) { events.push(:collected(tick)) }
+}
+
+fn Game.nearest_tick(self, reach: F64) -> Size? {
+  bird = @bird_position()
+  var nearest: Size? = none, shortest = reach
+  for i, tick in @ticks.all {
+    if not tick.is_biting() { continue }
+    distance = @pose.place(tick.patch).distance_to(bird)
+    if distance < shortest {
+      nearest = i
+      shortest = distance
+    }
+  }
+
+  nearest
+}
+
+fn Game.move_buffalo(edit self, controls: Controls, ms: Slice, edit events: List<Event>) {
+  was_calm = @temper.mood == :calm
+  blow = @temper.advance(ms)
+  if was_calm and @temper.mood is :winding_up(aim) { events.push(:wound_up(aim)) }
+
+  // It slows to a stop as it kneels.
+  posture = posture_of(@temper)
+  @elapsed += ms
+  @walked += walking_speed * max(1.0 - 2.0 * posture.kneel, 0.0) * F64(ms) / 1000.0
+  @pose = Pose(posture, @walked, F64(@elapsed) / 1000.0)
+
+  aim = blow else return
+  events.push(:struck(aim))
+  if @bird.take_blow(aim, @pose, controls.grip) {
+    @launches += 1
+    events.push(:launched)
+  }
+}

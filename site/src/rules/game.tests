@@ -1,0 +1,156 @@
+import ./anatomy { center_of }
+import ./moves { Move, Spot }
+import ./scatter { scatter }
+import ./ticks { Kind, Tick }
+import ./vector { at, polar }
+
+// A day with one tick far from the bird, so that it doesn't end early, and these others on the
+// body.
+fn day_with(others: [(F64, F64, Kind)]) -> Game {
+  near = others.map(((x, y, kind)) => Tick { patch: Patch { part: :body, point: at(x, y) }, kind })
+  Game(:thistle, Ticks(near + [Tick { patch: center_of(:forelegs), kind: :small }]))
+}
+
+fn hold(edit game: Game, controls: Controls, ms: Int) -> List<Event> {
+  var events = List<Event>()
+  for _ in 0..ms / 20 { events += game.advance(controls, 20) }
+  events
+}
+
+fn toward(game: Game, patch: Patch) -> Controls {
+  offset = game.pose.place(patch) - game.bird_position()
+  Controls { steer: if offset.length() > 5.0 { offset.limited_to(1.0) } else { none } }
+}
+
+// A day on which the bird has walked to a spot, unnoticed, and that spot has then begun to itch.
+fn itching_at(spot: Spot) -> Game {
+  var game = day_with([])
+  for waypoint in [if spot is :face | :far_ear { Spot.face } else { spot }, spot] {
+    for _ in 0..500 {
+      _ = game.bird.advance(game.pose, toward(game, center_of(waypoint)), 20)
+    }
+  }
+
+  expect game.bird.patch()?.spot() == spot
+  game.temper.tickle(spot, 5000)
+  game
+}
+
+test "a bird that sits still is left in peace until sunset" {
+  var game = day_with([])
+  expect hold(edit game, Controls {}, 74_980).is_empty() and not game.is_over()
+  expect game.seconds_left() == 1
+  _ = hold(edit game, Controls {}, 20)
+  expect game.is_over() and game.score() == 0
+}
+
+test "a small tick comes out at once, and a fat one takes tugging that gripping interrupts" {
+  var game = day_with([(-120.0, -440.0, :small), (-100.0, -440.0, :fat)])
+  expect hold(edit game, Controls {}, 260) == [:collected(0)] and game.score() == 10
+  expect hold(edit game, Controls {}, 500).is_empty()
+  expect hold(edit game, Controls { grip: true }, 100).is_empty()
+  expect not hold(edit game, Controls {}, 1280).has(:collected(1))
+  expect hold(edit game, Controls {}, 20) == [:collected(1)] and game.score() == 40
+}
+
+test "the last tick ends the day, with ten points for each second that's left" {
+  var game =
+    Game(:dozy, Ticks([Tick { patch: Patch { part: :body, point: at(-120, -440) }, kind: :small }]))
+  _ = hold(edit game, Controls { grip: true }, 5000)
+  _ = hold(edit game, Controls {}, 5000)
+  expect game.is_over() and game.elapsed == 5260 and game.score() == 10 + 700
+}
+
+test "a launched bird snatches a tick for double, and a hopping one doesn't" {
+  var hopping = day_with([(-120.0, -500.0, :fat)]), launched = copy hopping
+  _ = hopping.advance(Controls { hop: true }, 20)
+  _ = hold(edit hopping, Controls {}, 1000)
+  expect hopping.score() == 0
+
+  launched.temper.tickle(:back, 5000)
+  _ = hold(edit launched, Controls {}, 4000)
+  expect launched.score() == 60 and launched.launches == 1
+}
+
+test "each move throws a bird that doesn't steer to a useful place" {
+  journeys: List<(Spot, Spot)> = [
+    (:rump, :face), (:haunch, :face), (:flank, :face), (:ribs, :withers), (:withers, :withers),
+    (:shoulder, :rump), (:neck, :rump), (:face, :rump), (:near_ear, :rump), (:far_ear, :rump),
+    (:belly, :belly),
+  ]
+  for (from, to) in journeys {
+    var game = itching_at(from)
+    events = hold(edit game, Controls {}, 5600)
+    expect events.has(:launched) and game.falls == 0
+    expect (from, game.bird.patch()?.spot()) == (from, some(to))
+  }
+}
+
+test "a bird that grips rides out a roll on the same patch, and comes up muddy" {
+  var game = itching_at(:withers), highest = 0.0, lowest = -999.0
+  game.temper.tickle(:belly, 9000)
+  patch = game.bird.patch()
+  for _ in 0..350 {
+    _ = game.advance(Controls { grip: true, steer: at(1, 0) }, 20)
+    highest = min(highest, game.bird_position().y)
+    lowest = max(lowest, game.bird_position().y)
+  }
+
+  expect game.bird.patch() == patch and game.launches == 0
+  expect lowest - highest > 300.0 and game.bird.is_muddy()
+}
+
+test "a bird that leaves the spot during the wind-up is missed" {
+  var game = itching_at(:flank)
+  aim = Aim { move: :tail_swipe, spot: :flank }
+  expect hold(edit game, Controls {}, 1200) == [:wound_up(aim)]
+  expect hold(edit game, Controls { steer: at(0, -1) }, 1300) == [:struck(aim)]
+}
+
+data Whim { direction: u8, is_steering: Bool, hop: Bool, grip: Bool, slices: u8 }
+
+test "whatever is pressed, the bird stays in the picture and each tick is reported once" (
+  seed: u8,
+  whims: List<Whim>,
+) {
+  var game = Game(:thunder, scatter(54, seed)), reported = Set<Size>()
+  for whim in whims {
+    steer = if whim.is_steering { polar(F64(whim.direction), 1.0) } else { none }
+    for i in 0..Int(whim.slices) % 64 {
+      for event in game.advance(Controls { steer, hop: whim.hop and i == 0, grip: whim.grip }, 20) {
+        if event is :collected(tick) {
+          expect not reported.has(tick)
+          reported.add(tick)
+        }
+      }
+
+      position = game.bird_position()
+      expect -700.0 < position.x < 900.0 and -1300.0 < position.y < 200.0
+    }
+  }
+
+  expect reported.size == game.ticks.tally().collected
+}
+
+// Heads straight for the nearest tick, and never hops or steers in the air.
+fn plodding_controls(game: Game) -> Controls {
+  if game.tug is not none or game.bird.patch() is none { return Controls {} }
+  bird = game.bird_position()
+  biting = game.ticks.all.filter(tick => tick.is_biting())
+  tick = biting.min_by(tick => game.pose.place(tick.patch).distance_to(bird))
+    else return Controls {}
+  toward(game, tick.patch)
+}
+
+test "a player who only scrambles meets every move, and gets most of the ticks" {
+  for buffalo in Buffalo.all {
+    var game = Game(buffalo, scatter(buffalo.tick_count, 1)), moves = Set<Move>()
+    while not game.is_over() {
+      for event in game.advance(plodding_controls(game), 20) {
+        if event is :struck(aim) { moves.add(aim.move) }
+      }
+    }
+
+    expect moves.size == 4 and game.ticks.tally().collected > buffalo.tick_count * 2 / 3
+  }
+}
