@@ -1,4 +1,6 @@
 // The game that's on the screen, and the loop that runs it.
+import ./art/bearing { Bearing }
+import ./input
 import ./rules/bird { Controls }
 import ./rules/camera { Camera }
 import ./rules/game { Game }
@@ -11,7 +13,9 @@ import ./rules/vector { Vector, at }
 const longest_frame = 100
 
 pub var game = new_game(:dozy)
-pub var window_size = measure_window()
+pub var controls = Controls {}
+pub var bearing = Bearing {}
+var window_size = measure_window()
 var camera = Camera { focus: at(0, -400), distance: 0.0 }
 
 pub live frame = @camera.frame(@window_size)
@@ -43,8 +47,16 @@ task animate {
 
 fn advance(ms: Int) {
   for done in 0..ms by longest_slice {
-    _ = @game.advance(Controls {}, min(ms - done, longest_slice))
+    @controls = input.take_controls(way_to_pointer())
+    _ = @game.advance(@controls, min(ms - done, longest_slice))
   }
 
-  @camera = @camera.toward(Camera { focus: @game.bird_position(), distance: 0.0 }, F64(ms) / 1000.0)
+  seconds = F64(ms) / 1000.0
+  steer = if @controls.grip { none } else { @controls.steer }
+  @bearing.follow(@game.bird.stance, @game.pose, steer, seconds)
+  @camera = @camera.toward(Camera { focus: @game.bird_position(), distance: 0.0 }, seconds)
+}
+
+fn way_to_pointer() -> Vector? {
+  @frame.point_under(try input.pointer_pixel, @window_size) - @game.bird_position()
 }

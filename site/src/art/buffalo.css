@@ -18,5 +18,5 @@ path { stroke-linecap: round; stroke-linejoin: round }
 .crease { stroke: #2c2733; stroke-width: 5; opacity: 0.5 }
 .crease.faint { stroke-width: 4; opacity: 0.3 }
 .mane { fill: #3d3846 }
-.fringe { fill: #cbb9a4 }
+.fringe { fill: #453e4e }
 .hairs { stroke: #4a4353; stroke-width: 3 }

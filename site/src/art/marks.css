@@ -1,0 +1,9 @@
+.legs { fill: none; stroke: #e8c9a0; stroke-width: 1.5; stroke-linejoin: round; stroke-linecap: round }
+.head { fill: #e07a3a }
+.shell { fill: #ffb53d; stroke: #2c2230; stroke-width: 1.2 }
+.glint { fill: #fff; opacity: 0.7 }
+.fat .bug { scale: 1.65 }
+.fat .shell { fill: #9fe3e0 }
+.tugged .bug { animation: wriggle 0.09s infinite alternate }
+
+@keyframes wriggle { from { transform: rotate(-16deg) } to { transform: rotate(16deg) scale(1.2) } }

@@ -1,0 +1,35 @@
+// Reads the picture back, from its attributes alone.
+import test_tabs { BrowserTab, css, open_tab }
+import ./rules/vector { Transform, Vector, at }
+
+pub fn start_day() -> BrowserTab {
+  tab = open_tab("/")
+  tab.set_frame_rate(20)
+  tab
+}
+
+pub fn numbers_in(tab: BrowserTab, selector: Str, attribute: Str) -> List<F64> {
+  text = tab.attribute(css(selector), attribute) else panic("{selector} has no {attribute}")
+  text.replace("(", " ").replace(")", " ").words().list().filter_map(word => word.to_float())
+}
+
+pub fn position_of(tab: BrowserTab, selector: Str) -> Vector {
+  numbers = numbers_in(tab, selector, "transform")
+  at(numbers[0], numbers[1])
+}
+
+pub fn bird_position(tab: BrowserTab) -> Vector { position_of(tab, ".oxpecker") }
+
+pub fn transform_of(tab: BrowserTab, selector: Str) -> Transform {
+  [a, b, c, d, e, f] = numbers_in(tab, selector, "transform") else panic("that isn't a matrix")
+  Transform { x_axis: at(a, b), y_axis: at(c, d), origin: at(e, f) }
+}
+
+// Where the bird is drawn on the body's skin.
+pub fn bird_on_body(tab: BrowserTab) -> Vector {
+  transform_of(tab, ".scene .part-body").undo(bird_position(tab))
+}
+
+pub fn is_bird(tab: BrowserTab, activity: Str) -> Bool {
+  tab.count(css(".oxpecker.{activity}")) == 1
+}

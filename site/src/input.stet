@@ -1,0 +1,91 @@
+// The keys, the pointer and the two buttons on the screen, and the Controls that they add up to.
+import ./rules/bird { Controls }
+import ./rules/vector { Vector, at }
+
+// A pointer that's this near the bird has arrived.
+const arrival_distance = 10.0
+
+type Command = left | right | up | down | hop | grip
+
+// Keys go by where they are on the keyboard, so that WASD is the same shape in any layout.
+table command_for(code: Str) -> Command? {
+  "ArrowLeft" or "KeyA"                 => :left
+  "ArrowRight" or "KeyD"                => :right
+  "ArrowUp" or "KeyW"                   => :up
+  "ArrowDown" or "KeyS"                 => :down
+  "Space"                               => :hop
+  "ShiftLeft" or "ShiftRight" or "KeyC" => :grip
+  else                                  => none
+}
+
+data Pointer { id: Int, pixel: Vector }
+
+var held_keys = Set<Text>()
+var pointer: Pointer? = none
+var is_grip_button_down = false
+var wants_to_hop = false
+
+pub live pointer_pixel = @pointer?.pixel
+pub live is_gripping = @is_grip_button_down or is_held(:grip)
+
+fn is_held(command: Command) -> Bool { @held_keys.any(code => command_for(code) == command) }
+
+pub fn press_key(event: KeyEvent) {
+  if event.ctrl or event.meta or event.alt { return }
+  command = command_for(event.code) else return
+  event.prevent_default()
+  @held_keys.add(event.code)
+  if command == :hop and not event.repeat { hop() }
+}
+
+pub fn release_key(event: KeyEvent) {
+  // Otherwise, letting go of Space would press whichever button has the focus.
+  if @held_keys.has(event.code) { event.prevent_default() }
+  _ = @held_keys.swap_remove(event.code)
+}
+
+pub fn press_pointer(event: PointerEvent) {
+  if event.button == 0 {
+    @pointer = Pointer { id: event.id, pixel: at(event.x, event.y) }
+  }
+}
+
+pub fn move_pointer(event: PointerEvent) {
+  if @pointer?.id == event.id {
+    @pointer = Pointer { id: event.id, pixel: at(event.x, event.y) }
+  }
+}
+
+pub fn release_pointer(event: PointerEvent) {
+  if @pointer?.id == event.id { @pointer = none }
+}
+
+pub fn hop() { @wants_to_hop = true }
+
+pub fn hold_grip_button(is_down: Bool) { @is_grip_button_down = is_down }
+
+// A key that's let go in a dialog or another window is never reported, so leaving play calls this.
+pub fn release_all() {
+  @held_keys = Set<Text>()
+  @pointer = none
+  @is_grip_button_down = false
+  @wants_to_hop = false
+}
+
+// Uses up any press of Hop. `to_pointer` is the way from the bird to the pointer, if that's down.
+pub fn take_controls(to_pointer: Vector?) -> Controls {
+  controls = Controls { steer: steering(to_pointer), hop: @wants_to_hop, grip: @is_gripping }
+  @wants_to_hop = false
+  controls
+}
+
+fn steering(to_pointer: Vector?) -> Vector? {
+  keys = at(axis(:left, :right), axis(:up, :down))
+  if keys.length() > 0.0 { return keys.limited_to(1.0) }
+  way = try to_pointer
+  if way.length() > arrival_distance { way.limited_to(1.0) } else { none }
+}
+
+fn axis(backward: Command, forward: Command) -> F64 {
+  (if is_held(forward) { 1.0 } else { 0.0 }) - (if is_held(backward) { 1.0 } else { 0.0 })
+}

@@ -1,0 +1,65 @@
+import test_tabs { css, wait }
+import ./helpers { bird_on_body, bird_position, is_bird, start_day }
+
+with test_tabs
+
+test "the bird scrambles while a key is held, and stays on its patch when that's let go" {
+  tab = start_day()
+  wait(100ms)
+  start = bird_on_body(tab)
+  tab.key_down("down")
+  wait(1s)
+  tab.key_up("down")
+  wait(100ms)
+  stop = bird_on_body(tab)
+  expect stop.distance_to(start + at(0, 105)) < 12.0
+  wait(700ms)
+  expect bird_on_body(tab).distance_to(stop) < 0.3
+}
+
+test "WASD steers too, and letting go of one of two keys for the same way doesn't stop it" {
+  tab = start_day()
+  tab.key_down("a")
+  tab.key_down("left")
+  tab.key_up("left")
+  wait(1s)
+  expect bird_position(tab).x < -200.0
+}
+
+test "Shift grips, and the bird can't be steered until it's let go" {
+  tab = start_day()
+  tab.key_down("shift")
+  tab.key_down("right")
+  wait(1s)
+  expect is_bird(tab, "gripping") and (bird_position(tab).x + 120.0).abs() < 1.0
+  tab.key_up("shift")
+  wait(500ms)
+  expect bird_position(tab).x > -80.0
+}
+
+test "Space hops, each further press spends a flap, and holding it spends none" {
+  tab = start_day()
+  tab.key_down("space")
+  wait(100ms)
+  tab.key_repeat("space")
+  wait(100ms)
+  expect is_bird(tab, "fluttering") and tab.count(css(".flap:not(.spent)")) == 3
+  tab.key_up("space")
+  tab.press("space")
+  wait(100ms)
+  expect tab.count(css(".flap:not(.spent)")) == 2
+  wait(2s)
+  expect tab.count(css(".flap")) == 0
+}
+
+test "the bird scrambles to a pointer that's held down, and ignores one that isn't" {
+  tab = start_day()
+  tab.resize(1000, 800)
+  wait(100ms)
+  tab.point_at(css(".scene"), -60.0, -370.0)
+  wait(500ms)
+  expect bird_position(tab).y < -440.0
+  tab.pointer_down()
+  wait(1200ms)
+  expect bird_position(tab).distance_to(at(-60, -370)) < 12.0
+}
