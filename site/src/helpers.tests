@@ -1,5 +1,5 @@
 // Reads the picture back, from its attributes alone.
-import test_tabs { BrowserTab, css, open_tab }
+import test_tabs { BrowserTab, css, open_tab, wait }
 import ./rules/vector { Transform, Vector, at }
 
 pub fn start_day() -> BrowserTab {
@@ -32,4 +32,20 @@ pub fn bird_on_body(tab: BrowserTab) -> Vector {
 
 pub fn is_bird(tab: BrowserTab, activity: Str) -> Bool {
   tab.count(css(".oxpecker.{activity}")) == 1
+}
+
+pub fn hold_key(tab: BrowserTab, key: Str, time: Duration) {
+  tab.key_down(key)
+  wait(time)
+  tab.key_up(key)
+}
+
+// Paces to and fro on the spot until the buffalo takes aim.
+pub fn provoke(tab: BrowserTab) {
+  for i in 0..40 {
+    if tab.count(css(".sights")) > 0 { return }
+    hold_key(tab, if i % 2 == 0 { "right" } else { "left" }, 150ms)
+  }
+
+  panic("the buffalo wasn't provoked")
 }

@@ -1,20 +1,21 @@
 // The picture that fills the window.
 import ./art/buffalo { Figure }
-import ./art/face { Expression }
+import ./art/face { expression_of }
+import ./art/irritation { Irritation, Sights }
 import ./art/marks { BitingTicks }
 import ./art/oxpecker { Flaps, Oxpecker, activity_of }
 import ./art/savanna { Backdrop, Foreground }
 import ./art/svg { pair }
+import ./art/wallow { Wallow }
 import ./input
 import ./play
+import ./rules/anatomy { center_of }
 import ./rules/flight { most_flaps }
 import ./rules/game { day_length }
 
 pub view Scene() {
   // The light changes in steps too small to see, so that most frames leave the colors alone.
   live day = F64(play.game.elapsed * 400 / day_length) / 400.0
-  live ticks = play.game.ticks.all
-  live tugged = play.game.tug?.tick
 
   <svg
     class="scene"
@@ -27,14 +28,32 @@ pub view Scene() {
     on.pointercancel={input.release_pointer(event)}
   >
     <Backdrop day={@day} walked={play.game.walked}/>
-    <Figure pose={play.game.pose} expression={Expression {}}>
-      view marks(part) {
-        <BitingTicks ticks={@ticks} part={part} tugged={@tugged}/>
-      }
-    </Figure>
+    <Beast/>
     <Foreground day={@day} walked={play.game.walked}/>
+    <Wallow posture={play.game.pose.posture} seconds={F64(play.game.elapsed) / 1000.0}/>
     <Player/>
   </svg>
+}
+
+view Beast() {
+  live ticks = play.game.ticks.all
+  live tugged = play.game.tug?.tick
+  live itches = irritation.glows(play.game.temper)
+  live threat = play.game.temper.mood.threat()
+
+  <irritation.Paints/>
+  <Figure pose={play.game.pose} expression={expression_of(play.game)}>
+    view marks(part) {
+      <Irritation part={part} itches={@itches} threat={@threat}/>
+      <BitingTicks ticks={@ticks} part={part} tugged={@tugged}/>
+    }
+  </Figure>
+  if play.game.temper.mood is :winding_up(aim) {
+    <Sights
+      position={play.game.pose.place(center_of(aim.spot))}
+      progress={play.game.temper.progress()}
+    />
+  }
 }
 
 view Player() {

@@ -14,11 +14,9 @@ pub view Figure(pose: Pose, expression: Expression, marks: view(Part)) {
       if part == :body and pose.posture.roll > 0.0 { <Barrel pose={pose}/> }
       <g class="part-{part.name}" transform={matrix(pose.transform(part))}>
         <Skin part={part}/>
-        if part == :head {
-          <Face expression={expression}/>
-          <Horns/>
-        }
+        if part == :head { <Face expression={expression}/> }
         marks(part)
+        if part == :head { <Horns/> }
       </g>
     }
   </g>

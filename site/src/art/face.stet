@@ -1,10 +1,22 @@
 // The buffalo's face and horns, in the head's coordinates.
 import ../rules/anatomy { horn }
+import ../rules/game { Game }
 import ../rules/vector { Vector }
 import ./svg { path_of, translate }
 
 // `gaze` is a direction, and `anger` goes from 0 to 1.
 pub data Expression { gaze: Vector = Vector {}, anger: F64 = 0.0, is_blissful: Bool = false }
+
+// It watches the bird, scowls as its itch grows, and shuts its eyes to enjoy the mud.
+pub fn expression_of(game: Game) -> Expression {
+  temper = game.temper
+  itch = F64(temper.itch(temper.itchiest())) / F64(temper.buffalo.patience)
+  Expression {
+    gaze: game.pose.transform(:head).undo(game.bird_position()).limited_to(90.0) / 90.0,
+    anger: if temper.mood.threat() is none { 0.7 * min(itch, 1.0) } else { 1.0 },
+    is_blissful: game.pose.posture.roll > 0.5 or game.ticks.tally().is_clean(),
+  }
+}
 
 pub view Face(expression: Expression) {
   <path class="bridge" d="M-24 -50 H24 Q22 40 44 96 H-44 Q-22 40 -24 -50Z"/>

@@ -18,6 +18,11 @@ pub fn Mood.aim(self) -> Aim? {
   }
 }
 
+// The blow that's on its way, if any.
+pub fn Mood.threat(self) -> Aim? {
+  if self is :recovering(_) { none } else { @aim() }
+}
+
 pub type Temper {
   pub readonly buffalo: Buffalo,
   pub readonly mood: Mood = :calm,

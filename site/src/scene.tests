@@ -1,0 +1,50 @@
+import test_tabs { becomes_true, css, wait }
+import ./helpers {
+  bird_on_body, bird_position, hold_key, is_bird, numbers_in, position_of, provoke, start_day,
+  transform_of,
+}
+import ./rules/vector { at }
+
+with test_tabs
+
+test "a spot glows more with each step on it, and no other does" {
+  tab = start_day()
+  expect tab.count(css(".itch")) == 0
+  hold_key(tab, "right", 200ms)
+  faint = numbers_in(tab, ".itch-back", "opacity")[0]
+  hold_key(tab, "left", 200ms)
+  expect numbers_in(tab, ".itch-back", "opacity")[0] > faint > 0.0
+  expect tab.count(css(".itch")) == 1
+}
+
+test "the buffalo marks the tickled spot, winds up, and launches the bird" {
+  tab = start_day()
+  provoke(tab)
+  expect tab.count(css(".shaken")) == 1 and tab.count(css(".target.shaken-back")) == 1
+  sights = transform_of(tab, ".scene .part-body").undo(position_of(tab, ".sights"))
+  expect sights.distance_to(at(-60, -415)) < 0.3
+
+  wait(1200ms)
+  expect not is_bird(tab, "soaring")
+  expect becomes_true(600ms, () => is_bird(tab, "soaring"))
+  expect tab.count(css(".shaken")) == 0 and tab.count(css(".itch-back")) == 0
+}
+
+test "a gripping bird is drawn on the same skin all through a roll in the mud" {
+  tab = start_day()
+  hold_key(tab, "down", 2600ms)
+  provoke(tab)
+  expect tab.count(css(".target.shaken-belly")) == 1 and tab.count(css(".shaken-far_ear")) == 1
+  tab.key_down("c")
+  wait(100ms)
+  patch = bird_on_body(tab)
+  var highest = 0.0, saw_mud = false
+  for _ in 0..35 {
+    wait(200ms)
+    expect transform_of(tab, ".scene .part-body").apply(patch).distance_to(bird_position(tab)) < 0.5
+    highest = min(highest, bird_position(tab).y)
+    saw_mud = saw_mud or tab.count(css(".wallow")) == 1
+  }
+
+  expect highest < -250.0 and saw_mud and tab.count(css(".wallow")) == 0
+}
