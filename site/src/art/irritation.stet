@@ -1,5 +1,5 @@
 // The buffalo's temper, as it shows on one part of the hide.
-import ../rules/anatomy { Part }
+import ../rules/anatomy { Part, center_of }
 import ../rules/moves { Aim, Spot }
 import ../rules/temper { Temper }
 import ../rules/vector { Vector }
@@ -21,6 +21,7 @@ pub view Irritation(part: Part, itches: [F64], threat: Aim?) {
   for region in @regions {
     <SoreSpot
       d={path_of(region.outline)}
+      part={part}
       spot={region.spot}
       itch={itches[Int(region.spot)]}
       threat={threat}
@@ -28,9 +29,17 @@ pub view Irritation(part: Part, itches: [F64], threat: Aim?) {
   }
 }
 
-view SoreSpot(d: Str, spot: Spot, itch: F64, threat: Aim?) {
+view SoreSpot(d: Str, part: Part, spot: Spot, itch: F64, threat: Aim?) {
+  live center = center_of(spot).point
+
   if itch > 0.0 {
-    <path class="itch itch-{spot.name}" d={d} opacity={itch}/>
+    <g class="itch itch-{spot.name}" opacity={itch}>
+      if part == :body {
+        <circle cx={@center.x} cy={@center.y} r="125" clip-path="url(#body-edge)"/>
+      } else {
+        <path d={d}/>
+      }
+    </g>
   }
   if threat is some(aim) and aim.shakes(spot) {
     <path class="shaken shaken-{spot.name}" class.target={aim.spot == spot} d={d}/>

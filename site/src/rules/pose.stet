@@ -72,9 +72,9 @@ pub fn Pose.patch_at(self, point: Vector) -> Patch? {
   none
 }
 
-// The mud is only there while the buffalo is down in it.
+// Skin is only pressed into the mud while the buffalo rolls.
 pub fn Pose.is_in_mud(self, patch: Patch) -> Bool {
-  @posture.kneel > 0.9 and @place(patch).y > -mud_depth
+  @posture.roll > 0.0 and @place(patch).y > -mud_depth
 }
 
 fn Pose.put(edit self, part: Part, transform: Transform) { @transforms[Int(part)] = transform }
