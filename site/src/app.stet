@@ -1,9 +1,55 @@
 // A game in which an oxpecker picks the ticks off a buffalo, whose hide is the only ground.
+import icons { Icon }
+import widgets/shortcuts
+import widgets/tooltips
+import ./hud { Hud }
 import ./input
+import ./pause { PauseMenu }
+import ./play
 import ./scene { Scene }
+import ./title { Title }
+
+type Shortcut = pause
+
+const commands = [
+  shortcuts.Command { id: Shortcut.pause, label: "Pause", keys: "p" },
+  shortcuts.Command { id: Shortcut.pause, label: "Pause", keys: "escape" },
+]
+
+var listener = shortcuts.Listener()
+
+fn press_key(event: KeyEvent) {
+  match @listener.press(event, commands) {
+    some(:pause) => play.pause()
+    none => if play.phase == :playing { input.press_key(event) }
+  }
+}
 
 view Page() {
-  <main class="light" on.keydown={input.press_key(event)} on.keyup={input.release_key(event)}>
+  <main class="light" on.keydown={press_key(event)} on.keyup={input.release_key(event)}>
     <Scene/>
+    match play.phase {
+      :title => <Title/>
+      :playing | :paused => <Hud/>
+    }
+    <Tools/>
+    if play.phase == :paused { <PauseMenu/> }
+    <tooltips.Tooltips/>
   </main>
+}
+
+view Tools() {
+  <div class="tools">
+    if play.phase is :playing | :paused {
+      <button
+        class="icon"
+        aria-label="Pause"
+        data-tip="Pause and help"
+        data-tip-keys="P"
+        on.click={play.pause()}
+      >
+        <Icon name={icons.pause}/>
+      </button>
+    }
+  </div>
 }

@@ -1,10 +1,67 @@
-import test_tabs { css, open_tab, wait }
+import test_tabs { css, open_tab, role, wait }
+import ./helpers { bird_position, figure, hold_key, is_bird, start_day }
 
 with test_tabs
 
-test "the buffalo walks" {
+test "on the title screen the buffalo walks, and keys don't steer" {
   tab = open_tab("/")
   leg = tab.attribute(css(".part-fore_shin"), "transform")
-  wait(500ms)
+  hold_key(tab, "left", 500ms)
   expect leg is not none and tab.attribute(css(".part-fore_shin"), "transform") != leg
+  expect (bird_position(tab).x + 120.0).abs() < 1.0
+}
+
+test "the day starts with the chosen buffalo's ticks, and all its daylight" {
+  tab = open_tab("/")
+  wait(2s)
+  tab.click("Thunder")
+  tab.click("Hop on")
+  expect figure(tab, "ticks") == "0 / 54" and tab.count(css(".tick")) == 54
+  expect figure(tab, "score") == "0" and figure(tab, "daylight") == "75 s"
+  wait(2500ms)
+  expect figure(tab, "daylight") == "73 s"
+}
+
+test "a pause stops the clock, and forgets a key that was held" {
+  tab = start_day()
+  tab.key_down("right")
+  wait(500ms)
+  tab.press("p")
+  position = bird_position(tab)
+  wait(10s)
+  expect bird_position(tab) == position and figure(tab, "daylight") == "75 s"
+  tab.click("Keep going")
+  wait(1s)
+  expect figure(tab, "daylight") == "74 s" and not is_bird(tab, "scrambling")
+}
+
+test "Escape pauses and resumes, and leaving the tab pauses" {
+  tab = start_day()
+  tab.press("escape")
+  expect tab.is_visible(role(:dialog, "Paused"))
+  tab.press("escape")
+  expect not tab.is_visible(role(:dialog, "Paused"))
+  tab.hide()
+  tab.show()
+  expect tab.is_visible(role(:dialog, "Paused"))
+}
+
+test "after the Pause button has been used, Space still hops" {
+  tab = start_day()
+  tab.click("Pause")
+  tab.click("Keep going")
+  tab.press("space")
+  wait(200ms)
+  expect is_bird(tab, "fluttering") and not tab.is_visible(role(:dialog, "Paused"))
+}
+
+test "from a pause, the day can be started over or given up" {
+  tab = start_day()
+  hold_key(tab, "right", 3s)
+  tab.click("Pause")
+  tab.click("Start over")
+  expect figure(tab, "ticks") == "0 / 26" and figure(tab, "daylight") == "75 s"
+  tab.click("Pause")
+  tab.click("Choose a buffalo")
+  expect tab.is_checked("Old Dozy") and tab.is_focused("Hop on")
 }

@@ -5,6 +5,7 @@ import ./rules/vector { Transform, Vector, at }
 pub fn start_day() -> BrowserTab {
   tab = open_tab("/")
   tab.set_frame_rate(20)
+  tab.click("Hop on")
   tab
 }
 
@@ -49,3 +50,5 @@ pub fn provoke(tab: BrowserTab) {
 
   panic("the buffalo wasn't provoked")
 }
+
+pub fn figure(tab: BrowserTab, id: Str) -> Text { tab.texts(css("#{id}")).join(" ") }

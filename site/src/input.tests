@@ -55,11 +55,37 @@ test "Space hops, each further press spends a flap, and holding it spends none" 
 test "the bird scrambles to a pointer that's held down, and ignores one that isn't" {
   tab = start_day()
   tab.resize(1000, 800)
-  wait(100ms)
+  wait(1500ms)
   tab.point_at(css(".scene"), -60.0, -370.0)
   wait(500ms)
   expect bird_position(tab).y < -440.0
   tab.pointer_down()
   wait(1200ms)
   expect bird_position(tab).distance_to(at(-60, -370)) < 12.0
+}
+
+test "the Hop button hops, and the Grip button grips until the finger is taken away" {
+  tab = start_day()
+  tab.finger_down("Grip", 30.0, 30.0)
+  wait(200ms)
+  expect is_bird(tab, "gripping")
+  tab.cancel_touch()
+  wait(200ms)
+  expect not is_bird(tab, "gripping")
+  tab.tap("Hop")
+  wait(200ms)
+  expect is_bird(tab, "fluttering")
+}
+
+test "lifting a second finger doesn't stop the one that's steering" {
+  tab = start_day()
+  wait(1s)
+  tab.finger_down(css(".scene"), -100.0, -250.0, finger: 1)
+  tab.finger_down(css(".scene"), 100.0, -400.0, finger: 2)
+  tab.finger_up(finger: 1)
+  wait(1s)
+  expect bird_position(tab).x > -40.0
+  tab.finger_up(finger: 2)
+  wait(100ms)
+  expect not is_bird(tab, "scrambling")
 }

@@ -3,25 +3,60 @@ import ./art/bearing { Bearing }
 import ./input
 import ./rules/bird { Controls }
 import ./rules/camera { Camera }
-import ./rules/game { Game }
+import ./rules/game { Game, day_length }
 import ./rules/herd { Buffalo }
 import ./rules/scatter { scatter }
 import ./rules/temper { longest_slice }
 import ./rules/vector { Vector, at }
 
-// A hidden tab gets no frames, so a longer gap than this counts as this long.
+// A hidden tab gets no frames, so a longer gap than this many milliseconds counts as this long.
 const longest_frame = 100
 
+// On the title screen, a day goes by with nobody at the controls.
+pub type Phase = title | playing | paused
+
+pub var phase = Phase.title
 pub var game = new_game(:dozy)
 pub var controls = Controls {}
 pub var bearing = Bearing {}
-var window_size = measure_window()
-var camera = Camera { focus: at(0, -400), distance: 0.0 }
 
+// How far the scenery has slid, which carries on from one game to the next.
+pub var journey = 0.0
+
+var window_size = measure_window()
+var camera = Camera { focus: at(0, -400), distance: 1.0 }
+
+pub live buffalo = @game.temper.buffalo
 pub live frame = @camera.frame(@window_size)
 
-fn new_game(buffalo: Buffalo) -> Game {
-  Game(buffalo, scatter(buffalo.tick_count, Random.below(1_000_000_000)))
+// The time of day, from 0 to 1, in steps too small to see. So most frames leave the colors alone.
+pub live day = if @phase == :title { 0.0 } else { F64(@game.elapsed * 400 / day_length) / 400.0 }
+
+fn new_game(chosen: Buffalo) -> Game {
+  Game(chosen, scatter(chosen.tick_count, Random.below(1_000_000_000)))
+}
+
+pub fn show_title(chosen: Buffalo) {
+  @game = new_game(chosen)
+  enter(:title)
+}
+
+pub fn start(chosen: Buffalo) {
+  @game = new_game(chosen)
+  enter(:playing)
+}
+
+pub fn pause() {
+  if @phase == :playing { enter(:paused) }
+}
+
+pub fn resume() {
+  if @phase == :paused { enter(:playing) }
+}
+
+fn enter(next: Phase) {
+  @phase = next
+  input.release_all()
 }
 
 fn measure_window() -> Vector {
@@ -36,27 +71,44 @@ task follow_window {
   }
 }
 
-task animate {
-  var last_frame = (await Window.next_frame()).to_int_clamped()
+task pause_when_away {
   loop {
-    now = (await Window.next_frame()).to_int_clamped()
-    advance(min(now - last_frame, longest_frame))
-    last_frame = now
+    await Window.wait_for(["blur"])
+    pause()
   }
 }
 
-fn advance(ms: Int) {
+task animate {
+  run while @phase != :paused
+
+  var last_frame = (await Window.next_frame()).to_int_clamped()
+  loop {
+    now = (await Window.next_frame()).to_int_clamped()
+    ms = (now - last_frame).clamp(0, longest_frame)
+    last_frame = now
+    advance_game(ms)
+    follow_bird(F64(ms) / 1000.0)
+    if @game.is_over() { show_title(@buffalo) }
+  }
+}
+
+fn advance_game(ms: Int) {
+  walked = @game.walked
   for done in 0..ms by longest_slice {
-    @controls = input.take_controls(way_to_pointer())
+    @controls = if @phase == :playing { input.take_controls(way_to_pointer()) } else { Controls {} }
     _ = @game.advance(@controls, min(ms - done, longest_slice))
   }
 
-  seconds = F64(ms) / 1000.0
-  steer = if @controls.grip { none } else { @controls.steer }
-  @bearing.follow(@game.bird.stance, @game.pose, steer, seconds)
-  @camera = @camera.toward(Camera { focus: @game.bird_position(), distance: 0.0 }, seconds)
+  @journey += @game.walked - walked
 }
 
 fn way_to_pointer() -> Vector? {
   @frame.point_under(try input.pointer_pixel, @window_size) - @game.bird_position()
+}
+
+fn follow_bird(seconds: F64) {
+  steer = if @controls.grip { none } else { @controls.steer }
+  @bearing.follow(@game.bird.stance, @game.pose, steer, seconds)
+  distance = if @phase == :title { 1.0 } else { 0.0 }
+  @camera = @camera.toward(Camera { focus: @game.bird_position(), distance }, seconds)
 }

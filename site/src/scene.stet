@@ -11,12 +11,8 @@ import ./input
 import ./play
 import ./rules/anatomy { center_of }
 import ./rules/flight { most_flaps }
-import ./rules/game { day_length }
 
 pub view Scene() {
-  // The light changes in steps too small to see, so that most frames leave the colors alone.
-  live day = F64(play.game.elapsed * 400 / day_length) / 400.0
-
   <svg
     class="scene"
     viewBox="{pair(play.frame.corner)} {pair(play.frame.size)}"
@@ -27,9 +23,9 @@ pub view Scene() {
     on.pointerup={input.release_pointer(event)}
     on.pointercancel={input.release_pointer(event)}
   >
-    <Backdrop day={@day} walked={play.game.walked}/>
+    <Backdrop day={play.day} walked={play.journey}/>
     <Beast/>
-    <Foreground day={@day} walked={play.game.walked}/>
+    <Foreground day={play.day} walked={play.journey}/>
     <Wallow posture={play.game.pose.posture} seconds={F64(play.game.elapsed) / 1000.0}/>
     <Player/>
   </svg>

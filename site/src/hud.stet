@@ -1,0 +1,54 @@
+// What's laid over the picture during play.
+import icons { Icon }
+import ./art/marks { Bug }
+import ./input
+import ./play
+import ./rules/game { day_length }
+
+pub view Hud() {
+  live tally = play.game.ticks.tally()
+  live seconds_left = play.game.seconds_left()
+
+  <div class="figures">
+    <p class="pill">
+      <svg viewBox="-16 -16 32 32" role="img" aria-label="Ticks"><Bug/></svg>
+      <b id="ticks">"{@tally.collected} / {@tally.total}"</b>
+    </p>
+    <p class="pill"><b id="score">"{play.game.score()}"</b> <small>"pts"</small></p>
+    <p class="pill" class.late={@seconds_left <= 10} role="timer" aria-label="Daylight left">
+      <Icon name={icons.sun}/>
+      <meter aria-hidden="true" max={day_length / 1000} value={@seconds_left}></meter>
+      <b id="daylight">"{@seconds_left} s"</b>
+    </p>
+  </div>
+  <Pads/>
+}
+
+// These are for fingers, and they remind everyone else of the keys. They act as they're pressed,
+// since a click would come too late.
+view Pads() {
+  <div class="pads">
+    <button
+      class="pad"
+      tabindex="-1"
+      aria-label="Grip"
+      aria-pressed={input.is_gripping}
+      on.pointerdown={input.hold_grip_button(true)}
+      on.pointerup={input.hold_grip_button(false)}
+      on.pointerleave={input.hold_grip_button(false)}
+      on.pointercancel={input.hold_grip_button(false)}
+      on.contextmenu.prevent={}
+    >
+      "Grip" <small>"hold C"</small>
+    </button>
+    <button
+      class="pad hop"
+      tabindex="-1"
+      aria-label="Hop"
+      on.pointerdown={input.hop()}
+      on.contextmenu.prevent={}
+    >
+      "Hop" <small>"Space"</small>
+    </button>
+  </div>
+}

@@ -1,0 +1,28 @@
+// The pause menu, which also says how to play.
+import widgets/dialog
+import ./play
+
+pub view PauseMenu() {
+  <dialog.Dialog aria-label="Paused" on.close={play.resume()}>
+    <h2>"Paused"</h2>
+    <dl>
+      <dt>"Scramble"</dt>
+      <dd>
+        "Use the arrow keys or WASD, or hold a finger or the mouse where you want to go. Stop by a tick to peck it."
+      </dd>
+      <dt>"Hop"</dt>
+      <dd>"Press Space, and up to three times more to flutter. Only the hide is ground."</dd>
+      <dt>"Grip"</dt>
+      <dd>"Hold C or Shift, and nothing can shake you off. In the air, it grabs the hide."</dd>
+      <dt>"Ride"</dt>
+      <dd>
+        "Stand on the red skin when a blow lands, and you're launched. Steer down to swoop, and snatch ticks for double."
+      </dd>
+    </dl>
+    <footer>
+      <button on.click={play.show_title(play.buffalo)}>"Choose a buffalo"</button>
+      <button on.click={play.start(play.buffalo)}>"Start over"</button>
+      <button class="primary" autofocus on.click={play.resume()}>"Keep going"</button>
+    </footer>
+  </dialog.Dialog>
+}
