@@ -52,3 +52,18 @@ pub fn provoke(tab: BrowserTab) {
 }
 
 pub fn figure(tab: BrowserTab, id: Str) -> Text { tab.texts(css("#{id}")).join(" ") }
+
+pub fn advice(tab: BrowserTab) -> List<Text> { tab.texts(css(".advice :is(b, span)")) }
+
+// Steers with the arrow keys until the bird is by a point on the body.
+pub fn scramble_to(tab: BrowserTab, goal: Vector) {
+  for _ in 0..100 {
+    way = goal - bird_on_body(tab)
+    if way.length() < 12.0 { return }
+    across = if way.x > 0.0 { "right" } else { "left" }
+    along = if way.y > 0.0 { "down" } else { "up" }
+    hold_key(tab, if way.x.abs() > way.y.abs() { across } else { along }, 100ms)
+  }
+
+  panic("the bird didn't get there")
+}

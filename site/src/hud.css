@@ -50,3 +50,16 @@ meter::-moz-meter-bar { background: var(--gold) }
   .pill > svg { width: 1.2rem; height: 1.2rem }
   meter { display: none }
 }
+
+.advice { position: absolute; inset: auto 12.5rem 0.9rem; display: flex; justify-content: center; pointer-events: none }
+.advice p { margin: 0; padding: 0.45rem 1.1rem; border-radius: var(--radius); background: var(--paper); text-align: center; line-height: 1.3 }
+.advice b { display: block; font: 800 1.2rem var(--font-heading) }
+.advice .threat { background: #b92812; color: var(--paper) }
+
+@media (max-width: 640px) { .advice { inset: 4rem 0.75rem auto } }
+
+@media (max-height: 480px) {
+  .advice { bottom: 0.3rem }
+  .advice p { padding-block: 0.15rem; font-size: 0.8rem }
+  .advice b { font-size: 0.95rem }
+}

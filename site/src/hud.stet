@@ -1,5 +1,6 @@
 // What's laid over the picture during play.
 import icons { Icon }
+import ./advice { advice_for }
 import ./art/marks { Bug }
 import ./input
 import ./play
@@ -21,7 +22,18 @@ pub view Hud() {
       <b id="daylight">"{@seconds_left} s"</b>
     </p>
   </div>
+  <Coach/>
   <Pads/>
+}
+
+view Coach() {
+  live advice = advice_for(play.game, input.is_gripping)
+
+  <div class="advice" role="status">
+    if @advice is some(advice) {
+      <p class.threat={advice.is_warning}><b>{advice.headline}</b> <span>{advice.detail}</span></p>
+    }
+  </div>
 }
 
 // These are for fingers, and they remind everyone else of the keys. They act as they're pressed,

@@ -1,5 +1,6 @@
 // The game that's on the screen, and the loop that runs it.
 import ./art/bearing { Bearing }
+import ./art/sparks { Sparks }
 import ./input
 import ./rules/bird { Controls }
 import ./rules/camera { Camera }
@@ -18,6 +19,7 @@ pub type Phase = title | playing | paused
 pub var phase = Phase.title
 pub var game = new_game(:dozy)
 pub var controls = Controls {}
+pub var sparks = Sparks()
 pub var bearing = Bearing {}
 
 // How far the scenery has slid, which carries on from one game to the next.
@@ -37,13 +39,18 @@ fn new_game(chosen: Buffalo) -> Game {
 }
 
 pub fn show_title(chosen: Buffalo) {
-  @game = new_game(chosen)
+  begin_day(chosen)
   enter(:title)
 }
 
 pub fn start(chosen: Buffalo) {
-  @game = new_game(chosen)
+  begin_day(chosen)
   enter(:playing)
+}
+
+fn begin_day(chosen: Buffalo) {
+  @game = new_game(chosen)
+  @sparks = Sparks()
 }
 
 pub fn pause() {
@@ -96,9 +103,12 @@ fn advance_game(ms: Int) {
   walked = @game.walked
   for done in 0..ms by longest_slice {
     @controls = if @phase == :playing { input.take_controls(way_to_pointer()) } else { Controls {} }
-    _ = @game.advance(@controls, min(ms - done, longest_slice))
+    for event in @game.advance(@controls, min(ms - done, longest_slice)) {
+      if @phase == :playing { @sparks.mark(event, @game) }
+    }
   }
 
+  @sparks.follow(@game)
   @journey += @game.walked - walked
 }
 

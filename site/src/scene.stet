@@ -5,6 +5,7 @@ import ./art/irritation { Irritation, Sights }
 import ./art/marks { BitingTicks }
 import ./art/oxpecker { Flaps, Oxpecker, activity_of }
 import ./art/savanna { Backdrop, Foreground }
+import ./art/sparks { Flourishes }
 import ./art/svg { pair }
 import ./art/wallow { Wallow }
 import ./input
@@ -27,6 +28,7 @@ pub view Scene() {
     <Beast/>
     <Foreground day={play.day} walked={play.journey}/>
     <Wallow posture={play.game.pose.posture} seconds={F64(play.game.elapsed) / 1000.0}/>
+    <Flourishes sparks={play.sparks}/>
     <Player/>
   </svg>
 }
