@@ -32,3 +32,8 @@ main {
 .tools button { width: 2.5rem; height: 2.5rem; border: 0; border-radius: 50%; background: var(--paper); color: var(--ink) }
 
 dialog { background: var(--paper); color: var(--ink) }
+
+/* At dusk, the buffalo leaves the stage to its map. */
+.cast { transition: opacity 0.9s 0.3s }
+.cast.gone { opacity: 0 }
+.cast:not(.gone) { transition: none }

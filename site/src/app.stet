@@ -7,6 +7,7 @@ import ./input
 import ./pause { PauseMenu }
 import ./play
 import ./scene { Scene }
+import ./sunset { Sunset }
 import ./title { Title }
 
 type Shortcut = pause
@@ -31,6 +32,8 @@ view Page() {
     match play.phase {
       :title => <Title/>
       :playing | :paused => <Hud/>
+      :dusk(_) => {}
+      :sunset => <Sunset game={play.game}/>
     }
     <Tools/>
     if play.phase == :paused { <PauseMenu/> }

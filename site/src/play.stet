@@ -8,13 +8,16 @@ import ./rules/game { Game, day_length }
 import ./rules/herd { Buffalo }
 import ./rules/scatter { scatter }
 import ./rules/temper { longest_slice }
-import ./rules/vector { Vector, at }
+import ./rules/vector { Vector, at, ease, mix }
 
 // A hidden tab gets no frames, so a longer gap than this many milliseconds counts as this long.
 const longest_frame = 100
 
-// On the title screen, a day goes by with nobody at the controls.
-pub type Phase = title | playing | paused
+const dusk_length = 1400
+
+// On the title screen, a day goes by with nobody at the controls. Dusk is the moment between the
+// end of play and the map, in which the sun finishes setting.
+pub type Phase = title | playing | paused | dusk(elapsed: Int) | sunset
 
 pub var phase = Phase.title
 pub var game = new_game(:dozy)
@@ -32,7 +35,16 @@ pub live buffalo = @game.temper.buffalo
 pub live frame = @camera.frame(@window_size)
 
 // The time of day, from 0 to 1, in steps too small to see. So most frames leave the colors alone.
-pub live day = if @phase == :title { 0.0 } else { F64(@game.elapsed * 400 / day_length) / 400.0 }
+pub live day = (
+  400.0 * match @phase {
+    :title => 0.0
+    :playing | :paused => @day_played
+    :dusk(elapsed) => mix(@day_played, 1.0, ease(0.0, F64(dusk_length), F64(elapsed)))
+    :sunset => 1.0
+  }
+).round() / 400.0
+
+live day_played = F64(@game.elapsed) / F64(day_length)
 
 fn new_game(chosen: Buffalo) -> Game {
   Game(chosen, scatter(chosen.tick_count, Random.below(1_000_000_000)))
@@ -86,7 +98,7 @@ task pause_when_away {
 }
 
 task animate {
-  run while @phase != :paused
+  run while @phase is not (:paused | :sunset)
 
   var last_frame = (await Window.next_frame()).to_int_clamped()
   loop {
@@ -95,7 +107,16 @@ task animate {
     last_frame = now
     advance_game(ms)
     follow_bird(F64(ms) / 1000.0)
-    if @game.is_over() { show_title(@buffalo) }
+    if @game.is_over() { end_day(ms) }
+  }
+}
+
+fn end_day(ms: Int) {
+  match @phase {
+    :title => show_title(@buffalo)
+    :playing => enter(:dusk(0))
+    :dusk(elapsed) => enter(if elapsed + ms < dusk_length { :dusk(elapsed + ms) } else { :sunset })
+    :paused | :sunset => {}
   }
 }
 

@@ -4,7 +4,7 @@ import ./art/face { expression_of }
 import ./art/irritation { Irritation, Sights }
 import ./art/marks { BitingTicks }
 import ./art/oxpecker { Flaps, Oxpecker, activity_of }
-import ./art/savanna { Backdrop, Foreground }
+import ./art/savanna { Savanna }
 import ./art/sparks { Flourishes }
 import ./art/svg { pair }
 import ./art/wallow { Wallow }
@@ -24,12 +24,14 @@ pub view Scene() {
     on.pointerup={input.release_pointer(event)}
     on.pointercancel={input.release_pointer(event)}
   >
-    <Backdrop day={play.day} walked={play.journey}/>
-    <Beast/>
-    <Foreground day={play.day} walked={play.journey}/>
-    <Wallow posture={play.game.pose.posture} seconds={F64(play.game.elapsed) / 1000.0}/>
-    <Flourishes sparks={play.sparks}/>
-    <Player/>
+    <Savanna day={play.day} walked={play.journey}/>
+    <g class="cast" class.gone={play.phase is :dusk(_) | :sunset}>
+      <ellipse cx="60" cy="4" rx="520" ry="20" fill="#2c1a20" opacity="0.2"/>
+      <Beast/>
+      <Wallow posture={play.game.pose.posture} seconds={F64(play.game.elapsed) / 1000.0}/>
+      <Flourishes sparks={play.sparks}/>
+      <Player/>
+    </g>
   </svg>
 }
 

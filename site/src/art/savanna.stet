@@ -11,7 +11,7 @@ const tile = 2400.0
 const horizon = -150.0
 
 // `day` goes from 0 in the morning to 1 at sunset.
-pub view Backdrop(day: F64, walked: F64) {
+pub view Savanna(day: F64, walked: F64) {
   <Sky day={day}/>
   <Layer distance={walked * 0.06 + 300.0} color={Tint.cloud.at(day)}>
     <Cloud x={250.0} y={-690.0} size={1.0}/>
@@ -38,12 +38,8 @@ pub view Backdrop(day: F64, walked: F64) {
     <path d={tufts(1, -95.0, -40.0, 0.55)}/>
   </Layer>
   <rect x="-4000" y="-22" width="8000" height="2000" fill="{Tint.earth.at(day)}"/>
-  <ellipse cx="60" cy="4" rx="520" ry="20" fill="#2c1a20" opacity="0.2"/>
-}
-
-pub view Foreground(day: F64, walked: F64) {
   <Layer distance={walked} color={Tint.grass.at(day)}>
-    <path d={tufts(2, 12.0, 60.0, 0.8)} opacity="0.6"/>
+    <path d={tufts(2, 30.0, 80.0, 0.8)} opacity="0.6"/>
   </Layer>
   <Layer distance={walked * 1.4} color={Tint.grass.at(day)}>
     <path d={tufts(3, 110.0, 420.0, 1.5)}/>

@@ -1,0 +1,116 @@
+// The map of the hide: how clean each spot is, where the bird walked, and what it missed.
+import ../rules/anatomy { Part, Patch, center_of, horn }
+import ../rules/moves { Spot }
+import ../rules/pose { Pose, standing }
+import ../rules/ticks { Tally, Ticks }
+import ../rules/vector { Vector, at }
+import ./svg { matrix, pair, path_of, translate }
+
+pub table Shade | label: Str {
+  clean         | "Clean"
+  partly        | "Partly picked"
+  untouched     | "None picked"
+}
+
+fn shade_of(tally: Tally) -> Shade {
+  if tally.is_clean() { :clean } else if tally.collected > 0 { :partly } else { :untouched }
+}
+
+pub view Chart(ticks: Ticks, footprints: [Patch]) {
+  live pose = standing()
+
+  <svg class="chart" viewBox="-535 -615 1300 660" role="img" aria-label={summary(ticks)}>
+    for part in Part.all {
+      <g transform={matrix(@pose.transform(part))}>
+        <path class="edge" d={path_of(part.outline())}/>
+        for region in part.regions() {
+          <path
+            class="region {shade_of(ticks.tally_on(region.spot)).name} of-{region.spot.name}"
+            d={path_of(region.outline)}
+          />
+        }
+        if part == :head { <Features/> }
+      </g>
+    }
+    <path class="footprints" d={footprints.map(patch => "M{pair(@pose.place(patch))}h0").join("")}/>
+    for spot in Spot.all { <Label spot={spot} ticks={ticks} pose={@pose}/> }
+    <TickMarks ticks={ticks} pose={@pose}/>
+  </svg>
+}
+
+// The same news, for someone who can't see the map.
+fn summary(ticks: Ticks) -> Text {
+  missed = Spot.all.filter(spot => not ticks.tally_on(spot).is_clean())
+  if missed.is_empty() { return "Map of the hide. Every spot is clean." }
+  "Map of the hide. Ticks are left on the {missed.map(spot => Text(spot.label)).join(", ")}."
+}
+
+view Features() {
+  for side in [-1, 1] {
+    <g transform="scale({side} 1)">
+      <path class="horn" d={path_of(horn)}/>
+      <path class="feature" d="M38 -16 q14 14 28 0 M18 122 q10 -10 20 -4"/>
+    </g>
+  }
+}
+
+view TickMarks(ticks: Ticks, pose: Pose) {
+  for i, tick in ticks.all key i {
+    <g class="mark {tick.fate.name}" transform={translate(pose.place(tick.patch))}>
+      if tick.is_biting() { <Missed/> } else { <Picked/> }
+    </g>
+  }
+}
+
+pub view Picked() { <path class="picked" d="M-8 0 l6 7 l11 -15"/> }
+
+pub view Missed() {
+  <g class="missed">
+    <path d="M-12 -9 L12 9 M-14 0 H14 M-12 9 L12 -9"/>
+    <ellipse rx="8" ry="10"/>
+  </g>
+}
+
+view Label(spot: Spot, ticks: Ticks, pose: Pose) {
+  live tally = ticks.tally_on(spot)
+  live center = pose.place(center_of(spot))
+  live position = callout(spot) else clearest_near(@center, ticks, pose)
+
+  if callout(spot) is not none {
+    <path
+      class="leader"
+      d="M{pair(@center)} {pair(@position + (@center - @position).limited_to(38.0))}"
+    />
+  }
+  <g class="label label-{spot.name}" transform={translate(@position)}>
+    <text class="name" y="-4">{spot.label}</text>
+    <text y="21">"{@tally.collected}/{@tally.total}"</text>
+  </g>
+}
+
+// A spot that's too small for its label has that here, at the end of a line.
+table callout(spot: Spot) -> Vector? {
+  :tail      => at(-480, -440)
+  :hind_legs => at(-440, -50)
+  :forelegs  => at(340, -70)
+  :neck      => at(385, -160)
+  :face      => at(600, -200)
+  :far_ear   => at(700, -265)
+  :near_ear  => at(385, -570)
+  else       => none
+}
+
+// Nudges a label away from the ticks. It's twice as wide as it's tall, so it needs more room
+// across.
+fn clearest_near(center: Vector, ticks: Ticks, pose: Pose) -> Vector {
+  choices = [
+    at(0, 0), at(0, -22), at(0, 22), at(-24, 0), at(24, 0), at(-20, -20), at(20, -20), at(-20, 20),
+    at(20, 20),
+  ]
+  nudge = choices.min_by(nudge => ticks.all.count(tick => {
+    gap = pose.place(tick.patch) - center - nudge
+    gap.x.abs() < 56.0 and gap.y.abs() < 28.0
+  }))
+
+  center + (nudge else Vector {})
+}

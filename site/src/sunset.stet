@@ -1,0 +1,61 @@
+// The end of the day: the map of the cleaned hide, and the score.
+import extra/zoomable { Zoomable }
+import ./art/chart { Chart, Missed, Picked, Shade }
+import ./play
+import ./rules/game { Game }
+import ./rules/ticks { Tally }
+
+pub view Sunset(game: Game) {
+  live tally = game.ticks.tally()
+
+  // The card takes the focus, so that a last press of Space doesn't start another day.
+  <section class="sunset" tabindex="-1" autofocus aria-label="Sunset">
+    <hgroup>
+      <h1>{verdict(@tally)}</h1>
+      <p id="summary">
+        "You picked {@tally.collected} of {game.temper.buffalo.title}'s {@tally.total} ticks."
+      </p>
+    </hgroup>
+    <figure>
+      <Zoomable label="Map of the hide">
+        <Chart ticks={game.ticks} footprints={game.footprints}/>
+      </Zoomable>
+      <Legend/>
+    </figure>
+    <Figures game={game}/>
+    <footer>
+      <button class="primary" on.click={play.start(game.temper.buffalo)}>"Another day"</button>
+      <button on.click={play.show_title(game.temper.buffalo)}>"Choose a buffalo"</button>
+    </footer>
+  </section>
+}
+
+table verdict_for(percent: Int) -> Str {
+  100     => "Spotless!"
+  80..=99 => "Very nearly clean"
+  40..=79 => "A fair day's picking"
+  else    => "Still rather itchy"
+}
+
+fn verdict(tally: Tally) -> Str { verdict_for(100 * tally.collected / max(tally.total, 1)) }
+
+view Figures(game: Game) {
+  <dl>
+    <div><dt>"Ticks"</dt><dd>"{game.ticks.points} pts"</dd></div>
+    <div><dt>"Spare daylight"</dt><dd>"{game.bonus()} pts"</dd></div>
+    <div class="total"><dt>"Score"</dt><dd>"{game.score()}"</dd></div>
+    <div><dt>"Launches"</dt><dd>"{game.launches}"</dd></div>
+    <div><dt>"Falls"</dt><dd>"{game.falls}"</dd></div>
+  </dl>
+}
+
+view Legend() {
+  <figcaption>
+    for shade in Shade.all {
+      <span><i class="swatch {shade.name}"></i>{shade.label}</span>
+    }
+    <span><svg viewBox="-16 -16 32 32" aria-hidden="true"><Picked/></svg>"Tick picked"</span>
+    <span><svg viewBox="-16 -16 32 32" aria-hidden="true"><Missed/></svg>"Tick missed"</span>
+    <span><b aria-hidden="true">"···"</b>"Your footprints"</span>
+  </figcaption>
+}

@@ -1,0 +1,52 @@
+import test_tabs { BrowserTab, css, role, wait }
+import ./helpers { figure, hold_key, position_of, scramble_to, start_day }
+
+with test_tabs
+
+fn wait_for_sunset(tab: BrowserTab) {
+  tab.set_frame_rate(10)
+  wait(77s)
+}
+
+test "a day with nothing picked ends with a map of every tick" {
+  tab = start_day()
+  tab.key_down("c")
+  tab.set_frame_rate(10)
+  wait(74500ms)
+  expect figure(tab, "daylight") == "1 s" and tab.count(css(".chart")) == 0
+  wait(2500ms)
+  expect tab.is_visible("Still rather itchy")
+  expect figure(tab, "summary") == "You picked 0 of Old Dozy's 26 ticks."
+  expect tab.count(css(".mark.biting")) == 26 and tab.count(css(".region:not(.untouched)")) == 0
+  expect tab.texts(css(".sunset dd"))[..5] == ["0 pts", "0 pts", "0", "0", "0"]
+  expect tab.attribute(css(".footprints"), "d") == ""
+
+  tab.press("space")
+  expect tab.count(css(".chart")) == 1
+  tab.click("Another day")
+  expect figure(tab, "daylight") == "75 s" and tab.count(css(".chart")) == 0
+}
+
+test "the map shows a picked tick where it was, and counts it toward its own spot" {
+  tab = start_day()
+  tick = position_of(tab, ".part-body > .tick.fat")
+  scramble_to(tab, tick)
+  wait(1400ms)
+  tab.key_down("c")
+  picked = 26 - tab.count(css(".tick"))
+  expect tab.count(css(".part-body > .tick.fat")) == 0
+  wait_for_sunset(tab)
+
+  // That was the belly's fat tick, and any others were small ones on the way.
+  points = 30 + 10 * (picked - 1)
+  expect tab.texts(css(".sunset dd"))[..3] == ["{points} pts", "0 pts", "{points}"]
+  expect tab.count(css(".mark.pecked")) == picked and tab.count(css(".mark.biting")) == 26 - picked
+  expect tab.count(
+    css(".mark.pecked[transform='translate({tick.x.to_fixed(1)} {tick.y.to_fixed(1)})']")
+  ) == 1
+  expect tab.count(css(".of-belly:not(.untouched)")) == 1
+    and tab.count(css(".of-face.untouched")) == 1
+  expect not tab.texts(css(".label-belly text"))[1].starts_with("0/")
+  expect tab.texts(css(".label-far_ear text")) == ["far ear", "0/1"]
+  expect (tab.attribute(css(".footprints"), "d") else "").starts_with("M-1")
+}
