@@ -65,3 +65,12 @@ test "from a pause, the day can be started over or given up" {
   tab.click("Choose a buffalo")
   expect tab.is_checked("Old Dozy") and tab.is_focused("Hop on")
 }
+
+test "records that can't be read don't stop the game" {
+  tab = open_tab("/")
+  tab.store(:local, "records", "[not json")
+  tab.reload()
+  expect tab.texts(css(".facts")) == ["26 ticks", "42 ticks", "54 ticks"]
+  tab.click("Hop on")
+  expect figure(tab, "ticks") == "0 / 26"
+}

@@ -2,6 +2,7 @@
 import ./art/bearing { Bearing }
 import ./art/sparks { Sparks }
 import ./input
+import ./records
 import ./rules/bird { Controls }
 import ./rules/camera { Camera }
 import ./rules/game { Game, day_length }
@@ -114,7 +115,10 @@ task animate {
 fn end_day(ms: Int) {
   match @phase {
     :title => show_title(@buffalo)
-    :playing => enter(:dusk(0))
+    :playing => {
+      records.record(@buffalo, @game.score())
+      enter(:dusk(0))
+    }
     :dusk(elapsed) => enter(if elapsed + ms < dusk_length { :dusk(elapsed + ms) } else { :sunset })
     :paused | :sunset => {}
   }

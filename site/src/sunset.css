@@ -38,6 +38,7 @@ dl { grid-area: figures; display: grid; grid-template-columns: 1fr; align-conten
 dl > div { display: flex; align-items: baseline; justify-content: space-between }
 dt, dd { margin: 0; color: var(--ink); font-variant-numeric: tabular-nums }
 .total { margin-bottom: 0.5rem; border-top: 2px solid var(--ink) }
+.new-best > * { color: #b92812; font-weight: 700 }
 .total > * { font: 800 1.6rem / 1.5 var(--font-heading) }
 
 footer { grid-area: buttons; display: flex; flex-wrap: wrap; gap: 0.5rem }

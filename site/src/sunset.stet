@@ -2,6 +2,7 @@
 import extra/zoomable { Zoomable }
 import ./art/chart { Chart, Missed, Picked, Shade }
 import ./play
+import ./records
 import ./rules/game { Game }
 import ./rules/ticks { Tally }
 
@@ -44,6 +45,12 @@ view Figures(game: Game) {
     <div><dt>"Ticks"</dt><dd>"{game.ticks.points} pts"</dd></div>
     <div><dt>"Spare daylight"</dt><dd>"{game.bonus()} pts"</dd></div>
     <div class="total"><dt>"Score"</dt><dd>"{game.score()}"</dd></div>
+    <div class.new-best={records.is_new_best}>
+      <dt>
+        if records.is_new_best { "A new best!" } else { "Your best" }
+      </dt>
+      <dd>"{records.best_on(game.temper.buffalo)}"</dd>
+    </div>
     <div><dt>"Launches"</dt><dd>"{game.launches}"</dd></div>
     <div><dt>"Falls"</dt><dd>"{game.falls}"</dd></div>
   </dl>

@@ -9,7 +9,9 @@ fn wait_for_sunset(tab: BrowserTab) {
 }
 
 test "a day with nothing picked ends with a map of every tick" {
+  set_time_limit(120s)
   tab = start_day()
+  tab.store(:local, "records", `{"best":{"dozy":500}}`)
   tab.key_down("c")
   tab.set_frame_rate(10)
   wait(74500ms)
@@ -18,7 +20,8 @@ test "a day with nothing picked ends with a map of every tick" {
   expect tab.is_visible("Still rather itchy")
   expect figure(tab, "summary") == "You picked 0 of Old Dozy's 26 ticks."
   expect tab.count(css(".mark.biting")) == 26 and tab.count(css(".region:not(.untouched)")) == 0
-  expect tab.texts(css(".sunset dd"))[..5] == ["0 pts", "0 pts", "0", "0", "0"]
+  expect tab.texts(css(".sunset dd")) == ["0 pts", "0 pts", "0", "500", "0", "0"]
+  expect tab.is_visible("Your best")
   expect tab.attribute(css(".footprints"), "d") == ""
 
   tab.press("space")
@@ -28,7 +31,9 @@ test "a day with nothing picked ends with a map of every tick" {
 }
 
 test "the map shows a picked tick where it was, and counts it toward its own spot" {
+  set_time_limit(120s)
   tab = start_day()
+  tab.store(:local, "records", `{"best":{"dozy":20,"thunder":900}}`)
   tick = position_of(tab, ".part-body > .tick.fat")
   scramble_to(tab, tick)
   wait(1400ms)
@@ -49,4 +54,8 @@ test "the map shows a picked tick where it was, and counts it toward its own spo
   expect not tab.texts(css(".label-belly text"))[1].starts_with("0/")
   expect tab.texts(css(".label-far_ear text")) == ["far ear", "0/1"]
   expect (tab.attribute(css(".footprints"), "d") else "").starts_with("M-1")
+
+  expect tab.is_visible("A new best!")
+  tab.reload()
+  expect tab.texts(css(".facts")) == ["26 ticks · best {points}", "42 ticks", "54 ticks · best 900"]
 }

@@ -1,5 +1,6 @@
 // The first screen: what the game is, and a choice of buffalo.
 import ./play
+import ./records
 import ./rules/herd { Buffalo }
 
 pub view Title() {
@@ -17,6 +18,8 @@ pub view Title() {
 }
 
 view Choice(buffalo: Buffalo) {
+  live best = records.best_on(buffalo)
+
   <label class="choice">
     <input
       type="radio"
@@ -27,6 +30,8 @@ view Choice(buffalo: Buffalo) {
     />
     <strong>{buffalo.title}</strong>
     <small>{buffalo.nature}</small>
-    <small>"{buffalo.tick_count} ticks"</small>
+    <small class="facts">
+      "{buffalo.tick_count} ticks" if @best > 0 { " · best {@best}" }
+    </small>
   </label>
 }
