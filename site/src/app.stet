@@ -7,14 +7,16 @@ import ./input
 import ./pause { PauseMenu }
 import ./play
 import ./scene { Scene }
+import ./sound
 import ./sunset { Sunset }
 import ./title { Title }
 
-type Shortcut = pause
+type Shortcut = pause | mute
 
 const commands = [
   shortcuts.Command { id: Shortcut.pause, label: "Pause", keys: "p" },
   shortcuts.Command { id: Shortcut.pause, label: "Pause", keys: "escape" },
+  shortcuts.Command { id: Shortcut.mute, label: "Mute", keys: "m" },
 ]
 
 var listener = shortcuts.Listener()
@@ -22,6 +24,7 @@ var listener = shortcuts.Listener()
 fn press_key(event: KeyEvent) {
   match @listener.press(event, commands) {
     some(:pause) => play.pause()
+    some(:mute) => sound.toggle()
     none => if play.phase == :playing { input.press_key(event) }
   }
 }
@@ -43,6 +46,16 @@ view Page() {
 
 view Tools() {
   <div class="tools">
+    <button
+      class="icon"
+      aria-label="Mute"
+      aria-pressed={sound.is_muted}
+      data-tip="Mute"
+      data-tip-keys="M"
+      on.click={sound.toggle()}
+    >
+      <Icon name={if sound.is_muted { icons.volume_x } else { icons.volume_2 }}/>
+    </button>
     if play.phase is :playing | :paused {
       <button
         class="icon"

@@ -74,3 +74,12 @@ test "records that can't be read don't stop the game" {
   tab.click("Hop on")
   expect figure(tab, "ticks") == "0 / 26"
 }
+
+test "muting is remembered, and M undoes it" {
+  tab = open_tab("/")
+  tab.click("Mute")
+  tab.reload()
+  expect tab.attribute("Mute", "aria-pressed") == "true"
+  tab.press("m")
+  expect tab.attribute("Mute", "aria-pressed") == "false"
+}

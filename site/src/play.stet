@@ -10,6 +10,7 @@ import ./rules/herd { Buffalo }
 import ./rules/scatter { scatter }
 import ./rules/temper { longest_slice }
 import ./rules/vector { Vector, at, ease, mix }
+import ./sound
 
 // A hidden tab gets no frames, so a longer gap than this many milliseconds counts as this long.
 const longest_frame = 100
@@ -57,6 +58,7 @@ pub fn show_title(chosen: Buffalo) {
 }
 
 pub fn start(chosen: Buffalo) {
+  sound.wake()
   begin_day(chosen)
   enter(:playing)
 }
@@ -129,7 +131,9 @@ fn advance_game(ms: Int) {
   for done in 0..ms by longest_slice {
     @controls = if @phase == :playing { input.take_controls(way_to_pointer()) } else { Controls {} }
     for event in @game.advance(@controls, min(ms - done, longest_slice)) {
-      if @phase == :playing { @sparks.mark(event, @game) }
+      if @phase != :playing { continue }
+      @sparks.mark(event, @game)
+      sound.announce(event)
     }
   }
 
