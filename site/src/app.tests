@@ -1,5 +1,5 @@
-import test_tabs { css, open_tab, role, wait }
-import ./helpers { bird_position, figure, hold_key, is_bird, start_day }
+import test_tabs { becomes_true, css, open_tab, role, wait }
+import ./helpers { bird_position, figure, hold_key, is_bird, provoke, start_day }
 
 with test_tabs
 
@@ -82,4 +82,13 @@ test "muting is remembered, and M undoes it" {
   expect tab.attribute("Mute", "aria-pressed") == "true"
   tab.press("m")
   expect tab.attribute("Mute", "aria-pressed") == "false"
+}
+
+test "play goes on when the sound is turned on in the middle of it" {
+  set_time_limit(120s)
+  tab = start_day()
+  tab.press("m")
+  provoke(tab)
+  expect becomes_true(2s, () => is_bird(tab, "soaring"))
+  expect tab.browser_messages().is_empty()
 }

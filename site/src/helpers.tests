@@ -2,9 +2,11 @@
 import test_tabs { BrowserTab, css, open_tab, wait }
 import ./rules/vector { Transform, Vector, at }
 
+// It mutes the page, since sound would move the test to Chromium, which is much slower.
 pub fn start_day() -> BrowserTab {
   tab = open_tab("/")
   tab.set_frame_rate(20)
+  tab.click("Mute")
   tab.click("Hop on")
   tab
 }

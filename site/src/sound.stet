@@ -29,10 +29,14 @@ pub live is_muted = @muted.value
 
 var audio: AudioContext? = none
 
-pub fn toggle() { @muted.set(not @is_muted) }
+pub fn toggle() {
+  @muted.set(not @is_muted)
+  wake()
+}
 
 // A browser only allows sound that began with a click or a key press, so call this from one.
 pub fn wake() {
+  if @is_muted { return }
   if @audio is none and window.supports("AudioContext") { @audio = AudioContext() }
 }
 

@@ -1,5 +1,5 @@
 // The buffalo's temper, as it shows on one part of the hide.
-import ../rules/anatomy { Part, center_of }
+import ../rules/anatomy { Part, Region, center_of }
 import ../rules/moves { Aim, Spot }
 import ../rules/temper { Temper }
 import ../rules/vector { Vector }
@@ -19,30 +19,29 @@ pub view Irritation(part: Part, itches: [F64], threat: Aim?) {
   live regions = part.regions()
 
   for region in @regions {
-    <SoreSpot
-      d={path_of(region.outline)}
-      part={part}
-      spot={region.spot}
-      itch={itches[Int(region.spot)]}
-      threat={threat}
-    />
+    <SoreSpot part={part} region={region} itch={itches[Int(region.spot)]} threat={threat}/>
   }
 }
 
-view SoreSpot(d: Str, part: Part, spot: Spot, itch: F64, threat: Aim?) {
-  live center = center_of(spot).point
+view SoreSpot(part: Part, region: Region, itch: F64, threat: Aim?) {
+  live path = path_of(region.outline)
+  live center = center_of(region.spot).point
 
   if itch > 0.0 {
-    <g class="itch itch-{spot.name}" opacity={itch}>
+    <g class="itch itch-{region.spot.name}" opacity={itch}>
       if part == :body {
         <circle cx={@center.x} cy={@center.y} r="125" clip-path="url(#body-edge)"/>
       } else {
-        <path d={d}/>
+        <path d={@path}/>
       }
     </g>
   }
-  if threat is some(aim) and aim.shakes(spot) {
-    <path class="shaken shaken-{spot.name}" class.target={aim.spot == spot} d={d}/>
+  if threat is some(aim) and aim.shakes(region.spot) {
+    <path
+      class="shaken shaken-{region.spot.name}"
+      class.target={aim.spot == region.spot}
+      d={@path}
+    />
   }
 }
 
