@@ -17,9 +17,9 @@ test "the day starts with the chosen buffalo's ticks, and all its daylight" {
   tab.click("Thunder")
   tab.click("Hop on")
   expect figure(tab, "ticks") == "0 / 54" and tab.count(css(".tick")) == 54
-  expect figure(tab, "score") == "0" and figure(tab, "daylight") == "75 s"
+  expect figure(tab, "score") == "0" and figure(tab, "daylight") == "90 s"
   wait(2500ms)
-  expect figure(tab, "daylight") == "73 s"
+  expect figure(tab, "daylight") == "88 s"
 }
 
 test "a pause stops the clock, and forgets a key that was held" {
@@ -29,10 +29,10 @@ test "a pause stops the clock, and forgets a key that was held" {
   tab.press("p")
   position = bird_position(tab)
   wait(10s)
-  expect bird_position(tab) == position and figure(tab, "daylight") == "75 s"
+  expect bird_position(tab) == position and figure(tab, "daylight") == "90 s"
   tab.click("Keep going")
   wait(1s)
-  expect figure(tab, "daylight") == "74 s" and not is_bird(tab, "scrambling")
+  expect figure(tab, "daylight") == "89 s" and not is_bird(tab, "scrambling")
 }
 
 test "Escape pauses and resumes, and leaving the tab pauses" {
@@ -60,7 +60,7 @@ test "from a pause, the day can be started over or given up" {
   hold_key(tab, "right", 3s)
   tab.click("Pause")
   tab.click("Start over")
-  expect figure(tab, "ticks") == "0 / 26" and figure(tab, "daylight") == "75 s"
+  expect figure(tab, "ticks") == "0 / 26" and figure(tab, "daylight") == "90 s"
   tab.click("Pause")
   tab.click("Choose a buffalo")
   expect tab.is_checked("Old Dozy") and tab.is_focused("Hop on")

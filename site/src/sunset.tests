@@ -5,7 +5,7 @@ with test_tabs
 
 fn wait_for_sunset(tab: BrowserTab) {
   tab.set_frame_rate(10)
-  wait(77s)
+  wait(92s)
 }
 
 test "a day with nothing picked ends with a map of every tick" {
@@ -14,7 +14,7 @@ test "a day with nothing picked ends with a map of every tick" {
   tab.store(:local, "records", `{"best":{"dozy":500}}`)
   tab.key_down("c")
   tab.set_frame_rate(10)
-  wait(74500ms)
+  wait(89500ms)
   expect figure(tab, "daylight") == "1 s" and tab.count(css(".chart")) == 0
   wait(2500ms)
   expect tab.is_visible("Still rather itchy")
@@ -27,7 +27,7 @@ test "a day with nothing picked ends with a map of every tick" {
   tab.press("space")
   expect tab.count(css(".chart")) == 1
   tab.click("Another day")
-  expect figure(tab, "daylight") == "75 s" and tab.count(css(".chart")) == 0
+  expect figure(tab, "daylight") == "90 s" and tab.count(css(".chart")) == 0
 }
 
 test "the map shows a picked tick where it was, and counts it toward its own spot" {

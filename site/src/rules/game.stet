@@ -11,7 +11,7 @@ import ./ticks { Fate, Ticks, collected_once }
 import ./vector { Vector }
 
 // In milliseconds.
-pub const day_length = 75_000
+pub const day_length = 90_000
 
 pub const points_for_a_spare_second = 10
 pub const walking_speed = 62.0

@@ -38,7 +38,7 @@ fn itching_at(spot: Spot) -> Game {
 
 test "a bird that sits still is left in peace until sunset" {
   var game = day_with([])
-  expect hold(edit game, Controls {}, 74_980).is_empty() and not game.is_over()
+  expect hold(edit game, Controls {}, 89_980).is_empty() and not game.is_over()
   expect game.seconds_left() == 1
   _ = hold(edit game, Controls {}, 20)
   expect game.is_over() and game.score() == 0
@@ -58,7 +58,7 @@ test "the last tick ends the day, with ten points for each second that's left" {
     Game(:dozy, Ticks([Tick { patch: Patch { part: :body, point: at(-120, -440) }, kind: :small }]))
   _ = hold(edit game, Controls { grip: true }, 5000)
   _ = hold(edit game, Controls {}, 5000)
-  expect game.is_over() and game.elapsed == 5260 and game.score() == 10 + 700
+  expect game.is_over() and game.elapsed == 5260 and game.score() == 10 + 850
 }
 
 test "a launched bird snatches a tick for double, and a hopping one doesn't" {
