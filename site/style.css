@@ -16,6 +16,8 @@ main {
   position: fixed;
   inset: 0;
   overflow: hidden;
+  outline: none;
+  -webkit-tap-highlight-color: transparent;
   color: var(--ink);
 }
 
@@ -25,6 +27,8 @@ main {
   height: 100%;
   max-width: none;
   touch-action: none;
+  cursor: crosshair;
+  -webkit-user-select: none;
   user-select: none;
 }
 
@@ -34,6 +38,4 @@ main {
 dialog { background: var(--paper); color: var(--ink) }
 
 /* At dusk, the buffalo leaves the stage to its map. */
-.cast { transition: opacity 0.9s 0.3s }
-.cast.gone { opacity: 0 }
-.cast:not(.gone) { transition: none }
+.cast.gone { opacity: 0; transition: opacity 0.9s 0.3s }

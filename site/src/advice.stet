@@ -45,7 +45,7 @@ pub fn advice_for(game: Game, is_gripping: Bool) -> Advice? {
 fn warning(game: Game, aim: Aim, is_gripping: Bool) -> Advice {
   is_in_the_way = game.bird.patch() is some(patch) and aim.shakes(patch.spot())
   detail = if not is_in_the_way {
-    "You're clear. Get onto the red skin to be launched."
+    "You're clear. Get onto the marked spot to be launched."
   } else if is_gripping {
     "Keep gripping, and you'll ride it out."
   } else {

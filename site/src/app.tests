@@ -16,7 +16,7 @@ test "the day starts with the chosen buffalo's ticks, and all its daylight" {
   wait(2s)
   tab.click("Thunder")
   tab.click("Hop on")
-  expect figure(tab, "ticks") == "0 / 54" and tab.count(css(".tick")) == 54
+  expect figure(tab, "ticks") == "0 / 54" and tab.count(css(".buffalo.thunder .tick")) == 54
   expect figure(tab, "score") == "0" and figure(tab, "daylight") == "90 s"
   wait(2500ms)
   expect figure(tab, "daylight") == "88 s"

@@ -38,6 +38,7 @@ meter::-moz-meter-bar { background: var(--gold) }
   color: var(--ink);
   font: 800 1.15rem var(--font-heading);
   touch-action: none;
+  -webkit-user-select: none;
   user-select: none;
 }
 .pad small { color: inherit; font: 500 0.75rem var(--font-sans) }

@@ -23,7 +23,7 @@ test "the warning names the move and the spot, and says what will happen to the 
   expect advice(tab)[1] == "Keep gripping, and you'll ride it out."
   tab.key_up("c")
   hold_key(tab, "left", 1200ms)
-  expect advice(tab)[1] == "You're clear. Get onto the red skin to be launched."
+  expect advice(tab)[1] == "You're clear. Get onto the marked spot to be launched."
   wait(600ms)
   expect not is_bird(tab, "soaring") and tab.count(css(".shaken")) == 0
 }

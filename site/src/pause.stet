@@ -16,7 +16,7 @@ pub view PauseMenu() {
       <dd>"Hold C or Shift, and nothing can shake you off. In the air, it grabs the hide."</dd>
       <dt>"Ride"</dt>
       <dd>
-        "Stand on the red skin when a blow lands, and you're launched. Steer down to swoop, and snatch ticks for double."
+        "Stand on the marked spot when a blow lands, and you're launched. Steer down to swoop, and snatch ticks for double."
       </dd>
     </dl>
     <footer>

@@ -42,7 +42,7 @@ view Beast() {
   live threat = play.game.temper.mood.threat()
 
   <irritation.Paints/>
-  <Figure pose={play.game.pose} expression={expression_of(play.game)}>
+  <Figure buffalo={play.buffalo} pose={play.game.pose} expression={expression_of(play.game)}>
     view marks(part) {
       <Irritation part={part} itches={@itches} threat={@threat}/>
       <BitingTicks ticks={@ticks} part={part} tugged={@tugged}/>

@@ -1,14 +1,15 @@
 // The buffalo. Each part is drawn once, in its own coordinates, and a pose only moves it.
 import math { pi }
 import ../rules/anatomy { Part }
+import ../rules/herd { Buffalo }
 import ../rules/pose { Pose, barrel_center }
 import ../rules/vector { Vector, scale, shift }
 import ./face { Expression, Face, Horns }
 import ./svg { matrix, path_of }
 
 // `marks` draws what's on a part's skin, in that part's coordinates.
-pub view Figure(pose: Pose, expression: Expression, marks: view(Part)) {
-  <g class="buffalo">
+pub view Figure(buffalo: Buffalo, pose: Pose, expression: Expression, marks: view(Part)) {
+  <g class="buffalo {buffalo.name}">
     <Paints/>
     for part in Part.all {
       if part == :body and pose.posture.roll > 0.0 { <Barrel pose={pose}/> }
@@ -25,9 +26,9 @@ pub view Figure(pose: Pose, expression: Expression, marks: view(Part)) {
 view Paints() {
   <defs>
     <linearGradient id="hide" gradientUnits="userSpaceOnUse" x1="0" y1="-510" x2="0" y2="-200">
-      <stop offset="0" stop-color="#6b6170"/>
-      <stop offset="0.45" stop-color="#514a5a"/>
-      <stop offset="1" stop-color="#3d3846"/>
+      <stop offset="0" class="top"/>
+      <stop offset="0.45" class="middle"/>
+      <stop offset="1" class="bottom"/>
     </linearGradient>
     <clipPath id="body-edge"><path d={path_of(Part.body.outline())}/></clipPath>
   </defs>

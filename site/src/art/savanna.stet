@@ -47,7 +47,7 @@ pub view Savanna(day: F64, walked: F64) {
 }
 
 view Sky(day: F64) {
-  live sun = at(mix(-260.0, -540.0, day), mix(-720.0, horizon - 22.0, day * day))
+  live sun = at(mix(-260.0, -540.0, day), mix(-650.0, horizon - 22.0, day * day))
 
   <linearGradient id="sky" gradientUnits="userSpaceOnUse" x1="0" y1="-950" x2="0" y2={horizon}>
     <stop offset="0" stop-color="{Tint.zenith.at(day)}"/>
