@@ -92,3 +92,23 @@ test "play goes on when the sound is turned on in the middle of it" {
   expect becomes_true(2s, () => is_bird(tab, "soaring"))
   expect tab.browser_messages().is_empty()
 }
+
+test "the title screen and the figures fit a small phone" {
+  set_time_limit(120s)
+  tab = open_tab("/")
+  tab.resize(340, 600)
+  expect not tab.bounding_box(css("header p")).overlaps(tab.bounding_box(css(".choices")))
+  expect not tab.overflows_horizontally(css(".choices"))
+  tab.click("Hop on")
+  for pill in tab.bounding_boxes(css(".pill")) {
+    expect not pill.overlaps(tab.bounding_box(css(".tools")))
+    expect not pill.overlaps(tab.bounding_box(css(".advice")))
+  }
+}
+
+test "random clicking breaks nothing" {
+  set_time_limit(120s)
+  tab = open_tab("/")
+  tab.set_frame_rate(10)
+  tab.run_random_steps(40)
+}

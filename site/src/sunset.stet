@@ -66,3 +66,6 @@ view Legend() {
     <span><b aria-hidden="true">"···"</b>"Your footprints"</span>
   </figcaption>
 }
+
+expect verdict(Tally { collected: 53, total: 54 }) == "Very nearly clean"
+expect verdict(Tally { collected: 11, total: 26 }) == "A fair day's picking"

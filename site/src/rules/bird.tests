@@ -1,7 +1,9 @@
 import ./anatomy { center_of }
 import ./moves { Spot }
 import ./pose { standing }
-import ./posture { Posture }
+import ./posture { Posture, posture_of }
+import ./scatter { scatter }
+import ./temper { Temper }
 
 fn bird_on(spot: Spot) -> Bird { Bird { stance: :clinging(center_of(spot)) } }
 
@@ -89,4 +91,28 @@ test "mud halves its speed and stops it from fluttering, for three seconds" {
   expect hold(edit bird, Controls { hop: true }, 1890) == [:landed] and bird.is_muddy()
   _ = hold(edit bird, Controls {}, 10)
   expect not bird.is_muddy()
+}
+
+// Leaves a bird alone on a patch while the buffalo answers an itch, and says whether it falls.
+fn falls_when_thrown(patch: Patch, itchy: Spot, walked: F64) -> Bool {
+  var bird = Bird { stance: :clinging(patch) }, temper = Temper(:thunder)
+  temper.tickle(itchy, 5000)
+  for i in 0..300 {
+    blow = temper.advance(20)
+    pose = Pose(posture_of(temper), walked + F64(i), F64(i) / 50.0)
+    if blow is some(aim) { expect bird.take_blow(aim, pose, false) }
+    if bird.advance(pose, Controls {}, 20) == :fell { return true }
+  }
+
+  false
+}
+
+test "wherever it's launched from, a bird that does nothing comes down on the hide" {
+  for seed in 0..4 {
+    for tick in scatter(54, seed).all {
+      walked = F64(seed) * 37.0
+      expect not falls_when_thrown(tick.patch, tick.patch.spot(), walked)
+      expect not falls_when_thrown(tick.patch, :belly, walked)
+    }
+  }
 }
