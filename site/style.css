@@ -33,7 +33,15 @@ main {
 }
 
 .tools { position: absolute; top: 0.75rem; right: 0.75rem; display: flex; gap: 0.4rem }
-.tools button { width: 2.5rem; height: 2.5rem; border: 0; border-radius: 50%; background: var(--paper); color: var(--ink) }
+
+.tools button {
+  width: 2.5rem;
+  height: 2.5rem;
+  border: 0;
+  border-radius: 50%;
+  background: var(--paper);
+  color: var(--ink);
+}
 
 dialog { background: var(--paper); color: var(--ink) }
 

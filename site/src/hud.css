@@ -1,4 +1,13 @@
-.figures { position: absolute; top: 0.75rem; left: 0.75rem; right: 6.5rem; display: flex; flex-wrap: wrap; gap: 0.4rem; pointer-events: none }
+.figures {
+  position: absolute;
+  top: 0.75rem;
+  left: 0.75rem;
+  right: 6.5rem;
+  display: flex;
+  flex-wrap: wrap;
+  gap: 0.4rem;
+  pointer-events: none;
+}
 
 .pill {
   display: flex;
@@ -52,8 +61,23 @@ meter::-moz-meter-bar { background: var(--gold) }
   meter { display: none }
 }
 
-.advice { position: absolute; inset: auto 12.5rem 0.9rem; display: flex; justify-content: center; pointer-events: none }
-.advice p { margin: 0; padding: 0.45rem 1.1rem; border-radius: var(--radius); background: var(--paper); text-align: center; line-height: 1.3 }
+.advice {
+  position: absolute;
+  inset: auto 12.5rem 0.9rem;
+  display: flex;
+  justify-content: center;
+  pointer-events: none;
+}
+
+.advice p {
+  margin: 0;
+  padding: 0.45rem 1.1rem;
+  border-radius: var(--radius);
+  background: var(--paper);
+  text-align: center;
+  line-height: 1.3;
+}
+
 .advice b { display: block; font: 800 1.2rem var(--font-heading) }
 .advice .threat { background: #b92812; color: var(--paper) }
 

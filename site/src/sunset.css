@@ -26,7 +26,17 @@ h1 { margin: 0; font: 800 1.9rem / 1.1 var(--font-heading) }
 hgroup p { margin: 0.4rem 0 0; color: var(--ink) }
 
 figure { grid-area: map; align-self: center; min-width: 0; margin: 0 }
-figcaption { display: flex; flex-wrap: wrap; justify-content: center; gap: 0.1rem 1rem; margin-top: 0.5rem; color: var(--ink); font-size: 0.82rem }
+
+figcaption {
+  display: flex;
+  flex-wrap: wrap;
+  justify-content: center;
+  gap: 0.1rem 1rem;
+  margin-top: 0.5rem;
+  color: var(--ink);
+  font-size: 0.82rem;
+}
+
 figcaption span { display: flex; align-items: center; gap: 0.3rem }
 figcaption svg, .swatch { width: 1rem; height: 1rem }
 .swatch { border: 1px solid var(--ink); border-radius: 0.25rem }
@@ -34,7 +44,15 @@ figcaption svg, .swatch { width: 1rem; height: 1rem }
 .partly { background: var(--partly) }
 .untouched { background: var(--untouched) }
 
-dl { grid-area: figures; display: grid; grid-template-columns: 1fr; align-content: start; gap: 0.2rem; margin: 0 }
+dl {
+  grid-area: figures;
+  display: grid;
+  grid-template-columns: 1fr;
+  align-content: start;
+  gap: 0.2rem;
+  margin: 0;
+}
+
 dl > div { display: flex; align-items: baseline; justify-content: space-between }
 dt, dd { margin: 0; color: var(--ink); font-variant-numeric: tabular-nums }
 .total { margin-bottom: 0.5rem; border-top: 2px solid var(--ink) }
@@ -45,7 +63,11 @@ footer { grid-area: buttons; display: flex; flex-wrap: wrap; gap: 0.5rem }
 footer button { flex: 1 1 8.5rem; min-height: 2.6rem }
 
 @media (max-width: 760px) and (orientation: portrait) {
-  .sunset { grid-template: "title" "map" "figures" "buttons" / minmax(0, 1fr); width: calc(100vw - 1rem); padding: 1rem }
+  .sunset {
+    grid-template: "title" "map" "figures" "buttons" / minmax(0, 1fr);
+    width: calc(100vw - 1rem);
+    padding: 1rem;
+  }
 }
 
 @media (max-height: 480px) {

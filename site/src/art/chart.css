@@ -12,7 +12,16 @@ path { stroke-linecap: round; stroke-linejoin: round }
 .picked { fill: none; stroke: #1d5c2e; stroke-width: 5 }
 .missed { fill: #c4200c; stroke: #6b1005; stroke-width: 2.5 }
 
-.label { fill: var(--ink); stroke: #fff4ddb0; stroke-width: 4; stroke-linejoin: round; paint-order: stroke; font: 700 22px var(--font-sans); text-anchor: middle }
+.label {
+  fill: var(--ink);
+  stroke: #fff4ddb0;
+  stroke-width: 4;
+  stroke-linejoin: round;
+  paint-order: stroke;
+  font: 700 22px var(--font-sans);
+  text-anchor: middle;
+}
+
 .name { font: italic 600 22px var(--font-heading) }
 .leader { stroke: var(--ink); stroke-width: 2 }
 

@@ -1,4 +1,11 @@
-.legs { fill: none; stroke: #e8c9a0; stroke-width: 1.5; stroke-linejoin: round; stroke-linecap: round }
+.legs {
+  fill: none;
+  stroke: #e8c9a0;
+  stroke-width: 1.5;
+  stroke-linejoin: round;
+  stroke-linecap: round;
+}
+
 .head { fill: #e07a3a }
 .shell { fill: #ffb53d; stroke: #2c2230; stroke-width: 1.2 }
 .glint { fill: #fff; opacity: 0.7 }

@@ -9,7 +9,14 @@ path { stroke-linecap: round; stroke-linejoin: round }
 .leg { fill: none; stroke: #f0b070; stroke-width: 3; transform-origin: 0 -14px }
 .plumage { transform-origin: 0 -12px; transition: transform 80ms }
 .glow { fill: var(--gold); fill-opacity: 0.3; stroke: var(--gold); stroke-width: 3 }
-.stars { fill: var(--paper); font-size: 20px; text-anchor: middle; animation: scurry 0.4s infinite alternate }
+
+.stars {
+  fill: var(--paper);
+  font-size: 20px;
+  text-anchor: middle;
+  animation: scurry 0.4s infinite alternate;
+}
+
 .flap { fill: var(--paper); stroke: var(--ink); stroke-width: 2 }
 .flap.spent { fill: var(--ink); opacity: 0.3 }
 
@@ -28,4 +35,8 @@ path { stroke-linecap: round; stroke-linejoin: round }
 @keyframes scurry { from { transform: rotate(-22deg) } to { transform: rotate(22deg) } }
 @keyframes bob { to { transform: translateY(-3px) rotate(4deg) } }
 @keyframes peck { from { transform: rotate(14deg) } to { transform: rotate(50deg) } }
-@keyframes beat { from { transform: rotate(95deg) scale(1.35) } to { transform: rotate(-25deg) scale(1.2) } }
+
+@keyframes beat {
+  from { transform: rotate(95deg) scale(1.35) }
+  to { transform: rotate(-25deg) scale(1.2) }
+}

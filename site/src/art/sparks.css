@@ -1,4 +1,12 @@
-.wake { fill: none; stroke: var(--gold); stroke-width: 9; stroke-linecap: round; stroke-linejoin: round; opacity: 0.55 }
+.wake {
+  fill: none;
+  stroke: var(--gold);
+  stroke-width: 9;
+  stroke-linecap: round;
+  stroke-linejoin: round;
+  opacity: 0.55;
+}
+
 .pop { fill: none; stroke: var(--gold); stroke-width: 6; animation: burst 0.35s ease-out forwards }
 .blow { fill: var(--paper); animation: burst 0.35s ease-out forwards }
 .dust { fill: #f3dcae; animation: burst 0.9s ease-out forwards }
