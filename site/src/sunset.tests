@@ -52,6 +52,8 @@ test "the map shows a picked tick where it was, and counts it toward its own spo
   expect tab.count(css(".of-belly:not(.untouched)")) == 1
     and tab.count(css(".of-face.untouched")) == 1
   expect not tab.texts(css(".label-belly text"))[1].starts_with("0/")
+  expect tab.count(css(".mark .picked")) == picked and tab.count(css(".mark.biting .picked")) == 0
+  expect tab.name_of(css(".chart")).contains("face, near ear, far ear")
   expect tab.texts(css(".label-far_ear text")) == ["far ear", "0/1"]
   expect (tab.attribute(css(".footprints"), "d") else "").starts_with("M-1")
 

@@ -72,6 +72,14 @@ test "a launched bird snatches a tick for double, and a hopping one doesn't" {
   expect launched.score() == 60 and launched.launches == 1
 }
 
+test "a hop isn't counted as a fall, and a swoop to the earth is" {
+  var game = day_with([])
+  _ = game.advance(Controls { hop: true }, 20)
+  expect game.falls == 0
+  _ = hold(edit game, Controls { steer: at(0, 1) }, 3000)
+  expect game.falls == 1 and game.launches == 0
+}
+
 test "each move throws a bird that doesn't steer to a useful place" {
   journeys: List<(Spot, Spot)> = [
     (:rump, :face), (:haunch, :face), (:flank, :face), (:ribs, :withers), (:withers, :withers),
