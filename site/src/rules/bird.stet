@@ -58,6 +58,8 @@ pub fn Fall.way_back(self) -> F64 { ease(0.6, 1.0, F64(@elapsed) / F64(time_lost
 pub fn Bird.advance(edit self, pose: Pose, controls: Controls, ms: Slice) -> Deed? {
   claim if old @stance is :clinging(_) and controls.is_staying() { identical(@stance, old @stance) }
 
+  claim if @is_launched() { old @is_launched() }
+
   // It only gets from one patch to another by a step, and it reports each step.
   claim if old @stance is :clinging(from) and @stance is :clinging(to) {
     identical(from, to) or result == some(Deed.stepped)

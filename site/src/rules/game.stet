@@ -68,6 +68,11 @@ pub fn Game.advance(edit self, controls: Controls, ms: Slice) -> List<Event> {
   claim aims_well(old @temper, @temper)
   claim old @is_over() or follows(old @temper, @temper, ms)
 
+  // Whatever the bird is doing, it's never thrown without warning, or while it grips.
+  claim if @bird.is_launched() and not old @bird.is_launched() {
+    old @temper.mood is :striking(_) and not controls.grip
+  }
+
   // A bird that stays put keeps its patch of skin. Only a blow can shift it, and not if it grips.
   claim if old @bird.stance is :clinging(_) and controls.is_staying() {
     identical(@bird.stance, old @bird.stance)
