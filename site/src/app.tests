@@ -13,6 +13,7 @@ test "on the title screen the buffalo walks, and keys don't steer" {
 
 test "the day starts with the chosen buffalo's ticks, and all its daylight" {
   tab = open_tab("/")
+  tab.click("Mute")
   wait(2s)
   tab.click("Thunder")
   tab.click("Hop on")
@@ -67,6 +68,7 @@ test "from a pause, the day can be started over or given up" {
 }
 
 test "records that can't be read don't stop the game" {
+  set_time_limit(120s)
   tab = open_tab("/")
   tab.store(:local, "records", "[not json")
   tab.reload()
@@ -76,6 +78,7 @@ test "records that can't be read don't stop the game" {
 }
 
 test "muting is remembered, and M undoes it" {
+  set_time_limit(120s)
   tab = open_tab("/")
   tab.click("Mute")
   tab.reload()

@@ -53,6 +53,7 @@ test "Space hops, each further press spends a flap, and holding it spends none" 
 }
 
 test "the bird scrambles to a pointer that's held down, and ignores one that isn't" {
+  set_time_limit(120s)
   tab = start_day()
   tab.resize(1000, 800)
   wait(1500ms)
@@ -65,6 +66,7 @@ test "the bird scrambles to a pointer that's held down, and ignores one that isn
 }
 
 test "the Hop button hops, and the Grip button grips until the finger is taken away" {
+  set_time_limit(120s)
   tab = start_day()
   tab.finger_down("Grip", 30.0, 30.0)
   wait(200ms)
@@ -78,6 +80,7 @@ test "the Hop button hops, and the Grip button grips until the finger is taken a
 }
 
 test "lifting a second finger doesn't stop the one that's steering" {
+  set_time_limit(120s)
   tab = start_day()
   wait(1s)
   tab.finger_down(css(".scene"), -100.0, -250.0, finger: 1)

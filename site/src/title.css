@@ -67,3 +67,5 @@ button { flex: 0 1 11rem; height: auto; min-height: 3.5rem; font: 800 1.5rem var
   .choice strong { font-size: 1rem }
   .choice small { font-size: 0.72rem; line-height: 1.15 }
 }
+
+.facts span { white-space: nowrap }

@@ -31,7 +31,7 @@ view Choice(buffalo: Buffalo) {
     <strong>{buffalo.title}</strong>
     <small>{buffalo.nature}</small>
     <small class="facts">
-      "{buffalo.tick_count} ticks" if @best > 0 { " · best {@best}" }
+      "{buffalo.tick_count} ticks" if @best > 0 { " · " <span>"best {@best}"</span> }
     </small>
   </label>
 }
