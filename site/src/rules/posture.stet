@@ -1,7 +1,7 @@
 // How the buffalo holds itself at each moment of a move.
 import ./anatomy { center_of, tail_bone }
 import ./moves { Aim, Spot }
-import ./temper { Temper }
+import ./temper { Mood, Temper }
 import ./vector { Vector, at, ease }
 
 pub const tail_joint = at(-374, -428)
@@ -32,9 +32,10 @@ pub Posture is vector
 
 fn Posture.toward(self, other: Posture, share: F64) -> Posture { self + (other - self) * share }
 
-pub fn posture_of(temper: Temper) -> Posture {
-  progress = temper.progress()
-  match temper.mood {
+pub fn posture_of(temper: Temper) -> Posture { posture_in(temper.mood, temper.progress()) }
+
+pub fn posture_in(mood: Mood, progress: F64) -> Posture {
+  match mood {
     :calm => Posture {}
     :winding_up(aim) => Posture {}.toward(coiled(aim), ease(0.0, 0.8, progress)) + quiver(progress)
     :striking(aim) => coiled(aim).toward(struck(aim), progress * progress)
