@@ -6,7 +6,7 @@ import ./herd { Buffalo }
 import ./moves { Aim }
 import ./pose { Pose, standing }
 import ./posture { posture_of }
-import ./temper { Slice, Temper, aims_well, follows }
+import ./temper { Slice, Temper, aims_well, answers, follows }
 import ./ticks { Fate, Ticks, collected_once }
 import ./vector { Vector }
 
@@ -67,6 +67,7 @@ pub fn Game.advance(edit self, controls: Controls, ms: Slice) -> List<Event> {
   // The buffalo aims at its most irritated spot with a move that can reach it, and winds up first.
   claim aims_well(old @temper, @temper)
   claim old @is_over() or follows(old @temper, @temper, ms)
+  claim old @is_over() or answers(old @temper, @temper, ms)
 
   // Whatever the bird is doing, it's never thrown without warning, or while it grips.
   claim if @bird.is_launched() and not old @bird.is_launched() {

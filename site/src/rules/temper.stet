@@ -32,9 +32,19 @@ pub type Temper {
   last_aim: Aim? = none,
 }
   claim if @mood.aim() is some(aim) { reaches(aim.move, aim.spot) }
+  // No move stalls. Since the clock is honest and the moods come in order, as `follows` says, every
+  // wind-up ends in its blow, and the buffalo is then calm again.
+  claim match @mood {
+    :calm => true
+    :winding_up(_) => @elapsed < 2100
+    :striking(_) => @elapsed < 200
+    :recovering(_) => @elapsed < 4200
+  }
+  claim every method { @buffalo == old @buffalo }
 
 pub fn Temper.new(buffalo: Buffalo) -> Temper {
-  claim result.mood == :calm
+  claim result.buffalo == buffalo and result.mood == :calm and result.elapsed == 0
+  claim every spot: Spot { result.itch(spot) == 0 }
 
   Temper { buffalo, itches: List.filled(Spot.all.size, 0) }
 }
@@ -89,20 +99,37 @@ pub spec fn aims_well(was: Temper, now: Temper) -> Bool {
   }
 }
 
+// A rested buffalo answers an itch that it can't bear, and never lashes out without one.
+pub spec fn answers(was: Temper, now: Temper, ms: Int) -> Bool {
+  if was.mood == :calm {
+    is_provoked = any spot: Spot { now.itch(spot) >= was.buffalo.patience }
+    (now.mood != :calm) == (is_provoked and was.elapsed + ms >= was.buffalo.rest)
+  }
+}
+
+// The blow that has just landed, if one has.
+pub spec fn blow_between(was: Temper, now: Temper) -> Aim? {
+  if was.mood is :striking(aim) and now.mood != was.mood { aim } else { none }
+}
+
 // Lets time pass, and returns the blow that lands, if one does.
 pub fn Temper.advance(edit self, ms: Slice) -> Aim? {
-  claim follows(old self, self, ms) and aims_well(old self, self)
-  claim if result is some(aim) { old @mood == :striking(aim) and @itch(aim.spot) == 0 }
-  claim (result is not none) == (old @mood is :striking(_) and @mood != old @mood)
+  claim follows(old self, self, ms) and aims_well(old self, self) and answers(old self, self, ms)
+  claim result == blow_between(old self, self)
 
-  // A rested buffalo answers an itch that it can't bear, and never lashes out without one.
-  claim if old @mood == :calm {
-    is_provoked = any spot: Spot { old @itch(spot) >= @buffalo.patience }
-    (@mood != :calm) == (is_provoked and old @elapsed + ms >= @buffalo.rest)
+  // A blow relieves the spot that it was aimed at, and time alone changes no itch.
+  claim every spot: Spot {
+    @itch(spot) == if result?.spot == spot { 0 } else { old @itch(spot) }
   }
 
+  // Each stage of a move ends just when its progress, which the page shows, is complete.
+  claim if old @mood != :calm {
+    (@mood != old @mood) == (old @elapsed + ms >= old @duration())
+  }
+
+  duration = @duration()
   @elapsed += ms
-  if @elapsed < @duration() { return none }
+  if @elapsed < duration { return none }
 
   match @mood {
     :calm => {

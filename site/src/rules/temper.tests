@@ -55,3 +55,32 @@ test "if a shrug doesn't cure its back, it rolls" {
 
   expect tried == ["shrug", "roll", "shrug"]
 }
+
+// How long each mood lasts, from a calm start to the end of the first move.
+fn timetable(buffalo: Buffalo, spot: Spot) -> List<Int> {
+  var temper = Temper(buffalo), times = List<Int>(), time = 0
+  temper.tickle(spot, 5000)
+  for _ in 0..1000 {
+    mood = copy temper.mood
+    _ = temper.advance(10)
+    time += 10
+    if temper.mood != mood { times.push(replace(edit time, 0)) }
+  }
+
+  times
+}
+
+test timetable {
+  :dozy, :rump    => [1800, 1500, 160, 700]
+  :dozy, :belly   => [1800, 2100, 200, 4200]
+  :thistle, :face => [1200, 1200, 180, 800]
+  :thunder, :back => [600, 800, 120, 700]
+}
+
+test "each buffalo is touchier than the last, and has more ticks" {
+  for i in 1..Buffalo.all.size {
+    (last, next) = (Buffalo.all[i - 1], Buffalo.all[i])
+    expect next.patience < last.patience and next.wind_up < last.wind_up and next.rest < last.rest
+    expect next.tick_count > last.tick_count
+  }
+}
