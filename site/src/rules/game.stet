@@ -3,10 +3,11 @@
 import ./anatomy { Patch }
 import ./bird { Bird, Controls, Deed }
 import ./herd { Buffalo }
+import ./laws { is_in_the_way, throws_fairly, turn_of }
 import ./moves { Aim }
 import ./pose { Pose, standing }
 import ./posture { posture_of }
-import ./temper { Slice, Temper, aims_well, answers, follows }
+import ./temper { Slice, Temper, aims_well, answers, blow_between, follows }
 import ./ticks { Fate, Ticks, collected_once }
 import ./vector { Vector }
 
@@ -62,6 +63,8 @@ pub fn Game.score(self) -> Int { @ticks.points + @bonus() }
 pub fn Game.bird_position(self) -> Vector { @bird.position(@pose) }
 
 pub fn Game.advance(edit self, controls: Controls, ms: Slice) -> List<Event> {
+  spec turn = turn_of(old self, controls, ms)
+
   claim if old @is_over() { identical(self, old self) } else { @elapsed == old @elapsed + ms }
 
   // The buffalo aims at its most irritated spot with a move that can reach it, and winds up first.
@@ -69,15 +72,19 @@ pub fn Game.advance(edit self, controls: Controls, ms: Slice) -> List<Event> {
   claim old @is_over() or follows(old @temper, @temper, ms)
   claim old @is_over() or answers(old @temper, @temper, ms)
 
+  claim old @is_over() or throws_fairly(old self, self, turn, controls.grip)
+
   // Whatever the bird is doing, it's never thrown without warning, or while it grips.
   claim if @bird.is_launched() and not old @bird.is_launched() {
     old @temper.mood is :striking(_) and not controls.grip
   }
 
-  // A bird that stays put keeps its patch of skin. Only a blow can shift it, and not if it grips.
-  claim if old @bird.stance is :clinging(_) and controls.is_staying() {
-    identical(@bird.stance, old @bird.stance)
-      or (not controls.grip and old @temper.mood is :striking(_) and @bird.is_launched())
+  // A bird that stays put keeps its patch of skin. Only a blow that it's in the way of can shift
+  // it, and not if it grips.
+  claim if old @bird.stance is :clinging(patch) and controls.is_staying() {
+    blow = blow_between(old @temper, @temper)
+    is_hit = blow is some(aim) and is_in_the_way(patch, aim) and not controls.grip
+    if is_hit { @bird.is_launched() } else { identical(@bird.stance, old @bird.stance) }
   }
 
   // Every step tickles, though a blow that lands in the same instant may relieve the itch.

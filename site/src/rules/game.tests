@@ -22,16 +22,26 @@ fn toward(game: Game, patch: Patch) -> Controls {
   Controls { steer: if offset.length() > 5.0 { offset.limited_to(1.0) } else { none } }
 }
 
-// A day on which the bird has walked to a spot, unnoticed, and that spot has then begun to itch.
-fn itching_at(spot: Spot) -> Game {
+// A day on which the bird has walked to a spot, unnoticed.
+fn walked_to(spot: Spot) -> Game {
+  waypoint = match spot {
+    :face | :far_ear => center_of(:face)
+    :tail => Patch { part: :tail_root, point: at(20, 0) }
+    else => center_of(spot)
+  }
+
   var game = day_with([])
-  for waypoint in [if spot is :face | :far_ear { Spot.face } else { spot }, spot] {
-    for _ in 0..500 {
-      _ = game.bird.advance(game.pose, toward(game, center_of(waypoint)), 20)
-    }
+  for goal in [waypoint, center_of(spot)] {
+    for _ in 0..500 { _ = game.bird.advance(game.pose, toward(game, goal), 20) }
   }
 
   expect game.bird.patch()?.spot() == spot
+  game
+}
+
+// The bird's own spot has then begun to itch.
+fn itching_at(spot: Spot) -> Game {
+  var game = walked_to(spot)
   game.temper.tickle(spot, 5000)
   game
 }
@@ -161,4 +171,28 @@ test "a player who only scrambles meets every move, and gets most of the ticks" 
 
     expect moves.size == 4 and game.ticks.tally().collected > buffalo.tick_count * 2 / 3
   }
+}
+
+// Whether a bird that sits on a patch is thrown by the buffalo's answer to an itch.
+fn is_thrown(perch: Spot, itchy: Spot) -> Bool {
+  var game = walked_to(perch)
+  game.temper.tickle(itchy, 5000)
+  hold(edit game, Controls {}, 3400).has(:launched)
+}
+
+test is_thrown {
+  :tail, :flank     => true
+  :flank, :flank    => true
+  :rump, :flank     => false
+  :face, :flank     => false
+  :back, :back      => true
+  :withers, :back   => false
+  :tail, :back      => false
+  :face, :neck      => true
+  :near_ear, :neck  => true
+  :far_ear, :neck   => true
+  :shoulder, :neck  => false
+  :tail, :neck      => false
+  :far_ear, :belly  => true
+  :tail, :hind_legs => true
 }
