@@ -3,12 +3,12 @@
 import ./anatomy { Patch }
 import ./bird { Bird, Controls, Deed }
 import ./herd { Buffalo }
-import ./laws { is_in_the_way, throws_fairly, turn_of }
+import ./laws { is_in_the_way, snatches_fairly, throws_fairly, tugs_fairly, turn_of }
 import ./moves { Aim }
 import ./pose { Pose, standing }
 import ./posture { posture_of }
 import ./temper { Slice, Temper, aims_well, answers, blow_between, follows }
-import ./ticks { Fate, Ticks, collected_once }
+import ./ticks { Fate, Tick, Ticks, collected_once }
 import ./vector { Vector }
 
 // In milliseconds.
@@ -42,6 +42,7 @@ pub type Game {
   pub readonly launches: Int = 0,
   pub readonly falls: Int = 0,
 }
+  claim if @tug is some(tug) { tug.tick < @ticks.all.size }
 
 pub fn Game.new(buffalo: Buffalo, take ticks: Ticks) -> Game {
   claim result.temper.mood == :calm
@@ -94,7 +95,10 @@ pub fn Game.advance(edit self, controls: Controls, ms: Slice) -> List<Event> {
       or (old @temper.mood is :striking(_) and @temper.mood is :recovering(_))
   }
 
+  // A tick is collected only once, and only by a bird that has earned it.
   claim collected_once(old @ticks.all, @ticks.all)
+  claim old @is_over() or snatches_fairly(old self, self, turn)
+  claim old @is_over() or tugs_fairly(old self, self, turn, controls.grip, ms)
 
   if @is_over() { return [] }
   var events = List<Event>()
@@ -140,9 +144,32 @@ fn Game.collect(edit self, tick: Size, fate: Fate, edit events: List<Event>) {
 }
 
 fn Game.nearest_tick(self, reach: F64) -> Size? {
+  claim if result is some(i) {
+    i < @ticks.all.size and @ticks.all[i].is_biting() and @distance_to(@ticks.all[i]) < reach
+  }
+
+  claim every tick in @ticks.all {
+    if tick.is_biting() and @distance_to(tick) < reach {
+      result is some(i) and @distance_to(@ticks.all[i]) <= @distance_to(tick)
+    }
+  }
+
   bird = @bird_position()
   var nearest: Size? = none, shortest = reach
   for i, tick in @ticks.all {
+    invariant if nearest is some(best) {
+      best < i
+        and @ticks.all[best].is_biting()
+        and shortest < reach
+        and identical(shortest, @distance_to(@ticks.all[best]))
+    } else {
+      identical(shortest, reach)
+    }
+
+    invariant every j in 0..i {
+      not (@ticks.all[j].is_biting() and @distance_to(@ticks.all[j]) < shortest)
+    }
+
     if not tick.is_biting() { continue }
     distance = @pose.place(tick.patch).distance_to(bird)
     if distance < shortest {
@@ -152,6 +179,10 @@ fn Game.nearest_tick(self, reach: F64) -> Size? {
   }
 
   nearest
+}
+
+spec fn Game.distance_to(self, tick: Tick) -> F64 {
+  @pose.place(tick.patch).distance_to(@bird_position())
 }
 
 fn Game.move_buffalo(edit self, controls: Controls, ms: Slice, edit events: List<Event>) {

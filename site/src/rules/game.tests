@@ -1,7 +1,7 @@
 import ./anatomy { center_of }
 import ./moves { Move, Spot }
 import ./scatter { scatter }
-import ./ticks { Kind, Tick }
+import ./ticks { Kind }
 import ./vector { at, polar }
 
 // A day with one tick far from the bird, so that it doesn't end early, and these others on the
@@ -195,4 +195,25 @@ test is_thrown {
   :tail, :neck      => false
   :far_ear, :belly  => true
   :tail, :hind_legs => true
+}
+
+test "a tick is pecked from within 34 units, and no further" {
+  var game = day_with([(-153.0, -452.0, :small), (-85.0, -452.0, :small)])
+  expect hold(edit game, Controls {}, 1000) == [:collected(0)]
+}
+
+test "of two ticks in reach it tugs at the nearer, and turning to the other starts afresh" {
+  var game = day_with([(-95.0, -440.0, :fat), (-130.0, -440.0, :fat)])
+  _ = hold(edit game, Controls {}, 600)
+  expect game.tug == Tug { tick: 1, elapsed: 600 }
+  _ = hold(edit game, Controls { steer: at(1, 0) }, 100)
+  expect game.tug == Tug { tick: 0, elapsed: 40 }
+}
+
+test "a launched bird snatches from within 46 units, and no further" {
+  // A shrug throws it straight up, past these two.
+  var game = day_with([(-164.0, -620.0, :small), (-72.0, -620.0, :small)])
+  game.temper.tickle(:back, 5000)
+  events = hold(edit game, Controls {}, 4500)
+  expect events.has(:collected(0)) and not events.has(:collected(1)) and game.score() == 20
 }

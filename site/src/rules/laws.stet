@@ -6,6 +6,7 @@ import ./flight { launch_from }
 import ./game { Game }
 import ./moves { Aim }
 import ./temper { Slice, blow_between }
+import ./ticks { Fate, Tick }
 
 // In each slice of time the bird moves first. This is where that leaves it, and what it did.
 pub data Turn { bird: Bird, deed: Deed? }
@@ -30,13 +31,75 @@ pub spec fn is_in_the_way(patch: Patch, aim: Aim) -> Bool {
 // from its own patch, on the course of that move. The buffalo does nothing else to it.
 pub spec fn throws_fairly(was: Game, now: Game, turn: Turn, is_gripping: Bool) -> Bool {
   if blow_between(was.temper, now.temper) is some(aim)
-    and turn.bird.stance is :clinging(patch)
-    and is_in_the_way(patch, aim)
-    and not is_gripping {
+      and turn.bird.stance is :clinging(patch)
+      and is_in_the_way(patch, aim)
+      and not is_gripping {
     now.bird.stance is :flying(flight)
       and identical(flight, launch_from(now.pose.place(patch), aim.move))
       and now.launches == was.launches + 1
   } else {
     identical(now.bird, turn.bird) and now.launches == was.launches
   }
+}
+
+// How far a tick is from the bird, once that has moved.
+spec fn distance_to_tick(game: Game, turn: Turn, tick: Tick) -> F64 {
+  game.pose.place(tick.patch).distance_to(turn.bird.position(game.pose))
+}
+
+spec fn is_within(reach: F64, game: Game, turn: Turn, tick: Tick) -> Bool {
+  tick.fate == :biting and distance_to_tick(game, turn, tick) < reach
+}
+
+// Whether the tick met this fate in this very slice.
+spec fn has_just_been(fate: Fate, was: Game, now: Game, i: Size) -> Bool {
+  i < was.ticks.all.size
+    and i < now.ticks.all.size
+    and was.ticks.all[i].fate == :biting
+    and now.ticks.all[i].fate == fate
+}
+
+spec fn is_tugged(was: Game, now: Game, i: Size) -> Bool {
+  now.tug?.tick == i or has_just_been(:pecked, was, now, i)
+}
+
+// Only a launched bird snatches, and only within 46 units. If there's a tick to snatch, it gets
+// one.
+pub spec fn snatches_fairly(was: Game, now: Game, turn: Turn) -> Bool {
+  is_launched = turn.bird.stance is :flying(flight) and flight.is_launched
+  ticks = was.ticks.all
+  is_fair = every i in 0..ticks.size {
+    if has_just_been(:snatched, was, now, i) {
+      is_launched and is_within(46.0, was, turn, ticks[i])
+    }
+  }
+
+  is_fair
+    and if is_launched and any tick in ticks { is_within(46.0, was, turn, tick) } {
+      any i in 0..ticks.size { has_just_been(:snatched, was, now, i) }
+    }
+}
+
+// Only a bird that clings and doesn't grip tugs, and only within 34 units. If there's a tick to tug
+// at, it tugs at one, which comes out just when that has gone on for long enough without a break.
+pub spec fn tugs_fairly(was: Game, now: Game, turn: Turn, is_gripping: Bool, ms: Int) -> Bool {
+  can_tug = turn.bird.stance is :clinging(_) and not is_gripping
+  ticks = was.ticks.all
+  is_fair = every i in 0..ticks.size {
+    if is_tugged(was, now, i) {
+      effort = ms + if was.tug is some(tug) and tug.tick == i { tug.elapsed } else { 0 }
+      can_tug
+        and is_within(34.0, was, turn, ticks[i])
+        and if effort < ticks[i].kind.tugging {
+          now.tug?.elapsed == effort and not has_just_been(:pecked, was, now, i)
+        } else {
+          now.tug is none
+        }
+    }
+  }
+
+  is_fair
+    and if can_tug and any tick in ticks { is_within(34.0, was, turn, tick) } {
+      any i in 0..ticks.size { is_tugged(was, now, i) }
+    }
 }
