@@ -65,7 +65,17 @@ pub fn Bird.advance(edit self, pose: Pose, controls: Controls, ms: Slice) -> Dee
     identical(from, to) or result == some(Deed.stepped)
   }
 
-  claim if result == some(Deed.stepped) { @stance is :clinging(_) }
+  claim if result == some(Deed.stepped) {
+    old @stance is :clinging(_) and @stance is :clinging(_) and not controls.is_staying()
+  }
+
+  // It leaves the hide just when it's told to hop, and it reports each landing and each fall.
+  claim if old @stance is :clinging(_) {
+    if controls.hop { @stance is :flying(_) } else { @stance is :clinging(_) }
+  }
+
+  claim (result == some(Deed.landed)) == (old @stance is not :clinging(_) and @stance is :clinging(_))
+  claim (result == some(Deed.fell)) == (old @stance is not :fallen(_) and @stance is :fallen(_))
 
   is_in_mud = @stance is :clinging(patch) and pose.is_in_mud(patch)
   @mud = if is_in_mud { time_to_shed_mud } else { max(@mud - ms, 0) }

@@ -3,7 +3,7 @@
 import ./anatomy { Patch }
 import ./bird { Bird, Controls, Deed }
 import ./herd { Buffalo }
-import ./laws { is_in_the_way, snatches_fairly, throws_fairly, tugs_fairly, turn_of }
+import ./laws { is_in_the_way, itches_fairly, snatches_fairly, throws_fairly, tugs_fairly, turn_of }
 import ./moves { Aim }
 import ./pose { Pose, standing }
 import ./posture { posture_of }
@@ -88,11 +88,13 @@ pub fn Game.advance(edit self, controls: Controls, ms: Slice) -> List<Event> {
     if is_hit { @bird.is_launched() } else { identical(@bird.stance, old @bird.stance) }
   }
 
-  // Every step tickles, though a blow that lands in the same instant may relieve the itch.
+  claim old @is_over() or itches_fairly(old self, self, turn, ms)
+
+  // Every step tickles, though a blow that lands there in the same instant relieves the itch.
   claim if old @bird.stance is :clinging(from) and @bird.stance is :clinging(to) {
     identical(from, to)
       or @temper.itch(to.spot()) > old @temper.itch(to.spot())
-      or (old @temper.mood is :striking(_) and @temper.mood is :recovering(_))
+      or blow_between(old @temper, @temper)?.spot == to.spot()
   }
 
   // A tick is collected only once, and only by a bird that has earned it.

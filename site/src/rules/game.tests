@@ -217,3 +217,34 @@ test "a launched bird snatches from within 46 units, and no further" {
   events = hold(edit game, Controls {}, 4500)
   expect events.has(:collected(0)) and not events.has(:collected(1)) and game.score() == 20
 }
+
+fn itches_of(game: Game) -> List<(Spot, Int)> {
+  Spot.all.map(spot => (spot, game.temper.itch(spot))).filter(itch => itch.1 != 0)
+}
+
+test "a step tickles for as long as it takes, and twice as much on the tail and the ears" {
+  cases: List<(Spot, Int)> = [
+    (:flank, 100), (:face, 100), (:tail, 200), (:near_ear, 200), (:far_ear, 200),
+  ]
+  for (spot, itch) in cases {
+    var game = walked_to(spot)
+    _ = hold(edit game, Controls { steer: at(0, 1) }, 100)
+    expect itches_of(game) == [(spot, itch)]
+  }
+}
+
+test "a landing tickles as much as 320 ms of steps, and a hop not at all" {
+  var game = day_with([])
+  _ = game.advance(Controls { hop: true }, 20)
+  expect itches_of(game).is_empty()
+  expect hold(edit game, Controls {}, 1000) == [:bird(:landed)]
+  expect itches_of(game) == [(:back, 320)]
+}
+
+test "tugging tickles the tick's spot, even from the next one" {
+  var game = day_with([(-152.0, -452.0, :small), (-175.0, -452.0, :fat)])
+  _ = hold(edit game, Controls { steer: at(-1, 0) }, 300)
+  expect game.bird.patch()?.spot() == :back
+  _ = hold(edit game, Controls {}, 500)
+  expect itches_of(game) == [(:rump, 540), (:back, 560)]
+}

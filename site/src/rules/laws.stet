@@ -4,7 +4,7 @@ import ./anatomy { Patch }
 import ./bird { Bird, Controls, Deed }
 import ./flight { launch_from }
 import ./game { Game }
-import ./moves { Aim }
+import ./moves { Aim, Spot }
 import ./temper { Slice, blow_between }
 import ./ticks { Fate, Tick }
 
@@ -102,4 +102,37 @@ pub spec fn tugs_fairly(was: Game, now: Game, turn: Turn, is_gripping: Bool, ms:
     and if can_tug and any tick in ticks { is_within(34.0, was, turn, tick) } {
       any i in 0..ticks.size { is_tugged(was, now, i) }
     }
+}
+
+// A step tickles for as long as it takes, and a landing as much as 320 ms of steps.
+spec fn tickle_of_feet(turn: Turn, spot: Spot, ms: Int) -> Int {
+  if turn.bird.stance is :clinging(patch) and patch.spot() == spot {
+    if turn.deed == :stepped { ms } else if turn.deed == :landed { 320 } else { 0 }
+  } else {
+    0
+  }
+}
+
+// Tugging tickles the tick's spot, which may not be the bird's.
+spec fn tickle_of_beak(was: Game, now: Game, spot: Spot, ms: Int) -> Int {
+  is_tugged_there = any i in 0..was.ticks.all.size {
+    is_tugged(was, now, i) and was.ticks.all[i].patch.spot() == spot
+  }
+
+  if is_tugged_there { ms } else { 0 }
+}
+
+// An itch grows by just what the feet and the beak add, which is doubled on the ears and the tail.
+// Nothing relieves it but a blow that's aimed at it, which leaves none.
+pub spec fn itches_fairly(was: Game, now: Game, turn: Turn, ms: Int) -> Bool {
+  every spot: Spot {
+    tickle = tickle_of_feet(turn, spot, ms) + tickle_of_beak(was, now, spot, ms)
+    now.temper.itch(spot) == if blow_between(was.temper, now.temper)?.spot == spot {
+      0
+    } else if spot is :tail | :near_ear | :far_ear {
+      was.temper.itch(spot) + 2 * tickle
+    } else {
+      was.temper.itch(spot) + tickle
+    }
+  }
 }

@@ -54,6 +54,7 @@ pub fn Temper.itch(self, spot: Spot) -> Int { @itches[Int(spot)] }
 pub fn Temper.tickle(edit self, spot: Spot, amount: Int) {
   require amount > 0
   claim @itch(spot) > old @itch(spot)
+  claim @itch(spot) == old @itch(spot) + amount * spot.ticklishness
   claim every other: Spot { other == spot or @itch(other) == old @itch(other) }
   claim @mood == old @mood and @elapsed == old @elapsed
 
