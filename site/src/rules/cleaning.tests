@@ -1,0 +1,104 @@
+// A careful player cleans each buffalo before sunset. It has only the arrow keys and Grip, changes
+// them ten times a second, and makes no use of hops or launches.
+import math { pi }
+import ./anatomy { Part, Patch }
+import ./bird { Controls }
+import ./game { Game }
+import ./herd { Buffalo }
+import ./scatter { scatter }
+import ./ticks { Tick }
+import ./vector { Vector, at, polar }
+
+// The part that's one nearer to the body.
+table parent_of(part: Part) -> Part {
+  :tail_tuft     => :tail_middle
+  :tail_middle   => :tail_root
+  :far_ear       => :head
+  :hind_shin     => :thigh
+  :fore_shin     => :forearm
+  :far_hind_shin => :far_thigh
+  :far_fore_shin => :far_forearm
+  else           => :body
+}
+
+// The next part on the way out from `from` to `goal`, if the way leads outward.
+fn branch_toward(from: Part, goal: Part) -> Part? {
+  if goal == :body { return none }
+  if parent_of(goal) == from { goal } else { branch_toward(from, parent_of(goal)) }
+}
+
+// There's air between the legs and under the tail, so it goes from joint to joint.
+fn waypoint(game: Game, from: Patch, goal: Patch) -> Vector {
+  if from.part == goal.part { return game.pose.place(goal) }
+  if branch_toward(from.part, goal.part) is some(part) {
+    joint = game.pose.transform(part).origin
+    along = game.pose.transform(part).undo(game.pose.place(from))
+    is_lined_up = along.x > -40.0 and along.y.abs() < 30.0
+    return if is_lined_up {
+      game.pose.place(Patch { part, point: at(along.x + 30.0, 0.0) })
+    } else {
+      joint
+    }
+  }
+
+  if from.part is :head | :near_ear { return game.pose.place(goal) }
+  game.pose.place(Patch { part: from.part, point: at(from.point.x - 40.0, 0.0) })
+}
+
+fn nearest_arrows(way: Vector) -> Vector { polar((way.angle() * 4.0 / pi).round() * pi / 4.0, 1.0) }
+
+fn choose_controls(game: Game, quarry: Tick) -> Controls {
+  patch = game.bird.patch() else return Controls {}
+  if game.temper.mood.threat() is some(aim) and aim.shakes(patch.spot()) {
+    if game.temper.mood is :striking(_) or game.temper.progress() > 0.85 {
+      return Controls { grip: true }
+    }
+  }
+
+  bird = game.bird_position()
+  if game.tug is some(tug)
+      and game.pose.place(game.ticks.all[tug.tick].patch).distance_to(bird) < 25.0 {
+    return Controls {}
+  }
+
+  Controls { steer: nearest_arrows(waypoint(game, patch, quarry.patch) - bird) }
+}
+
+// The nearest tick, with some favor for those that lie toward `leaning`.
+fn choose_quarry(game: Game, leaning: Vector) -> Size {
+  ticks = game.ticks.all
+  List.filled_by(ticks.size, i => i).filter(i => ticks[i].is_biting()).min_by(i => {
+    way = game.pose.place(ticks[i].patch) - game.bird_position()
+    way.length() - way.along(leaning)
+  }) else panic("the hide is clean")
+}
+
+fn play_day(buffalo: Buffalo, seed: Int, leaning: Vector) -> Game {
+  var game = Game(buffalo, scatter(buffalo.tick_count, seed))
+  var quarry = choose_quarry(game, leaning)
+  while not game.is_over() {
+    if not game.ticks.all[quarry].is_biting() { quarry = choose_quarry(game, leaning) }
+    controls = choose_controls(game, game.ticks.all[quarry])
+    for _ in 0..5 { _ = game.advance(controls, 20) }
+  }
+
+  game
+}
+
+// This player takes a poor route on Thunder about one day in five, so it may try sixteen. That
+// shows that the day can be won, and not that it's easy.
+fn can_be_cleaned(buffalo: Buffalo, seed: Int) -> Bool {
+  for route in 0..16 {
+    game = play_day(buffalo, seed, polar(F64(route) * pi / 8.0, 0.4))
+    if game.ticks.all.all(tick => not tick.is_biting()) { return game.elapsed < 90_000 }
+  }
+
+  false
+}
+
+test "each buffalo can be cleaned before sunset, however its ticks are scattered" (seed: Int) {
+  set_time_limit(120s)
+  for buffalo in Buffalo.all {
+    expect (buffalo, can_be_cleaned(buffalo, seed)) == (buffalo, true)
+  }
+}
