@@ -90,7 +90,7 @@ fn play_day(buffalo: Buffalo, seed: Int, leaning: Vector) -> Game {
 fn can_be_cleaned(buffalo: Buffalo, seed: Int) -> Bool {
   for route in 0..16 {
     game = play_day(buffalo, seed, polar(F64(route) * pi / 8.0, 0.4))
-    if game.ticks.all.all(tick => not tick.is_biting()) { return game.elapsed < 90_000 }
+    if game.elapsed < 90_000 and game.ticks.all.all(tick => not tick.is_biting()) { return true }
   }
 
   false
@@ -101,4 +101,8 @@ test "each buffalo can be cleaned before sunset, however its ticks are scattered
   for buffalo in Buffalo.all {
     expect (buffalo, can_be_cleaned(buffalo, seed)) == (buffalo, true)
   }
+}
+
+test "a day whose first route ends just as the sun sets is won by another" {
+  expect can_be_cleaned(:thunder, 329_180)
 }
