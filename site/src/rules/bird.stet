@@ -74,7 +74,8 @@ pub fn Bird.advance(edit self, pose: Pose, controls: Controls, ms: Slice) -> Dee
     if controls.hop { @stance is :flying(_) } else { @stance is :clinging(_) }
   }
 
-  claim (result == some(Deed.landed)) == (old @stance is not :clinging(_) and @stance is :clinging(_))
+  claim (result == some(Deed.landed))
+    == (old @stance is not :clinging(_) and @stance is :clinging(_))
   claim (result == some(Deed.fell)) == (old @stance is not :fallen(_) and @stance is :fallen(_))
 
   is_in_mud = @stance is :clinging(patch) and pose.is_in_mud(patch)

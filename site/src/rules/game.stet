@@ -3,11 +3,16 @@
 import ./anatomy { Patch }
 import ./bird { Bird, Controls, Deed }
 import ./herd { Buffalo }
-import ./laws { is_in_the_way, itches_fairly, snatches_fairly, throws_fairly, tugs_fairly, turn_of }
-import ./moves { Aim }
+import ./laws {
+  distance_to_tick, is_in_the_way, is_spotless, itches_fairly, snatches_fairly, throws_fairly,
+  tickle_of_beak, tickle_of_feet, tugs_fairly, turn_of, worth,
+}
+import ./moves { Aim, Spot }
 import ./pose { Pose, standing }
 import ./posture { posture_of }
-import ./temper { Slice, Temper, aims_well, answers, blow_between, follows }
+import ./temper {
+  Slice, Temper, aims_well, answers, blow_between, follows, only_itches_differ, relieves,
+}
 import ./ticks { Fate, Tick, Ticks, collected_once }
 import ./vector { Vector }
 
@@ -43,25 +48,56 @@ pub type Game {
   pub readonly falls: Int = 0,
 }
   claim if @tug is some(tug) { tug.tick < @ticks.all.size }
+  // These hold for any way to change a game, even one that's added beside `advance`.
+  claim every pub method {
+    collected_once(old @ticks.all, @ticks.all) and aims_well(old @temper, @temper)
+  }
+  claim every pub method {
+    if @bird.is_launched() and not old @bird.is_launched() {
+      blow_between(old @temper, @temper) is not none
+    }
+  }
 
 pub fn Game.new(buffalo: Buffalo, take ticks: Ticks) -> Game {
-  claim result.temper.mood == :calm
+  claim result.temper.mood == :calm and result.temper.buffalo == buffalo and result.elapsed == 0
+  claim identical(result.ticks, ticks)
 
   Game { temper: Temper(buffalo), ticks, pose: standing() }
 }
 
 // The day ends at sunset, or with the last tick.
-pub fn Game.is_over(self) -> Bool { @elapsed >= day_length or @ticks.tally().is_clean() }
+pub fn Game.is_over(self) -> Bool {
+  claim result == (@elapsed >= 90_000 or is_spotless(self))
 
-pub fn Game.seconds_left(self) -> Int { max(day_length - @elapsed, 0).ceil_div(1000) }
+  @elapsed >= day_length or @ticks.tally().is_clean()
+}
+
+pub fn Game.seconds_left(self) -> Int {
+  // A part of a second counts as a whole one.
+  claim if @elapsed >= 90_000 {
+    result == 0
+  } else {
+    0 <= 1000 * result - (90_000 - @elapsed) < 1000
+  }
+
+  max(day_length - @elapsed, 0).ceil_div(1000)
+}
 
 pub fn Game.bonus(self) -> Int {
   if @ticks.tally().is_clean() { @seconds_left() * points_for_a_spare_second } else { 0 }
 }
 
-pub fn Game.score(self) -> Int { @ticks.points + @bonus() }
+pub fn Game.score(self) -> Int {
+  claim result == @ticks.all.sum(worth) + if is_spotless(self) { 10 * @seconds_left() } else { 0 }
 
-pub fn Game.bird_position(self) -> Vector { @bird.position(@pose) }
+  @ticks.points + @bonus()
+}
+
+pub fn Game.bird_position(self) -> Vector {
+  claim if @bird.stance is :clinging(patch) { identical(result, @pose.place(patch)) }
+
+  @bird.position(@pose)
+}
 
 pub fn Game.advance(edit self, controls: Controls, ms: Slice) -> List<Event> {
   spec turn = turn_of(old self, controls, ms)
@@ -73,7 +109,10 @@ pub fn Game.advance(edit self, controls: Controls, ms: Slice) -> List<Event> {
   claim old @is_over() or follows(old @temper, @temper, ms)
   claim old @is_over() or answers(old @temper, @temper, ms)
 
-  claim old @is_over() or throws_fairly(old self, self, turn, controls.grip)
+  // The pose that's drawn, and that the bird stands on, is the one for the buffalo's mood.
+  claim old @is_over() or identical(@pose.posture, posture_of(@temper))
+
+  claim old @is_over() or throws_fairly(old self, self, turn.bird, controls.grip)
 
   // Whatever the bird is doing, it's never thrown without warning, or while it grips.
   claim if @bird.is_launched() and not old @bird.is_launched() {
@@ -99,8 +138,8 @@ pub fn Game.advance(edit self, controls: Controls, ms: Slice) -> List<Event> {
 
   // A tick is collected only once, and only by a bird that has earned it.
   claim collected_once(old @ticks.all, @ticks.all)
-  claim old @is_over() or snatches_fairly(old self, self, turn)
-  claim old @is_over() or tugs_fairly(old self, self, turn, controls.grip, ms)
+  claim old @is_over() or snatches_fairly(old self, self, turn.bird)
+  claim old @is_over() or tugs_fairly(old self, self, turn.bird, controls.grip, ms)
 
   if @is_over() { return [] }
   var events = List<Event>()
@@ -110,7 +149,25 @@ pub fn Game.advance(edit self, controls: Controls, ms: Slice) -> List<Event> {
   events
 }
 
+// Each of the three stages says what it does and what it leaves alone. The claims of `advance`
+// follow from those, which keeps their proofs short.
 fn Game.move_bird(edit self, controls: Controls, ms: Slice, edit events: List<Event>) {
+  spec turn = turn_of(old self, controls, ms)
+
+  claim identical(@bird, turn.bird) and only_itches_differ(old @temper, @temper)
+  claim every spot: Spot {
+    @temper.itch(spot)
+      == old @temper.itch(spot) + spot.ticklishness * tickle_of_feet(turn, spot, ms)
+  }
+
+  claim identical(self, Game {
+    ..old self,
+    bird: @bird,
+    temper: @temper,
+    footprints: @footprints,
+    falls: @falls,
+  })
+
   deed = @bird.advance(@pose, controls, ms) else return
   if deed == :fell { @falls += 1 }
   if deed != :stepped { events.push(:bird(deed)) }
@@ -124,6 +181,16 @@ fn Game.move_bird(edit self, controls: Controls, ms: Slice, edit events: List<Ev
 // A launched bird snatches the ticks that it passes. A clinging one tugs at the nearest, unless
 // it's busy gripping.
 fn Game.hunt(edit self, controls: Controls, ms: Slice, edit events: List<Event>) {
+  claim collected_once(old @ticks.all, @ticks.all) and only_itches_differ(old @temper, @temper)
+  claim snatches_fairly(old self, self, @bird)
+  claim tugs_fairly(old self, self, @bird, controls.grip, ms)
+  claim every spot: Spot {
+    @temper.itch(spot)
+      == old @temper.itch(spot) + spot.ticklishness * tickle_of_beak(old self, self, spot, ms)
+  }
+
+  claim identical(self, Game { ..old self, temper: @temper, ticks: @ticks, tug: @tug })
+
   last_tug = @tug.take()
   if @bird.is_launched() {
     if @nearest_tick(snatch_reach) is some(tick) { @collect(tick, :snatched, edit events) }
@@ -183,11 +250,15 @@ fn Game.nearest_tick(self, reach: F64) -> Size? {
   nearest
 }
 
-spec fn Game.distance_to(self, tick: Tick) -> F64 {
-  @pose.place(tick.patch).distance_to(@bird_position())
-}
+spec fn Game.distance_to(self, tick: Tick) -> F64 { distance_to_tick(self, @bird, tick) }
 
 fn Game.move_buffalo(edit self, controls: Controls, ms: Slice, edit events: List<Event>) {
+  claim follows(old @temper, @temper, ms) and answers(old @temper, @temper, ms)
+  claim aims_well(old @temper, @temper) and relieves(old @temper, @temper)
+  claim throws_fairly(old self, self, old @bird, controls.grip)
+  claim @elapsed == old @elapsed + ms and identical(@pose.posture, posture_of(@temper))
+  claim identical(@ticks, old @ticks) and @tug == old @tug
+
   was_calm = @temper.mood == :calm
   blow = @temper.advance(ms)
   if was_calm and @temper.mood is :winding_up(aim) { events.push(:wound_up(aim)) }

@@ -1,4 +1,4 @@
-// What the claims of `Game.advance` mean. No play depends on this file. It spells out its own
+// What the claims about a Game mean. No play depends on this file. It spells out its own
 // numbers and conditions, so that a slip in the code isn't also a slip in what judges the code.
 import ./anatomy { Patch }
 import ./bird { Bird, Controls, Deed }
@@ -6,9 +6,10 @@ import ./flight { launch_from }
 import ./game { Game }
 import ./moves { Aim, Spot }
 import ./temper { Slice, blow_between }
-import ./ticks { Fate, Tick }
+import ./ticks { Fate, Kind, Tick }
 
-// In each slice of time the bird moves first. This is where that leaves it, and what it did.
+// In each slice of time the bird moves first. This is where that leaves it, and what it did. The
+// `bird` that the laws below are given is this one.
 pub data Turn { bird: Bird, deed: Deed? }
 
 pub fn turn_of(game: Game, controls: Controls, ms: Slice) -> Turn {
@@ -29,26 +30,25 @@ pub spec fn is_in_the_way(patch: Patch, aim: Aim) -> Bool {
 
 // A bird is thrown just when a blow lands, it's clinging in the way, and it doesn't grip. It leaves
 // from its own patch, on the course of that move. The buffalo does nothing else to it.
-pub spec fn throws_fairly(was: Game, now: Game, turn: Turn, is_gripping: Bool) -> Bool {
+pub spec fn throws_fairly(was: Game, now: Game, bird: Bird, is_gripping: Bool) -> Bool {
   if blow_between(was.temper, now.temper) is some(aim)
-      and turn.bird.stance is :clinging(patch)
+      and bird.stance is :clinging(patch)
       and is_in_the_way(patch, aim)
       and not is_gripping {
     now.bird.stance is :flying(flight)
       and identical(flight, launch_from(now.pose.place(patch), aim.move))
       and now.launches == was.launches + 1
   } else {
-    identical(now.bird, turn.bird) and now.launches == was.launches
+    identical(now.bird, bird) and now.launches == was.launches
   }
 }
 
-// How far a tick is from the bird, once that has moved.
-spec fn distance_to_tick(game: Game, turn: Turn, tick: Tick) -> F64 {
-  game.pose.place(tick.patch).distance_to(turn.bird.position(game.pose))
+pub spec fn distance_to_tick(game: Game, bird: Bird, tick: Tick) -> F64 {
+  game.pose.place(tick.patch).distance_to(bird.position(game.pose))
 }
 
-spec fn is_within(reach: F64, game: Game, turn: Turn, tick: Tick) -> Bool {
-  tick.fate == :biting and distance_to_tick(game, turn, tick) < reach
+spec fn is_within(reach: F64, game: Game, bird: Bird, tick: Tick) -> Bool {
+  tick.fate == :biting and distance_to_tick(game, bird, tick) < reach
 }
 
 // Whether the tick met this fate in this very slice.
@@ -65,31 +65,31 @@ spec fn is_tugged(was: Game, now: Game, i: Size) -> Bool {
 
 // Only a launched bird snatches, and only within 46 units. If there's a tick to snatch, it gets
 // one.
-pub spec fn snatches_fairly(was: Game, now: Game, turn: Turn) -> Bool {
-  is_launched = turn.bird.stance is :flying(flight) and flight.is_launched
+pub spec fn snatches_fairly(was: Game, now: Game, bird: Bird) -> Bool {
+  is_launched = bird.stance is :flying(flight) and flight.is_launched
   ticks = was.ticks.all
   is_fair = every i in 0..ticks.size {
     if has_just_been(:snatched, was, now, i) {
-      is_launched and is_within(46.0, was, turn, ticks[i])
+      is_launched and is_within(46.0, was, bird, ticks[i])
     }
   }
 
   is_fair
-    and if is_launched and any tick in ticks { is_within(46.0, was, turn, tick) } {
+    and if is_launched and any tick in ticks { is_within(46.0, was, bird, tick) } {
       any i in 0..ticks.size { has_just_been(:snatched, was, now, i) }
     }
 }
 
 // Only a bird that clings and doesn't grip tugs, and only within 34 units. If there's a tick to tug
 // at, it tugs at one, which comes out just when that has gone on for long enough without a break.
-pub spec fn tugs_fairly(was: Game, now: Game, turn: Turn, is_gripping: Bool, ms: Int) -> Bool {
-  can_tug = turn.bird.stance is :clinging(_) and not is_gripping
+pub spec fn tugs_fairly(was: Game, now: Game, bird: Bird, is_gripping: Bool, ms: Int) -> Bool {
+  can_tug = bird.stance is :clinging(_) and not is_gripping
   ticks = was.ticks.all
   is_fair = every i in 0..ticks.size {
     if is_tugged(was, now, i) {
       effort = ms + if was.tug is some(tug) and tug.tick == i { tug.elapsed } else { 0 }
       can_tug
-        and is_within(34.0, was, turn, ticks[i])
+        and is_within(34.0, was, bird, ticks[i])
         and if effort < ticks[i].kind.tugging {
           now.tug?.elapsed == effort and not has_just_been(:pecked, was, now, i)
         } else {
@@ -99,13 +99,13 @@ pub spec fn tugs_fairly(was: Game, now: Game, turn: Turn, is_gripping: Bool, ms:
   }
 
   is_fair
-    and if can_tug and any tick in ticks { is_within(34.0, was, turn, tick) } {
+    and if can_tug and any tick in ticks { is_within(34.0, was, bird, tick) } {
       any i in 0..ticks.size { is_tugged(was, now, i) }
     }
 }
 
 // A step tickles for as long as it takes, and a landing as much as 320 ms of steps.
-spec fn tickle_of_feet(turn: Turn, spot: Spot, ms: Int) -> Int {
+pub spec fn tickle_of_feet(turn: Turn, spot: Spot, ms: Int) -> Int {
   if turn.bird.stance is :clinging(patch) and patch.spot() == spot {
     if turn.deed == :stepped { ms } else if turn.deed == :landed { 320 } else { 0 }
   } else {
@@ -114,7 +114,7 @@ spec fn tickle_of_feet(turn: Turn, spot: Spot, ms: Int) -> Int {
 }
 
 // Tugging tickles the tick's spot, which may not be the bird's.
-spec fn tickle_of_beak(was: Game, now: Game, spot: Spot, ms: Int) -> Int {
+pub spec fn tickle_of_beak(was: Game, now: Game, spot: Spot, ms: Int) -> Int {
   is_tugged_there = any i in 0..was.ticks.all.size {
     is_tugged(was, now, i) and was.ticks.all[i].patch.spot() == spot
   }
@@ -127,12 +127,27 @@ spec fn tickle_of_beak(was: Game, now: Game, spot: Spot, ms: Int) -> Int {
 pub spec fn itches_fairly(was: Game, now: Game, turn: Turn, ms: Int) -> Bool {
   every spot: Spot {
     tickle = tickle_of_feet(turn, spot, ms) + tickle_of_beak(was, now, spot, ms)
-    now.temper.itch(spot) == if blow_between(was.temper, now.temper)?.spot == spot {
-      0
-    } else if spot is :tail | :near_ear | :far_ear {
-      was.temper.itch(spot) + 2 * tickle
-    } else {
-      was.temper.itch(spot) + tickle
-    }
+    now.temper.itch(spot)
+      == if blow_between(was.temper, now.temper)?.spot == spot {
+        0
+      } else if spot is :tail | :near_ear | :far_ear {
+        was.temper.itch(spot) + 2 * tickle
+      } else {
+        was.temper.itch(spot) + tickle
+      }
   }
 }
+
+pub spec fn is_spotless(game: Game) -> Bool {
+  every tick in game.ticks.all { tick.fate != :biting }
+}
+
+table worth_of(kind: Kind, fate: Fate) -> Int {
+  _      | :biting   => 0
+  :small | :pecked   => 10
+  :small | :snatched => 20
+  :fat   | :pecked   => 30
+  :fat   | :snatched => 60
+}
+
+pub spec fn worth(tick: Tick) -> Int { worth_of(tick.kind, tick.fate) }

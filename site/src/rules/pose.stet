@@ -33,6 +33,8 @@ pub type Pose {
 
 // `walked` is the distance that the buffalo has come, and `seconds` drives its idle swaying.
 pub fn Pose.new(posture: Posture, walked: F64, seconds: F64) -> Pose {
+  claim identical(result.posture, posture)
+
   bob = 3.0 * (2.0 * tau * walked / stride).sin()
   upright = about(barrel_center, rotation(posture.pitch))
     .then(shift(at(0.0, posture.kneel * belly_height + posture.roll * sinking + bob)))

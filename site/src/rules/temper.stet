@@ -113,15 +113,21 @@ pub spec fn blow_between(was: Temper, now: Temper) -> Aim? {
   if was.mood is :striking(aim) and now.mood != was.mood { aim } else { none }
 }
 
+// A blow relieves the spot that it was aimed at, and time alone changes no itch.
+pub spec fn relieves(was: Temper, now: Temper) -> Bool {
+  every spot: Spot {
+    now.itch(spot) == if blow_between(was, now)?.spot == spot { 0 } else { was.itch(spot) }
+  }
+}
+
+pub spec fn only_itches_differ(was: Temper, now: Temper) -> Bool {
+  now.buffalo == was.buffalo and now.mood == was.mood and now.elapsed == was.elapsed
+}
+
 // Lets time pass, and returns the blow that lands, if one does.
 pub fn Temper.advance(edit self, ms: Slice) -> Aim? {
   claim follows(old self, self, ms) and aims_well(old self, self) and answers(old self, self, ms)
-  claim result == blow_between(old self, self)
-
-  // A blow relieves the spot that it was aimed at, and time alone changes no itch.
-  claim every spot: Spot {
-    @itch(spot) == if result?.spot == spot { 0 } else { old @itch(spot) }
-  }
+  claim result == blow_between(old self, self) and relieves(old self, self)
 
   // Each stage of a move ends just when its progress, which the page shows, is complete.
   claim if old @mood != :calm {
