@@ -17,3 +17,14 @@ test "the region that's drawn over a point is the spot that it tickles, and ther
     }
   }
 }
+
+test "each part but the body belongs to the spot that it's named for" (part: Part) {
+  if part == :body { return }
+  named: List<(Str, Spot)> = [
+    ("tail", :tail), ("near_ear", :near_ear), ("far_ear", :far_ear), ("head", :face),
+    ("fore", :forelegs), ("hind", :hind_legs), ("thigh", :hind_legs),
+  ]
+  spot = named.first_where(((word, _)) => part.name.contains(word))?.1
+  expect Patch { part, point: at(10, 0) }.spot() == spot
+  expect part.regions().map(region => some(region.spot)) == [spot]
+}

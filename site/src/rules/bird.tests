@@ -1,5 +1,5 @@
-import ./anatomy { center_of }
-import ./moves { Spot }
+import ./anatomy { Part, center_of }
+import ./moves { Spot, aim_at }
 import ./pose { standing }
 import ./posture { Posture, posture_of }
 import ./scatter { scatter }
@@ -113,6 +113,61 @@ test "wherever it's launched from, a bird that does nothing comes down on the hi
       walked = F64(seed) * 37.0
       expect not falls_when_thrown(tick.patch, tick.patch.spot(), walked)
       expect not falls_when_thrown(tick.patch, :belly, walked)
+    }
+  }
+}
+
+test "a fall costs 3.5 seconds, whatever is pressed" (hop: Bool, grip: Bool) {
+  var bird = Bird { stance: :fallen(Fall { position: at(0, 0) }) }
+  controls = Controls { steer: at(0, -1), hop, grip }
+  expect hold(edit bird, controls, 3490).is_empty() and bird.stance is :fallen(_)
+  _ = hold(edit bird, controls, 10)
+  expect bird.stance is :flying(flight) and not flight.is_launched
+}
+
+test "a bird that comes back from a fall lands on the hide, whatever the buffalo is doing" (
+  itchy: Spot,
+) {
+  for delay in 0..400 {
+    var bird = Bird { stance: :fallen(Fall { position: at(0, 0), elapsed: 3490 }) }
+    var temper = Temper(:thunder)
+    temper.tickle(itchy, 5000)
+    for _ in 0..delay { _ = temper.advance(20) }
+    var deed: Deed? = none, i = delay
+    while deed is none {
+      i += 1
+      _ = temper.advance(20)
+      deed = bird.advance(Pose(posture_of(temper), F64(i), F64(i) / 50.0), Controls {}, 20)
+    }
+
+    expect (delay, deed) == (delay, some(Deed.landed))
+  }
+}
+
+test "it can hop out from skin that's sunk below the earth" {
+  wallowing = Pose(Posture { kneel: 1.0, roll: 1.0 }, 0.0, 0.0)
+  var bird = Bird { stance: :clinging(Patch { part: :body, point: at(160, -510) }) }
+  expect bird.position(wallowing).y > 30.0
+  expect bird.advance(wallowing, Controls { hop: true }, 10) == :hopped
+  for _ in 0..20 { expect bird.advance(wallowing, Controls {}, 10) is none }
+}
+
+test "a bird by a walking hoof doesn't get muddy" {
+  var bird = Bird { stance: :clinging(Patch { part: :hind_shin, point: at(100, 0) }) }
+  expect bird.position(standing()).y > -40.0
+  _ = hold(edit bird, Controls {}, 100)
+  expect not bird.is_muddy()
+}
+
+test "even from the very edge of the hide, each blow that throws an idle bird lands it" (
+  part: Part,
+) {
+  edge = part.outline().points
+  for i in 0..edge.size by 4 {
+    patch = Patch { part, point: edge[i] }
+    for itchy in Spot.all {
+      if not aim_at(itchy, none).shakes(patch.spot()) { continue }
+      expect not falls_when_thrown(patch, itchy, F64(i) * 11.0)
     }
   }
 }

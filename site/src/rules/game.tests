@@ -248,3 +248,24 @@ test "tugging tickles the tick's spot, even from the next one" {
   _ = hold(edit game, Controls {}, 500)
   expect itches_of(game) == [(:rump, 540), (:back, 560)]
 }
+
+test "the buffalo walks at 62 units a second, and stands still while it wallows" {
+  var game = day_with([])
+  _ = hold(edit game, Controls {}, 2000)
+  expect (game.walked - 124.0).abs() < 0.01
+  game.temper.tickle(:belly, 5000)
+  _ = hold(edit game, Controls { grip: true }, 2000)
+  walked = game.walked
+  _ = hold(edit game, Controls { grip: true }, 3000)
+  expect game.walked == walked
+}
+
+test "footprints follow the bird, about a bird's stride apart" {
+  var game = day_with([])
+  _ = hold(edit game, Controls { steer: at(0, 1) }, 1000)
+  _ = hold(edit game, Controls {}, 1000)
+  expect game.footprints.size == 6
+  for i, print in game.footprints {
+    expect print.point.distance_to(at(-120.0, -450.0 + 18.9 * F64(i))) < 3.0
+  }
+}

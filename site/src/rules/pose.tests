@@ -1,6 +1,6 @@
 import ./anatomy { center_of }
-import ./moves { Spot }
-import ./posture { horn_curve, posture_of }
+import ./moves { Aim, Move, Spot, reaches }
+import ./posture { horn_curve, posture_in, posture_of }
 import ./temper { Temper }
 
 // The poses of a whole move, 10 ms apart, and which of them is the one in which the blow lands.
@@ -59,4 +59,17 @@ test "no skin jumps, and skin that's in view is traced back to itself" (spot: Sp
       expect poses[i].place(found).distance_to(point) < 1e-6
     }
   }
+}
+
+test "every wind-up can be seen by the time that it's half over" (move: Move, spot: Spot) {
+  if not reaches(move, spot) { return }
+  calm = standing()
+  coiling = Pose(posture_in(:winding_up(Aim { move, spot }), 0.5), 0.0, 0.0)
+  telltale = center_of(match move {
+    :tail_swipe => :tail
+    :head_toss => :face
+    :shrug | :roll => :back
+  })
+
+  expect coiling.place(telltale).distance_to(calm.place(telltale)) > 25.0
 }

@@ -23,3 +23,20 @@ test "no spot is so small that a neighbor's tick could crowd it out" {
 test "another seed gives another day" {
   expect scatter(30, 1) == scatter(30, 1) and scatter(30, 1) != scatter(30, 2)
 }
+
+test "ticks are apart and in view, and the fat ones are on the tail, ears, belly and legs" (
+  seed: Int,
+) {
+  pose = standing()
+  ticks = scatter(54, seed).all
+  for i, tick in ticks {
+    position = pose.place(tick.patch)
+    expect ticks[..i].all(other => pose.place(other.patch).distance_to(position) > 45.0)
+    expect pose.patch_at(position)?.part == tick.patch.part
+    on_head = pose.transform(:head).undo(position)
+    expect not horn.contains(on_head) and not horn.contains(at(-on_head.x, on_head.y))
+  }
+
+  fat_spots = ticks.filter(tick => tick.kind == :fat).map(tick => tick.patch.spot())
+  expect fat_spots == [:tail, :near_ear, :far_ear, :belly, :hind_legs, :forelegs]
+}
