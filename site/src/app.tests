@@ -115,3 +115,30 @@ test "random clicking breaks nothing" {
   tab.set_frame_rate(10)
   tab.run_random_steps(40)
 }
+
+test "a wind-up doesn't pass unseen while the page stalls" {
+  tab = start_day()
+  provoke(tab)
+  tab.set_frame_rate(1)
+  wait(5s)
+  expect tab.count(css(".sights")) == 1 and not is_bird(tab, "soaring")
+}
+
+test "the title screen outlasts its own day, and keeps no score" {
+  set_time_limit(120s)
+  tab = open_tab("/")
+  tab.set_frame_rate(10)
+  wait(92s)
+  leg = tab.attribute(css(".part-fore_shin"), "transform")
+  wait(500ms)
+  expect tab.attribute(css(".part-fore_shin"), "transform") != leg
+  expect tab.texts(css(".facts")) == ["26 ticks", "42 ticks", "54 ticks"]
+}
+
+test "starting over scatters the ticks afresh" {
+  tab = start_day()
+  tick = tab.attribute(css(".part-body > .tick.fat"), "transform")
+  tab.click("Pause")
+  tab.click("Start over")
+  expect tick is not none and tab.attribute(css(".part-body > .tick.fat"), "transform") != tick
+}

@@ -1,5 +1,5 @@
 import test_tabs { css, wait }
-import ./helpers { bird_on_body, bird_position, is_bird, start_day }
+import ./helpers { bird_on_body, bird_position, hold_key, is_bird, start_day }
 
 with test_tabs
 
@@ -91,4 +91,50 @@ test "lifting a second finger doesn't stop the one that's steering" {
   tab.finger_up(finger: 2)
   wait(100ms)
   expect not is_bird(tab, "scrambling")
+}
+
+test "each arrow and each of WASD steers its own way" {
+  tab = start_day()
+  hold_key(tab, "down", 500ms)
+  ways = [
+    ("w", "up", at(0, -21)), ("a", "left", at(-21, 0)), ("s", "down", at(0, 21)),
+    ("d", "right", at(21, 0)),
+  ]
+  for (letter, arrow, way) in ways {
+    for key in [letter, arrow] {
+      start = bird_on_body(tab)
+      hold_key(tab, key, 200ms)
+      expect bird_on_body(tab).distance_to(start + way) < 6.0
+    }
+  }
+}
+
+test "two keys steer on a slant, and no faster than one" {
+  tab = start_day()
+  wait(100ms)
+  start = bird_on_body(tab)
+  tab.key_down("right")
+  hold_key(tab, "down", 1s)
+  expect bird_on_body(tab).distance_to(start + at(74, 74)) < 12.0
+}
+
+test "a key that's pressed with Ctrl or Alt is left to the browser" {
+  tab = start_day()
+  for modifier in ["ctrl", "alt", "meta"] {
+    tab.press("{modifier}+space")
+    wait(100ms)
+    expect is_bird(tab, "perching") or is_bird(tab, "tugging")
+  }
+}
+
+test "the bird follows a pointer that's dragged" {
+  set_time_limit(120s)
+  tab = start_day()
+  tab.resize(1000, 800)
+  wait(1500ms)
+  tab.point_at(css(".scene"), -60.0, -370.0)
+  tab.pointer_down()
+  tab.point_at(css(".scene"), -190.0, -390.0)
+  wait(1200ms)
+  expect bird_position(tab).distance_to(at(-190, -390)) < 12.0
 }

@@ -1,7 +1,7 @@
 import test_tabs { becomes_true, css, wait }
 import ./helpers {
-  bird_on_body, bird_position, hold_key, is_bird, numbers_in, position_of, provoke, start_day,
-  transform_of,
+  advice, bird_on_body, bird_position, hold_key, is_bird, numbers_in, position_of, provoke,
+  scramble_to, start_day, transform_of,
 }
 import ./rules/vector { at }
 
@@ -47,4 +47,33 @@ test "a gripping bird is drawn on the same skin all through a roll in the mud" {
   }
 
   expect highest < -250.0 and saw_mud and tab.count(css(".wallow")) == 0
+}
+
+test "the ring closes on its target all through the wind-up" {
+  tab = start_day()
+  provoke(tab)
+  var radius = numbers_in(tab, ".sights circle", "r")[0]
+  expect radius > 100.0
+  for _ in 0..4 {
+    wait(300ms)
+    expect numbers_in(tab, ".sights circle", "r")[0] < radius - 15.0
+    radius = numbers_in(tab, ".sights circle", "r")[0]
+  }
+}
+
+test "a swipe for the rump marks the tail too, warns a bird that's on it, and throws it" {
+  tab = start_day()
+  hold_key(tab, "space", 50ms)
+  hold_key(tab, "left", 650ms)
+  scramble_to(tab, at(-345, -430))
+  provoke(tab)
+  expect tab.count(css(".target.shaken-rump")) == 1 and tab.count(css(".shaken-tail")) == 3
+  expect tab.count(css(".shaken")) == 4
+  sights = transform_of(tab, ".scene .part-body").undo(position_of(tab, ".sights"))
+  expect sights.distance_to(at(-270, -412)) < 0.3
+
+  hold_key(tab, "left", 1s)
+  expect bird_on_body(tab).x < -410.0
+  expect advice(tab) == ["Tail swipe for the rump!", "Stay to be launched, or grip to hang on."]
+  expect becomes_true(1s, () => is_bird(tab, "soaring"))
 }

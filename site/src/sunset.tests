@@ -1,5 +1,8 @@
-import test_tabs { BrowserTab, css, role, wait }
-import ./helpers { figure, hold_key, position_of, scramble_to, start_day }
+import test_tabs { BrowserTab, becomes_true, css, role, wait }
+import ./helpers { figure, hold_key, is_bird, position_of, scramble_to, start_day }
+import ./rules/anatomy { Part }
+import ./rules/pose { standing }
+import ./rules/vector { Vector }
 
 with test_tabs
 
@@ -60,4 +63,34 @@ test "the map shows a picked tick where it was, and counts it toward its own spo
   expect tab.is_visible("A new best!")
   tab.reload()
   expect tab.texts(css(".facts")) == ["26 ticks · best {points}", "42 ticks", "54 ticks · best 900"]
+}
+
+// Where each tick that's drawn now would be on a standing buffalo.
+fn biting_ticks(tab: BrowserTab) -> List<Vector> {
+  Part.all.flat_map(part => {
+    ticks = ".part-{part.name} > .tick"
+    List.filled_by(tab.count(css(ticks)), i => {
+      standing().transform(part).apply(position_of(tab, "{ticks}:nth-child({i + 1} of .tick)"))
+    })
+  })
+}
+
+test "the map marks each missed tick on its own part, and a fall and an equal score are told truly" {
+  set_time_limit(120s)
+  tab = start_day()
+  tab.press("space")
+  tab.key_down("down")
+  expect becomes_true(3s, () => is_bird(tab, "dazed"))
+  tab.key_up("down")
+  tab.key_down("c")
+  missed = biting_ticks(tab)
+  wait_for_sunset(tab)
+
+  expect tab.texts(css(".sunset dd")) == ["0 pts", "0 pts", "0", "0", "0", "1"]
+  expect tab.is_visible("Your best") and not tab.is_visible("A new best!")
+  marks = List.filled_by(26, i => position_of(tab, ".mark:nth-child({i + 1} of .mark)"))
+  expect missed.size == 26
+  for tick in missed {
+    expect marks.count(mark => mark.distance_to(tick) < 0.3) == 1
+  }
 }

@@ -16,6 +16,10 @@ fn shade_of(tally: Tally) -> Shade {
   if tally.is_clean() { :clean } else if tally.collected > 0 { :partly } else { :untouched }
 }
 
+expect shade_of(Tally { collected: 0, total: 2 }) == :untouched
+expect shade_of(Tally { collected: 1, total: 2 }) == :partly
+expect shade_of(Tally { collected: 2, total: 2 }) == :clean
+
 pub view Chart(ticks: Ticks, footprints: [Patch]) {
   live pose = standing()
 
