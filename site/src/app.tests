@@ -142,3 +142,13 @@ test "starting over scatters the ticks afresh" {
   tab.click("Start over")
   expect tick is not none and tab.attribute(css(".part-body > .tick.fat"), "transform") != tick
 }
+
+test "on the title screen a pointer doesn't steer either" {
+  set_time_limit(120s)
+  tab = open_tab("/")
+  tab.resize(1000, 800)
+  tab.point_at(css(".scene"), 100.0, -400.0)
+  tab.pointer_down()
+  wait(1s)
+  expect (bird_position(tab).x + 120.0).abs() < 1.0
+}

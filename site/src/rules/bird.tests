@@ -171,3 +171,10 @@ test "even from the very edge of the hide, each blow that throws an idle bird la
     }
   }
 }
+
+// Only the claims use `is_staying`, and they'd cover less if it were true less often.
+test "a bird stays put unless it hops, or steers without gripping" {
+  expect Controls {}.is_staying() and Controls { grip: true }.is_staying()
+  expect Controls { steer: at(1, 0), grip: true }.is_staying()
+  expect not steering(1, 0).is_staying() and not Controls { hop: true, grip: true }.is_staying()
+}
