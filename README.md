@@ -34,31 +34,54 @@ been tried only in Chromium.
 
 ## The rules that it keeps
 
-These are proved for every slice of time and every input, of `Game.advance` and what it calls. That's
-the only way in which the page can change a game.
+These are proved of a `Game`, for every slice of time and every input to `Game.advance`. That's the
+only way in which the page can change one. Each rule says where its proof stops.
 
-- **The buffalo aims at its most irritated spot, with a move that can reach it.** No spot itches more
-  than the target at the moment that the wind-up begins. It then keeps that aim, so that it can be
-  dodged. It always answers an itch that's past its patience, once it has rested. What each move can
-  reach is a table, and that the drawn tail, horn or skin really gets there is only tested.
-- **It always winds up first,** for at least 0.8 seconds of the game's time.
+- **The buffalo aims at its most irritated spot.** No spot itches more than the target at the moment
+  that the wind-up begins. It then keeps that aim, so that it can be dodged. Once it has rested, it
+  winds up just when an itch has reached its patience.
+- **Its move can reach that spot,** whether that's its first try or the roll that follows a failed
+  shrug or swipe. This is proved against the posed buffalo: the tuft or a horn lands on the spot, or
+  the blow flings that skin, or a roll puts some of it under the mud. For the ribs and the flank,
+  that's only their lower edge. The proof measures one point in the stride, and others are tested.
+- **It always winds up first,** for at least 0.8 seconds of the game's time. The blow then lands
+  within 2.4 seconds of the wind-up's start, unless the day ends. That the wind-up can be seen, even
+  on a page that stalls, is only tested.
 - **A clinging bird stays on the same patch of skin,** unless it steps or hops, or a blow launches
-  it. No blow launches a bird that grips. That it's drawn on that patch is only tested.
-- **Every step tickles** the spot that it lands on, though a blow in the same instant may relieve
-  that.
-- **Each tick can be collected only once.** No tick appears, moves or comes back, and the points for
-  ticks are always the sum of what the collected ones are worth. That the bird has to be near a tick
-  to get it is only tested.
+  it. Its position is always that patch's. How far a step goes, and that the page draws the bird at
+  its position, are only tested.
+- **A blow launches just the bird that's in its way,** and never one that grips. In the way means
+  clinging to the target, or to the tail in a swipe, the head or an ear in a toss, or anywhere in a
+  roll. Where a launch lands is only tested.
+- **Steps, landings and tugging tickle,** and nothing else does. A step or a tug adds the
+  milliseconds that it takes, and a landing adds 320. The ears and the tail count double. Only a
+  blow that's aimed at a spot relieves it, and that leaves no itch there.
+- **Each tick can be collected only once.** No tick appears, moves or comes back.
+- **A tick has to be earned.** Only a launched bird snatches, within 46 units. Only one that clings
+  and doesn't grip tugs, within 34 units, and the tick comes out after an unbroken tug of its kind's
+  length. If such a bird has a tick in reach, it does snatch or tug.
+- **The score is what the collected ticks are worth,** with the bonus only on a clean hide. The day
+  is over just when 90 seconds have passed or no tick is left, and nothing changes after that.
 
-Everything else is only tested: the physics, where a launch lands, the scattering of the ticks, the
-controls, pausing, the figures, the map and the saved scores. One test cleans the easiest buffalo
-through the page, with only the keys. Nothing checks that the other two can be cleaned in time, or
-how the sounds sound.
+The proofs share some things with the code, and those are only tested: which spot a patch belongs
+to, where a pose puts a patch, each buffalo's patience and rest, and how long each kind of tick
+takes. They also say nothing about a call that panics. An overflow, or a day's scatter that finds no
+room on a spot, is checked for at run time.
+
+Everything else is only tested: flight, falls and mud, the scattering of the ticks, the controls,
+pausing, the sparks and warnings, the figures, the map and the saved scores.
+
+That a day can be won is tested too. A scripted player with only the arrows and Grip cleans all
+three buffaloes on 200 generated days, with up to 16 routes for each. On Thunder about one route in
+five runs out of time. Another test cleans Old Dozy through the page. Nothing checks how hard people
+find it, or how the sounds sound.
 
 ## The code
 
 - `site/src/rules/` has the game, with no vars or views. Start at `game.stet`. The bird's place is a
   `Patch`, which is a part of the buffalo and a point on that part, and a `Pose` says where that is.
+  `laws.stet` spells out what the claims mean, and `reach.stet` measures what each move reaches.
+  No play depends on those two, so keep them apart from the code that they judge.
 - `site/src/art/` draws. It uses the same outlines and transforms that the bird stands on.
 - `site/src/play.stet` runs the frames, `input.stet` reads the player, and the rest are the screens.
 
