@@ -56,3 +56,14 @@ test "a first answer and a second both reach the spot, at any point in the strid
 
   expect Spot.all.filter(spot => rolls_after_a_miss.has(spot)) == [:flank, :back, :ribs]
 }
+
+test "an itch on the ribs or the flank isn't answered by a roll that leaves it dry" {
+  for spot in [Spot.ribs, Spot.flank] {
+    var temper = Temper(:dozy)
+    _ = watch_answer(edit temper, spot, 0.0)
+    (second, stills) = watch_answer(edit temper, spot, 0.0)
+    is_dry =
+      [stills.struck, stills.recovering].all(pose => pose.place(center_of(spot)).y < -mud_depth)
+    expect (spot, second.move == :roll and is_dry) == (spot, false)
+  }
+}
