@@ -12,6 +12,9 @@ const near_enough = 20.0
 // Skin is flung if the blow moves it this far, which is much more than walking does.
 const far_enough = 45.0
 
+// A roll reaches a spot if it puts this share of the skin under the mud.
+const enough_in_mud = 1.0 / 3.0
+
 // The head can be swung this far from its place on the neck.
 const neck_stretch = 120.0
 
@@ -38,13 +41,29 @@ fn Stills.keep_head_on(self) -> Bool {
   @struck.transform(:head).origin.distance_to(@struck.upright.apply(head_joint)) < neck_stretch
 }
 
-// Whether any of the spot's skin is under the mud.
+// There's only mud to lie in once the buffalo is down.
 fn is_lain_on(spot: Spot, pose: Pose) -> Bool {
+  skin = skin_of(spot)
+  muddied = skin.count(patch => pose.place(patch).y > -mud_depth)
+  pose.posture.kneel > 0.9 and F64(muddied) > enough_in_mud * F64(skin.size)
+}
+
+// Evenly spread patches of a spot, on the part that its middle is on.
+fn skin_of(spot: Spot) -> List<Patch> {
   part = center_of(spot).part
-  part.regions().any(region => {
-    region.spot == spot
-      and region.outline.points.any(point => pose.place(Patch { part, point }).y > -mud_depth)
-  })
+  var skin = List<Patch>()
+  for region in part.regions() {
+    if region.spot != spot { continue }
+    (low, high) = (region.outline.low, region.outline.high)
+    for x in low.x.to_int_clamped()..high.x.to_int_clamped() by 8 {
+      for y in low.y.to_int_clamped()..high.y.to_int_clamped() by 8 {
+        point = at(F64(x), F64(y))
+        if region.outline.contains(point) { skin.push(Patch { part, point }) }
+      }
+    }
+  }
+
+  skin
 }
 
 fn stills_of(aim: Aim) -> Stills {

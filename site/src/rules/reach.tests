@@ -1,4 +1,5 @@
 import ./herd { Buffalo }
+import ./pose { standing }
 import ./posture { posture_of }
 import ./temper { Temper }
 
@@ -66,4 +67,9 @@ test "an itch on the ribs or the flank isn't answered by a roll that leaves it d
       [stills.struck, stills.recovering].all(pose => pose.place(center_of(spot)).y < -mud_depth)
     expect (spot, second.move == :roll and is_dry) == (spot, false)
   }
+}
+
+test "a buffalo that doesn't move reaches nothing" (move: Move, spot: Spot) {
+  still = Stills { coiled: standing(), struck: standing(), recovering: standing() }
+  expect not still.show_reaching(Aim { move, spot })
 }
