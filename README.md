@@ -41,9 +41,9 @@ only way in which the page can change one. Each rule says where its proof stops.
   that the wind-up begins. It then keeps that aim, so that it can be dodged. Once it has rested, it
   winds up just when an itch has reached its patience.
 - **Its move can reach that spot,** whether that's its first try or the roll that follows a failed
-  shrug or swipe. This is proved against the posed buffalo: the tuft or a horn lands on the spot, or
-  the blow flings that skin, or a roll puts some of it under the mud. For the ribs and the flank,
-  that's only their lower edge. The proof measures one point in the stride, and others are tested.
+  shrug of the back. This is proved against the posed buffalo: the tuft or a horn lands on the spot,
+  or the blow flings that skin, or a roll puts a third of it under the mud. For the legs, that's a
+  third of the near shin. The proof measures one point in the stride, and others are tested.
 - **It always winds up first,** for at least 0.8 seconds of the game's time. The blow then lands
   within 2.4 seconds of the wind-up's start, unless the day ends. That the wind-up can be seen, even
   on a page that stalls, is only tested.

@@ -32,7 +32,7 @@ pub table reaches(move: Move, spot: Spot) -> Bool {
   :shrug      | :back or :ribs or :withers          => true
   :head_toss  | :shoulder or :neck or :face or :near_ear or :far_ear => true
   :roll       | :belly or :hind_legs or :forelegs   => true
-  :roll       | :back or :ribs or :flank            => true
+  :roll       | :back                               => true
   _           | _                                   => false
 }
 

@@ -55,7 +55,7 @@ test "a first answer and a second both reach the spot, at any point in the strid
     }
   }
 
-  expect Spot.all.filter(spot => rolls_after_a_miss.has(spot)) == [:flank, :back, :ribs]
+  expect Spot.all.filter(spot => rolls_after_a_miss.has(spot)) == [:back]
 }
 
 test "an itch on the ribs or the flank isn't answered by a roll that leaves it dry" {
