@@ -152,3 +152,10 @@ test "on the title screen a pointer doesn't steer either" {
   wait(1s)
   expect (bird_position(tab).x + 120.0).abs() < 1.0
 }
+
+test "P pauses while Shift is gripping" {
+  tab = start_day()
+  tab.key_down("shift")
+  tab.press("p")
+  expect tab.is_visible(role(:dialog, "Paused"))
+}
