@@ -159,3 +159,25 @@ test "P pauses while Shift is gripping" {
   tab.press("p")
   expect tab.is_visible(role(:dialog, "Paused"))
 }
+
+test "pausing, resuming and muting work whichever keys of play are held" {
+  set_time_limit(120s)
+  tab = start_day()
+  for grip in [List<Text>(), ["c"], ["shift"]] {
+    for others in [List<Text>(), ["left", "right", "up", "down", "w", "a", "s", "d", "space"]] {
+      held = grip + others
+      for key in held { tab.key_down(key) }
+      was_muted = tab.attribute("Mute", "aria-pressed")
+      tab.press("m")
+      expect (held, tab.attribute("Mute", "aria-pressed") != was_muted) == (held, true)
+      for key in ["p", "escape"] {
+        tab.press(key)
+        expect (held, key, tab.is_visible(role(:dialog, "Paused"))) == (held, key, true)
+        tab.press("escape")
+        expect (held, key, tab.is_visible(role(:dialog, "Paused"))) == (held, key, false)
+      }
+
+      for key in held { tab.key_up(key) }
+    }
+  }
+}
