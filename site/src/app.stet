@@ -22,7 +22,8 @@ const commands = [
 var listener = shortcuts.Listener()
 
 fn press_key(event: KeyEvent) {
-  match @listener.press(event, commands) {
+  // Shift is a key for Grip, so it doesn't turn a shortcut into a different one.
+  match @listener.press(KeyEvent { ..event, shift: false }, commands) {
     some(:pause) => play.pause()
     some(:mute) => sound.toggle()
     none => if play.phase == :playing { input.press_key(event) }
