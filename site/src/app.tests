@@ -181,3 +181,10 @@ test "pausing, resuming and muting work whichever keys of play are held" {
     }
   }
 }
+
+test "an Escape that's held down leaves the game paused" {
+  tab = start_day()
+  tab.key_down("escape")
+  tab.key_repeat("escape")
+  expect tab.is_visible(role(:dialog, "Paused"))
+}
