@@ -1,4 +1,4 @@
-import test_tabs { becomes_true, css, open_tab, role, wait }
+import test_tabs { BrowserTab, becomes_true, css, open_tab, role, wait }
 import ./helpers { bird_position, figure, hold_key, is_bird, provoke, start_day }
 
 with test_tabs
@@ -187,4 +187,29 @@ test "an Escape that's held down leaves the game paused" {
   tab.key_down("escape")
   tab.key_repeat("escape")
   expect tab.is_visible(role(:dialog, "Paused"))
+}
+
+// Holds a key, and checks that its press changes the screen and that its repeats don't.
+fn expect_one_press(tab: BrowserTab, key: Str) {
+  before = tab.screen()
+  tab.key_down(key)
+  after = tab.screen()
+  expect (key, after != before) == (key, true)
+  for _ in 0..3 {
+    tab.key_repeat(key)
+    expect (key, tab.screen()) == (key, after)
+  }
+
+  tab.key_up(key)
+}
+
+test "a shortcut or a button acts once, however long its key is held" {
+  set_time_limit(120s)
+  tab = start_day()
+  tab.key_down("c")
+  for key in ["p", "escape", "escape", "escape", "m", "m"] { expect_one_press(tab, key) }
+  for button in ["Mute", "Mute", "Pause", "Keep going", "Pause", "Choose a buffalo"] {
+    tab.focus(button)
+    expect_one_press(tab, "enter")
+  }
 }
