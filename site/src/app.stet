@@ -22,8 +22,11 @@ const commands = [
 var listener = shortcuts.Listener()
 
 fn press_key(event: KeyEvent) {
+  input.cancel_repeat(event)
+
   // Shift is a key for Grip, so it doesn't turn a shortcut into a different one.
   match @listener.press(KeyEvent { ..event, shift: false }, commands) {
+    some(_) if event.repeat => {}
     some(:pause) => play.pause()
     some(:mute) => sound.toggle()
     none => if play.phase == :playing { input.press_key(event) }

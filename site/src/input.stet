@@ -44,6 +44,11 @@ pub fn release_key(event: KeyEvent) {
   _ = @held_keys.swap_remove(event.code)
 }
 
+// A browser presses a button again for each repeat of Enter, and closes a dialog for one of Escape.
+pub fn cancel_repeat(event: KeyEvent) {
+  if event.repeat and event.key is "Enter" | "Escape" { event.prevent_default() }
+}
+
 pub fn press_pointer(event: PointerEvent) {
   if event.button == 0 {
     @pointer = Pointer { id: event.id, pixel: at(event.x, event.y) }
