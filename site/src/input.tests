@@ -138,3 +138,24 @@ test "the bird follows a pointer that's dragged" {
   wait(1200ms)
   expect bird_position(tab).distance_to(at(-190, -390)) < 12.0
 }
+
+test "a finger that brushes the picture doesn't stop the one that's held there" {
+  set_time_limit(120s)
+  tab = start_day()
+  wait(1s)
+  tab.finger_down(css(".scene"), 200.0, -400.0, finger: 1)
+  tab.finger_down(css(".scene"), -100.0, -250.0, finger: 2)
+  tab.finger_up(finger: 2)
+  wait(1s)
+  expect bird_position(tab).x > -40.0
+}
+
+test "a finger that brushes Grip doesn't loosen the one that's held there" {
+  set_time_limit(120s)
+  tab = start_day()
+  tab.finger_down("Grip", 30.0, 30.0, finger: 1)
+  tab.finger_down("Grip", 50.0, 50.0, finger: 2)
+  tab.finger_up(finger: 2)
+  wait(200ms)
+  expect is_bird(tab, "gripping")
+}
