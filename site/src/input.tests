@@ -159,3 +159,52 @@ test "a finger that brushes Grip doesn't loosen the one that's held there" {
   wait(200ms)
   expect is_bird(tab, "gripping")
 }
+
+// Each of these is an order in which three fingers can be lifted, having gone down as 1, 2 and 3.
+const lifting_orders = [[1, 2, 3], [1, 3, 2], [2, 1, 3], [2, 3, 1], [3, 1, 2], [3, 2, 1]]
+
+test "the bird heads for the newest finger that's still down, and stops when there's none" {
+  set_time_limit(120s)
+  tab = start_day()
+  goals = [at(-350, -350), at(150, -350), at(-120, -600)]
+  for order in lifting_orders {
+    tab.press("p")
+    tab.click("Start over")
+    hold_key(tab, "down", 1s)
+    var down: List<Int> = [1, 2, 3]
+    for finger in down {
+      tab.finger_down(css(".scene"), goals[finger - 1].x, goals[finger - 1].y, finger: finger)
+    }
+
+    for lifted in order {
+      tab.finger_up(finger: lifted)
+      down.retain(finger => finger != lifted)
+      start = bird_on_body(tab)
+      wait(200ms)
+      way = down.last().map(finger => (goals[finger - 1] - start).limited_to(21.0)) else at(0, 0)
+      is_on_course = bird_on_body(tab).distance_to(start + way) < 6.0
+      expect (order, lifted, is_on_course) == (order, lifted, true)
+    }
+  }
+}
+
+test "the bird grips for as long as any finger is on Grip, wherever the mouse goes" {
+  set_time_limit(120s)
+  tab = start_day()
+  for order in lifting_orders {
+    for finger in 1..=3 {
+      tab.finger_down("Grip", F64(finger) * 20.0, 40.0, finger: finger)
+    }
+
+    tab.hover("Grip")
+    tab.hover("Hop")
+    for lifted in order {
+      wait(100ms)
+      expect (order, lifted, is_bird(tab, "gripping")) == (order, lifted, true)
+      tab.finger_up(finger: lifted)
+    }
+
+    wait(100ms)
+    expect not is_bird(tab, "gripping")
+  }
+}
