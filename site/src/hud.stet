@@ -45,10 +45,10 @@ view Pads() {
       tabindex="-1"
       aria-label="Grip"
       aria-pressed={input.is_gripping}
-      on.pointerdown={input.hold_grip_button(true)}
-      on.pointerup={input.hold_grip_button(false)}
-      on.pointerleave={input.hold_grip_button(false)}
-      on.pointercancel={input.hold_grip_button(false)}
+      on.pointerdown={input.press_grip_button(event)}
+      on.pointerup={input.release_grip_button(event)}
+      on.pointerleave={input.release_grip_button(event)}
+      on.pointercancel={input.release_grip_button(event)}
       on.contextmenu.prevent={}
     >
       "Grip" <small>"hold C"</small>

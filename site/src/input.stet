@@ -21,12 +21,14 @@ table command_for(code: Str) -> Command? {
 data Pointer { id: Int, pixel: Vector }
 
 var held_keys = Set<Text>()
-var pointer: Pointer? = none
-var is_grip_button_down = false
 var wants_to_hop = false
 
-pub live pointer_pixel = @pointer?.pixel
-pub live is_gripping = @is_grip_button_down or is_held(:grip)
+// Several fingers can be down at once. Of those on the picture, the newest is last, and steers.
+var pointers = List<Pointer>()
+var ids_on_grip_button = Set<Int>()
+
+pub live pointer_pixel = @pointers.last()?.pixel
+pub live is_gripping = @ids_on_grip_button.size > 0 or is_held(:grip)
 
 fn is_held(command: Command) -> Bool { @held_keys.any(code => command_for(code) == command) }
 
@@ -50,30 +52,30 @@ pub fn cancel_repeat(event: KeyEvent) {
 }
 
 pub fn press_pointer(event: PointerEvent) {
-  if event.button == 0 {
-    @pointer = Pointer { id: event.id, pixel: at(event.x, event.y) }
-  }
+  if event.button != 0 { return }
+  release_pointer(event)
+  @pointers.push(Pointer { id: event.id, pixel: at(event.x, event.y) })
 }
 
 pub fn move_pointer(event: PointerEvent) {
-  if @pointer?.id == event.id {
-    @pointer = Pointer { id: event.id, pixel: at(event.x, event.y) }
+  if @pointers.find_where(pointer => pointer.id == event.id) is some(i) {
+    @pointers[i].pixel = at(event.x, event.y)
   }
 }
 
-pub fn release_pointer(event: PointerEvent) {
-  if @pointer?.id == event.id { @pointer = none }
-}
+pub fn release_pointer(event: PointerEvent) { @pointers.retain(pointer => pointer.id != event.id) }
 
 pub fn hop() { @wants_to_hop = true }
 
-pub fn hold_grip_button(is_down: Bool) { @is_grip_button_down = is_down }
+pub fn press_grip_button(event: PointerEvent) { @ids_on_grip_button.add(event.id) }
+
+pub fn release_grip_button(event: PointerEvent) { _ = @ids_on_grip_button.swap_remove(event.id) }
 
 // A key that's let go in a dialog or another window is never reported, so leaving play calls this.
 pub fn release_all() {
   @held_keys = Set<Text>()
-  @pointer = none
-  @is_grip_button_down = false
+  @pointers = []
+  @ids_on_grip_button = Set<Int>()
   @wants_to_hop = false
 }
 
