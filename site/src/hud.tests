@@ -40,3 +40,10 @@ test "a swoop that's held too long ends in the dust, and the bird comes back" {
   wait(4200ms)
   expect is_bird(tab, "perching") or is_bird(tab, "tugging")
 }
+
+test "on a phone that's 320 pixels wide, the advice doesn't hide the clock" {
+  set_time_limit(120s)
+  tab = start_day()
+  tab.resize(320, 568)
+  expect not tab.bounding_box(css("#daylight")).overlaps(tab.bounding_box(css(".advice p")))
+}
