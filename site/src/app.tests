@@ -213,3 +213,29 @@ test "a shortcut or a button acts once, however long its key is held" {
     expect_one_press(tab, "enter")
   }
 }
+
+fn expect_apart_in_any_window(tab: BrowserTab, selector: Str) {
+  windows = [
+    (280, 650), (320, 568), (360, 640), (390, 664), (568, 320), (641, 900), (667, 320), (1280, 800),
+  ]
+  for (width, height) in windows {
+    tab.resize(width, height)
+    boxes = tab.bounding_boxes(css(selector))
+    for i, box in boxes {
+      expect (width, boxes[..i].filter(other => other.overlaps(box))) == (width, [])
+    }
+  }
+}
+
+test "nothing covers a figure, a hint or a button during play, in a window of any shape" {
+  set_time_limit(120s)
+  expect_apart_in_any_window(start_day(), ".pill, .advice p, .tools button, .pad")
+}
+
+test "nothing covers the day's result, in a window of any shape" {
+  set_time_limit(4m)
+  tab = start_day()
+  tab.set_frame_rate(10)
+  wait(93s)
+  expect_apart_in_any_window(tab, ".sunset :is(h1, #summary, figure, dl, footer), .tools button")
+}
