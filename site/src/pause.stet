@@ -4,7 +4,11 @@ import ./input
 import ./play
 
 pub view PauseMenu() {
-  <dialog.Dialog aria-label="Paused" on.close={play.resume()} on.keydown={input.cancel_repeat(event)}>
+  <dialog.Dialog
+    aria-label="Paused"
+    on.close={play.resume()}
+    on.keydown={input.cancel_repeat(event)}
+  >
     <h2>"Paused"</h2>
     <dl>
       <dt>"Scramble"</dt>
