@@ -1,13 +1,7 @@
-.figures {
-  position: absolute;
-  top: 0.75rem;
-  left: 0.75rem;
-  right: 6.5rem;
-  display: flex;
-  flex-wrap: wrap;
-  gap: 0.4rem;
-  pointer-events: none;
-}
+.readouts { position: absolute; inset: 0; padding: 0.75rem; pointer-events: none }
+
+/* The margin leaves room for the Mute and Pause buttons. */
+.figures { display: flex; flex-wrap: wrap; gap: 0.4rem; margin-right: 5.75rem }
 
 .pill {
   display: flex;
@@ -66,7 +60,6 @@ meter::-moz-meter-bar { background: var(--gold) }
   inset: auto 12.5rem 0.9rem;
   display: flex;
   justify-content: center;
-  pointer-events: none;
 }
 
 .advice p {
@@ -81,7 +74,8 @@ meter::-moz-meter-bar { background: var(--gold) }
 .advice b { display: block; font: 800 1.2rem var(--font-heading) }
 .advice .threat { background: #b92812; color: var(--paper) }
 
-@media (max-width: 640px) { .advice { inset: 4rem 0.75rem auto } }
+/* With no room beside the pads, it goes under the figures, however many lines those take. */
+@media (max-width: 640px) { .advice { position: static; margin-top: 0.75rem } }
 
 @media (max-height: 480px) {
   .advice { bottom: 0.3rem }

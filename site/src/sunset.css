@@ -68,6 +68,9 @@ footer button { flex: 1 1 8.5rem; min-height: 2.6rem }
     width: calc(100vw - 1rem);
     padding: 1rem;
   }
+
+  /* The Mute button may be over this corner. */
+  h1 { margin-right: 2.25rem; font-size: min(1.9rem, 7.5vw) }
 }
 
 @media (max-height: 480px) {
