@@ -50,6 +50,8 @@ only way in which the page can change one. Each rule says where its proof stops.
 - **A clinging bird stays on the same patch of skin,** unless it steps or hops, or a blow launches
   it. Its position is always that patch's. How far a step goes, and that the page draws the bird at
   its position, are only tested.
+- **The hide is the only ground.** No step or landing leaves the bird clinging to a point outside
+  the buffalo's outlines. That it begins the day on one is only tested.
 - **A blow launches just the bird that's in its way,** and never one that grips. In the way means
   clinging to the target, or to the tail in a swipe, the head or an ear in a toss, or anywhere in a
   roll. Where a launch lands is only tested.

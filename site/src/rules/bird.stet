@@ -2,6 +2,7 @@
 // is worked out from that. So however the buffalo moves, the bird goes with it.
 import ./anatomy { Patch }
 import ./flight { Flight, hop_from, launch_from }
+import ./laws { holds_only_hide }
 import ./moves { Aim }
 import ./pose { Pose }
 import ./temper { Slice }
@@ -59,6 +60,7 @@ pub fn Bird.advance(edit self, pose: Pose, controls: Controls, ms: Slice) -> Dee
   claim if old @stance is :clinging(_) and controls.is_staying() { identical(@stance, old @stance) }
 
   claim if @is_launched() { old @is_launched() }
+  claim if holds_only_hide(old self) { holds_only_hide(self) }
 
   // It only gets from one patch to another by a step, and it reports each step.
   claim if old @stance is :clinging(from) and @stance is :clinging(to) {

@@ -24,6 +24,10 @@ fn steering(x: F64, y: F64) -> Controls { Controls { steer: at(x, y) } }
 
 fn spot_of(bird: Bird) -> Spot? { bird.patch().map(patch => patch.spot()) }
 
+test "it begins the day on the hide" {
+  expect Bird().patch() is some(patch) and patch.part.outline().contains(patch.point)
+}
+
 test "it scrambles at 105 units a second, and not at all while it grips" {
   var bird = bird_on(:flank)
   _ = hold(edit bird, steering(1, 0), 1000)

@@ -4,8 +4,8 @@ import ./anatomy { Patch }
 import ./bird { Bird, Controls, Deed }
 import ./herd { Buffalo }
 import ./laws {
-  distance_to_tick, is_in_the_way, is_spotless, itches_fairly, snatches_fairly, throws_fairly,
-  tickle_of_beak, tickle_of_feet, tugs_fairly, turn_of, worth,
+  distance_to_tick, holds_only_hide, is_in_the_way, is_spotless, itches_fairly, snatches_fairly,
+  throws_fairly, tickle_of_beak, tickle_of_feet, tugs_fairly, turn_of, worth,
 }
 import ./moves { Aim, Spot }
 import ./pose { Pose, standing }
@@ -127,6 +127,9 @@ pub fn Game.advance(edit self, controls: Controls, ms: Slice) -> List<Event> {
     if is_hit { @bird.is_launched() } else { identical(@bird.stance, old @bird.stance) }
   }
 
+  // The hide is the only ground.
+  claim if holds_only_hide(old @bird) { holds_only_hide(@bird) }
+
   claim old @is_over() or itches_fairly(old self, self, turn, ms)
 
   // Every step tickles, though a blow that lands there in the same instant relieves the itch.
@@ -155,6 +158,7 @@ fn Game.move_bird(edit self, controls: Controls, ms: Slice, edit events: List<Ev
   spec turn = turn_of(old self, controls, ms)
 
   claim identical(@bird, turn.bird) and only_itches_differ(old @temper, @temper)
+  claim if holds_only_hide(old @bird) { holds_only_hide(@bird) }
   claim every spot: Spot {
     @temper.itch(spot)
       == old @temper.itch(spot) + spot.ticklishness * tickle_of_feet(turn, spot, ms)

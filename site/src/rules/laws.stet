@@ -18,6 +18,11 @@ pub fn turn_of(game: Game, controls: Controls, ms: Slice) -> Turn {
   Turn { bird, deed }
 }
 
+// Whatever a bird clings to is inside the outline that's drawn for that part.
+pub spec fn holds_only_hide(bird: Bird) -> Bool {
+  if bird.stance is :clinging(patch) { patch.part.outline().contains(patch.point) }
+}
+
 // A blow shakes the spot that it's aimed at, and the parts that it swings.
 pub spec fn is_in_the_way(patch: Patch, aim: Aim) -> Bool {
   patch.spot() == aim.spot or match aim.move {

@@ -66,6 +66,8 @@ pub fn Pose.place(self, patch: Patch) -> Vector { @transform(patch.part).apply(p
 
 // The frontmost skin at this point, or none if there's only air, horn or hoof.
 pub fn Pose.patch_at(self, point: Vector) -> Patch? {
+  claim if result is some(patch) { patch.part.outline().contains(patch.point) }
+
   for part in reverse Part.all {
     local = @transform(part).undo(point)
     if part.outline().contains(local) { return Patch { part, point: local } }
