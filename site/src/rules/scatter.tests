@@ -11,12 +11,23 @@ test "every day has its full count of ticks, with six fat ones and some on every
   expect ticks.all.all(tick => tick.patch.part.outline().contains(tick.patch.point))
 }
 
-test "no spot is so small that a neighbor's tick could crowd it out" {
+// Whether some of the rivals, no two from one spot, could leave none of these sites any room.
+fn can_crowd_out(free: [Site], rivals: [Site]) -> Bool {
+  first = free.first() else return true
+  rivals.any(rival => {
+    not has_room(first, [rival])
+      and can_crowd_out(
+        free.filter(site => has_room(site, [rival])),
+        rivals.filter(other => other.spot != rival.spot),
+      )
+  })
+}
+
+test "no spot is so small that its neighbors' ticks could crowd it out, even together" {
   for spot in Spot.all {
     own = sites.filter(site => site.spot == spot)
-    for earlier in sites {
-      if Int(earlier.spot) < Int(spot) { expect own.any(site => has_room(site, [earlier])) }
-    }
+    earlier = sites.filter(site => Int(site.spot) < Int(spot))
+    expect (spot, can_crowd_out(own, earlier)) == (spot, false)
   }
 }
 
