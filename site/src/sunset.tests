@@ -1,4 +1,4 @@
-import test_tabs { BrowserTab, becomes_true, css, role, wait }
+import test_tabs { BrowserTab, becomes_true, css, open_tab, role, wait }
 import ./helpers { figure, hold_key, is_bird, position_of, scramble_to, start_day }
 import ./rules/anatomy { Part }
 import ./rules/pose { standing }
@@ -93,4 +93,30 @@ test "the map marks each missed tick on its own part, and a fall and an equal sc
   for tick in missed {
     expect marks.count(mark => mark.distance_to(tick) < 0.3) == 1
   }
+}
+
+test "starting over, the best score and another day all keep to the chosen buffalo" {
+  set_time_limit(120s)
+  tab = open_tab("/")
+  tab.set_frame_rate(20)
+  tab.store(:local, "records", `{"best":{"dozy":500,"thunder":900}}`)
+  tab.click("Mute")
+  tab.click("Thistle")
+  tab.click("Hop on")
+  tab.click("Pause")
+  tab.click("Start over")
+  expect figure(tab, "ticks") == "0 / 42"
+  hold_key(tab, "down", 3s)
+  tab.key_down("c")
+  wait_for_sunset(tab)
+
+  [_, _, score, best, ..] = tab.texts(css(".sunset dd")) else panic("a figure is missing")
+  expect score != "0" and best == score and tab.is_visible("A new best!")
+  tab.click("Another day")
+  expect figure(tab, "ticks") == "0 / 42"
+  tab.click("Pause")
+  tab.click("Choose a buffalo")
+  expect tab.is_checked("Thistle")
+  expect tab.texts(css(".facts"))
+    == ["26 ticks · best 500", "42 ticks · best {score}", "54 ticks · best 900"]
 }
