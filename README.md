@@ -12,6 +12,16 @@ been tried only in Chromium.
     stet test           # some of the tests need Chromium
     stet prove
 
+## Questions for the owner
+
+The spec doesn't settle these.
+
+- **Should Grip last through a pause?** A pause forgets every key that's held, so a player who
+  resumes with Shift still down isn't gripping, and may be thrown. The game could read it again.
+- **Should P and M work in the pause menu?** Neither does. Escape and Keep going resume.
+- **Is Thunder meant to be this tight?** A scripted player runs out of time on about one route in
+  five, and no person has tried it. It could have fewer ticks.
+
 ## How to play
 
 | To | Keys | Finger or mouse |
@@ -30,6 +40,7 @@ been tried only in Chromium.
   hide, and let go to land.
 - A fall to the earth costs 3.5 seconds. Being rolled into the mud slows you and stops you from
   fluttering, until 3 seconds after you're out.
+- If several fingers are on the picture, the newest one steers.
 - The last tick ends the day early, with 10 points for each second that's left.
 
 ## The rules that it keeps
@@ -66,9 +77,10 @@ only way in which the page can change one. Each rule says where its proof stops.
   is over just when 90 seconds have passed or no tick is left, and nothing changes after that.
 
 The proofs share some things with the code, and those are only tested: which spot a patch belongs
-to, where a pose puts a patch, each buffalo's patience and rest, and how long each kind of tick
-takes. They also say nothing about a call that panics. An overflow, or a day's scatter that finds no
-room on a spot, is checked for at run time.
+to, whether a point is inside an outline, which pose goes with each moment of a move, where a pose
+puts a patch, each buffalo's patience and rest, and how long each kind of tick takes. Which controls
+count as staying put is only tested too. The proofs say nothing about a call that panics. An
+overflow, or a day's scatter that finds no room on a spot, is checked for at run time.
 
 Everything else is only tested: flight, falls and mud, the scattering of the ticks, the controls,
 pausing, the sparks and warnings, the figures, the map and the saved scores.
