@@ -29,3 +29,32 @@ test "in the menu, M mutes and leaves the game paused, and a P that's held resum
 
   expect not is_paused(tab) and figure(tab, "daylight") == "87 s"
 }
+
+test "each shortcut toggles just its own thing, once, in play or in the menu, with Grip or not" {
+  set_time_limit(120s)
+  tab = start_day()
+  var should_be_paused = false, should_be_muted = true
+  for grip in [List<Text>(), ["shift"], ["c"]] {
+    for key in grip { tab.key_down(key) }
+
+    // Each key comes once in play and once in the menu.
+    for key in ["m", "p", "m", "escape", "escape", "p"] {
+      if key == "m" {
+        should_be_muted = not should_be_muted
+      } else {
+        should_be_paused = not should_be_paused
+      }
+
+      tab.key_down(key)
+      for _ in 0..3 {
+        expect (grip, key, is_paused(tab), is_muted(tab))
+          == (grip, key, should_be_paused, should_be_muted)
+        tab.key_repeat(key)
+      }
+
+      tab.key_up(key)
+    }
+
+    for key in grip { tab.key_up(key) }
+  }
+}
