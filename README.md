@@ -18,7 +18,6 @@ The spec doesn't settle these.
 
 - **Should Grip last through a pause?** A pause forgets every key that's held, so a player who
   resumes with Shift still down isn't gripping, and may be thrown. The game could read it again.
-- **Should P and M work in the pause menu?** Neither does. Escape and Keep going resume.
 - **Is Thunder meant to be this tight?** A scripted player runs out of time on about one route in
   five, and no person has tried it. It could have fewer ticks.
 
@@ -29,7 +28,8 @@ The spec doesn't settle these.
 | Scramble, or steer in the air | Arrows or WASD | Press and hold where you want to go |
 | Hop, and then flutter up to three times | Space | Hop |
 | Grip, or grab the hide from the air | Hold C or Shift | Hold Grip |
-| Pause, or mute | P or Escape, and M | The buttons at the top |
+| Pause, or resume | P or Escape | The button at the top, and Keep going |
+| Turn the sound off or on | M | The button at the top |
 
 - Stop by a tick to peck it. A small one is worth 10. A fat blue one takes tugging, and is worth 30.
 - Steps, landings and tugging all tickle, and the ears and tail are twice as ticklish. A spot glows
@@ -42,6 +42,8 @@ The spec doesn't settle these.
   fluttering, until 3 seconds after you're out.
 - If several fingers are on the picture, the newest one steers.
 - The last tick ends the day early, with 10 points for each second that's left.
+- In the pause menu, P resumes just as Escape does, and M leaves the game paused. They all work with
+  Shift held, and a key that's held down acts once.
 
 ## The rules that it keeps
 

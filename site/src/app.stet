@@ -27,7 +27,7 @@ fn press_key(event: KeyEvent) {
   // Shift is a key for Grip, so it doesn't turn a shortcut into a different one.
   match @listener.press(KeyEvent { ..event, shift: false }, commands) {
     some(_) if event.repeat => {}
-    some(:pause) => play.pause()
+    some(:pause) => if play.phase == :paused { play.resume() } else { play.pause() }
     some(:mute) => sound.toggle()
     none => if play.phase == :playing { input.press_key(event) }
   }
@@ -43,7 +43,7 @@ view Page() {
       :sunset => <Sunset game={play.game}/>
     }
     <Tools/>
-    if play.phase == :paused { <PauseMenu/> }
+    if play.phase == :paused { <PauseMenu on.key={press_key(value)}/> }
     <tooltips.Tooltips/>
   </main>
 }

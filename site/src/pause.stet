@@ -1,14 +1,10 @@
 // The pause menu, which also says how to play.
 import widgets/dialog
-import ./input
 import ./play
 
-pub view PauseMenu() {
-  <dialog.Dialog
-    aria-label="Paused"
-    on.close={play.resume()}
-    on.keydown={input.cancel_repeat(event)}
-  >
+// A keydown never leaves a dialog, so the menu passes each one on.
+pub view PauseMenu(on.key: KeyEvent) {
+  <dialog.Dialog aria-label="Paused" on.close={play.resume()} on.keydown={on.key(event)}>
     <h2>"Paused"</h2>
     <dl>
       <dt>"Scramble"</dt>
