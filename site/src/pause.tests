@@ -1,5 +1,8 @@
 import test_tabs { BrowserTab, becomes_true, css, role, wait }
-import ./helpers { bird_on_body, bird_position, figure, hold_key, is_bird, provoke, start_day }
+import ./helpers {
+  bird_on_body, bird_position, figure, hold_key, is_bird, provoke, start_day, transform_of,
+}
+import ./rules/vector { Transform, Vector }
 
 with test_tabs
 
@@ -130,4 +133,122 @@ test "leaving the window lets go of C, and the arrows move the bird afterward" {
   expect tab.attribute("Grip", "aria-pressed") == "false"
   hold_key(tab, "right", 500ms)
   expect bird_position(tab).x > -80.0
+}
+
+test "leaving the window from the menu lets go of a key that went down there" {
+  tab = start_day()
+  tab.press("p")
+  tab.key_down("shift")
+  tab.hide()
+  tab.show()
+  tab.click("Keep going")
+  expect tab.attribute("Grip", "aria-pressed") == "false"
+}
+
+test "a Grip key that has been down since before the day began grips when play resumes" {
+  tab = start_day()
+  tab.press("p")
+  tab.click("Choose a buffalo")
+  tab.key_down("shift")
+  tab.click("Hop on")
+  expect tab.attribute("Grip", "aria-pressed") == "false"
+  tab.press("p")
+  tab.press("p")
+  expect tab.attribute("Grip", "aria-pressed") == "true"
+}
+
+test "a pause lets go of a Hop that hasn't happened yet, though it keeps Grip" {
+  tab = start_day()
+  tab.key_down("c")
+  tab.press("space")
+  tab.press("p")
+  tab.press("p")
+  wait(100ms)
+  expect is_bird(tab, "gripping")
+}
+
+test "a pause lets go of the fingers on Grip and on the picture" {
+  set_time_limit(120s)
+  tab = start_day()
+  tab.finger_down(css(".scene"), 100.0, -400.0, finger: 1)
+  tab.finger_down("Grip", 30.0, 30.0, finger: 2)
+  wait(100ms)
+  expect is_bird(tab, "gripping")
+  tab.press("p")
+  tab.press("p")
+  wait(100ms)
+  expect not is_bird(tab, "gripping") and not is_bird(tab, "scrambling")
+}
+
+type Key = c | shift | right
+type Step = flip(Key) | pause_or_resume(WayBack) | start_over | leave_window
+
+// With a frame for each step, the bird can't scramble for long enough to be thrown.
+type Steps = List<Step> where it.size <= 24
+
+fn moving_parts(tab: BrowserTab) -> (Vector, Transform, Text) {
+  (bird_position(tab), transform_of(tab, ".scene .part-fore_shin"), figure(tab, "daylight"))
+}
+
+test "in play the bird grips just while a Grip key is down, and in a pause nothing moves" (
+  steps: Steps,
+) {
+  set_time_limit(120s)
+  tab = start_day()
+  wait(100ms)
+  var down = List<Key>(), let_go_elsewhere = Set<Key>(), is_in_menu = false, is_steering = false
+  for step in steps {
+    before = moving_parts(tab)
+    match step {
+      :flip(key) if down.has(key) => {
+        tab.key_up(key.name)
+        down.retain(other => other != key)
+        if key == :right { is_steering = false }
+      }
+      :flip(key) => {
+        // The tab can't let go of a key in another window, so it does that here.
+        if let_go_elsewhere.swap_remove(key) { tab.key_up(key.name) }
+        tab.key_down(key.name)
+        down.push(key)
+        if key == :right { is_steering = true }
+      }
+      :pause_or_resume(way) => {
+        if is_in_menu {
+          resume(tab, way)
+        } else if way == :keep_going {
+          tab.click("Pause")
+        } else {
+          tab.press(way.name)
+        }
+
+        is_in_menu = not is_in_menu
+        is_steering = false
+      }
+      :start_over => {
+        if not is_in_menu { tab.press("p") }
+        tab.click("Start over")
+        is_in_menu = false
+        is_steering = false
+      }
+      :leave_window => {
+        tab.hide()
+        tab.show()
+        for key in down { let_go_elsewhere.add(key) }
+        down = []
+        is_in_menu = true
+      }
+    }
+
+    expect is_paused(tab) == is_in_menu
+    if is_in_menu {
+      wait(2s)
+      expect moving_parts(tab) == before
+    } else {
+      patch = bird_on_body(tab)
+      wait(50ms)
+      is_gripping = down.has(:c) or down.has(:shift)
+      expect is_bird(tab, "gripping") == is_gripping
+      expect (bird_on_body(tab).distance_to(patch) > 0.3) == (is_steering and not is_gripping)
+    }
+  }
 }
