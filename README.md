@@ -16,8 +16,6 @@ been tried only in Chromium.
 
 The spec doesn't settle these.
 
-- **Should Grip last through a pause?** A pause forgets every key that's held, so a player who
-  resumes with Shift still down isn't gripping, and may be thrown. The game could read it again.
 - **Is Thunder meant to be this tight?** A scripted player runs out of time on about one route in
   five, and no person has tried it. It could have fewer ticks.
 
@@ -44,6 +42,10 @@ The spec doesn't settle these.
 - The last tick ends the day early, with 10 points for each second that's left.
 - In the pause menu, P resumes just as Escape does, and M leaves the game paused. They all work with
   Shift held, and a key that's held down acts once.
+- If C or either Shift is down as you go from the menu back to play, even by Start over, the bird
+  grips from the first moment until that key is let go. It doesn't matter when the key went down.
+- A pause lets go of steering, Hop and every finger, and no key moves the bird, the buffalo or the
+  clock until it's over. Leaving the window pauses, and lets go of the keys for Grip too.
 
 ## The rules that it keeps
 

@@ -29,7 +29,7 @@ fn press_key(event: KeyEvent) {
     some(_) if event.repeat => {}
     some(:pause) => if play.phase == :paused { play.resume() } else { play.pause() }
     some(:mute) => sound.toggle()
-    none => if play.phase == :playing { input.press_key(event) }
+    none => input.press_key(event, play.phase == :playing)
   }
 }
 

@@ -23,7 +23,7 @@ test "the day starts with the chosen buffalo's ticks, and all its daylight" {
   expect figure(tab, "daylight") == "88 s"
 }
 
-test "a pause stops the clock, and forgets a key that was held" {
+test "a pause stops the clock, and forgets an arrow that was held" {
   tab = start_day()
   tab.key_down("right")
   wait(500ms)

@@ -23,6 +23,9 @@ data Pointer { id: Int, pixel: Vector }
 var held_keys = Set<Text>()
 var wants_to_hop = false
 
+// The keys for Grip that are down. Unlike `held_keys`, this is kept up from screen to screen.
+var grip_keys_down = Set<Text>()
+
 // Several fingers can be down at once. Of those on the picture, the newest is last, and steers.
 var pointers = List<Pointer>()
 var ids_on_grip_button = Set<Int>()
@@ -32,9 +35,11 @@ pub live is_gripping = @ids_on_grip_button.size > 0 or is_held(:grip)
 
 fn is_held(command: Command) -> Bool { @held_keys.any(code => command_for(code) == command) }
 
-pub fn press_key(event: KeyEvent) {
+pub fn press_key(event: KeyEvent, is_playing: Bool) {
   if event.ctrl or event.meta or event.alt { return }
   command = command_for(event.code) else return
+  if command == :grip { @grip_keys_down.add(event.code) }
+  if not is_playing { return }
   event.prevent_default()
   @held_keys.add(event.code)
   if command == :hop and not event.repeat { hop() }
@@ -44,6 +49,7 @@ pub fn release_key(event: KeyEvent) {
   // Otherwise, letting go of Space would press whichever button has the focus.
   if @held_keys.has(event.code) { event.prevent_default() }
   _ = @held_keys.swap_remove(event.code)
+  _ = @grip_keys_down.swap_remove(event.code)
 }
 
 // A browser presses a button again for each repeat of Enter, and closes a dialog for one of Escape.
@@ -71,13 +77,18 @@ pub fn press_grip_button(event: PointerEvent) { @ids_on_grip_button.add(event.id
 
 pub fn release_grip_button(event: PointerEvent) { _ = @ids_on_grip_button.swap_remove(event.id) }
 
-// A key that's let go in a dialog or another window is never reported, so leaving play calls this.
+// Each change of screen calls this, so that a press that was meant for one doesn't act on the next.
 pub fn release_all() {
   @held_keys = Set<Text>()
   @pointers = []
   @ids_on_grip_button = Set<Int>()
   @wants_to_hop = false
 }
+
+pub fn take_up_grip_keys() { @held_keys = @grip_keys_down }
+
+// A key that's let go in another window is never reported, so leaving this one calls this.
+pub fn forget_grip_keys() { @grip_keys_down = Set<Text>() }
 
 // Uses up any press of Hop. `to_pointer` is the way from the bird to the pointer, if that's down.
 pub fn take_controls(to_pointer: Vector?) -> Controls {

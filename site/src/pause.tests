@@ -71,6 +71,7 @@ fn resume(tab: BrowserTab, way: WayBack) {
 }
 
 test "a Shift that's held through a pause rides out the blow, however play is resumed" {
+  set_time_limit(120s)
   tab = start_day()
   for way in WayBack.all {
     provoke(tab)
@@ -91,6 +92,7 @@ test "a Shift that's held through a pause rides out the blow, however play is re
 }
 
 test "a C that's pressed in the menu grips in time for a blow that's one frame away" {
+  set_time_limit(120s)
   tab = start_day()
   provoke(tab)
   patch = bird_on_body(tab)

@@ -77,8 +77,9 @@ pub fn resume() {
 }
 
 fn enter(next: Phase) {
-  @phase = next
   input.release_all()
+  if @phase == :paused and next == :playing { input.take_up_grip_keys() }
+  @phase = next
 }
 
 fn measure_window() -> Vector {
@@ -97,6 +98,7 @@ task pause_when_away {
   loop {
     await Window.wait_for(["blur"])
     pause()
+    input.forget_grip_keys()
   }
 }
 
