@@ -1,5 +1,7 @@
 import test_tabs { BoundingBox, BrowserTab, css, open_tab, wait }
+import ../helpers { numbers_in }
 import ../rules/herd { Buffalo }
+import ../rules/vector { Transform, mix, scale, shift }
 
 with test_tabs
 
@@ -19,8 +21,20 @@ fn sit_out_day(tab: BrowserTab) {
   tab.key_up("c")
 }
 
+fn grown(box: BoundingBox, by: F64) -> BoundingBox {
+  BoundingBox {
+    x: box.x - by,
+    y: box.y - by,
+    width: box.width + 2.0 * by,
+    height: box.height + 2.0 * by,
+  }
+}
+
+// A box leaves out the shape's stroke, so this asks for two pixels between them.
 fn expect_apart(boxes: [BoundingBox]) {
-  for i, box in boxes { expect boxes[..i].filter(other => other.overlaps(box)) == [] }
+  for i, box in boxes {
+    expect boxes[..i].filter(other => other.overlaps(grown(box, 2.0))) == []
+  }
 }
 
 fn expect_nothing_hidden(tab: BrowserTab, tick_count: Int) {
@@ -36,4 +50,56 @@ test "after a day on Thunder, no tick's mark covers a name or a count" {
   sit_out_day(tab)
   tab.resize(1280, 720)
   expect_nothing_hidden(tab, 54)
+}
+
+test "day after day on each buffalo, every tick has its mark, and none touches a label" {
+  set_time_limit(4m)
+  buffalo = each(Buffalo.all)
+  tab = start_day_on(buffalo)
+  tab.resize(1280, 720)
+  for _ in 0..3 {
+    sit_out_day(tab)
+    expect_nothing_hidden(tab, buffalo.tick_count)
+    tab.click("Another day")
+  }
+}
+
+// No part of either kind of mark is further than this from its tick, in the map's units.
+const mark_reach = 17.0
+
+// Takes a point of the map to its pixel in the window.
+fn map_to_window(tab: BrowserTab) -> Transform {
+  [x, y, width, height] = numbers_in(tab, ".chart", "viewBox") else panic("that isn't a viewBox")
+  box = tab.bounding_box(css(".chart"))
+  size = min(box.width / width, box.height / height)
+  shift(at(-x - width / 2.0, -y - height / 2.0))
+    .then(scale(size, size))
+    .then(shift(at(box.x + box.width / 2.0, box.y + box.height / 2.0)))
+}
+
+// Whether a tick on any patch of the hide could have its mark in this part of the window.
+fn could_be_marked(box: BoundingBox, to_window: Transform) -> Bool {
+  pose = standing()
+  low = to_window.undo(at(box.x, box.y)) - at(mark_reach, mark_reach)
+  high = to_window.undo(at(box.x + box.width, box.y + box.height)) + at(mark_reach, mark_reach)
+  for across in 0..=40 {
+    for down in 0..=20 {
+      point = at(mix(low.x, high.x, F64(across) / 40.0), mix(low.y, high.y, F64(down) / 20.0))
+      if pose.patch_at(point) is not none { return true }
+    }
+  }
+
+  false
+}
+
+test "wherever on the hide a tick bit, its mark couldn't touch a label" {
+  set_time_limit(4m)
+  tab = start_day_on(:thunder)
+  sit_out_day(tab)
+  tab.resize(1280, 720)
+  to_window = map_to_window(tab)
+  expect tab.bounding_boxes(css(".mark")).all(mark => could_be_marked(mark, to_window))
+  expect Spot.all.filter(
+    spot => could_be_marked(tab.bounding_box(css(".label-{spot.name}")), to_window)
+  ) == []
 }
