@@ -47,6 +47,12 @@ The spec doesn't settle these.
 - A pause lets go of steering, Hop and every finger, and no key moves the bird, the buffalo or the
   clock until it's over. Leaving the window pauses, and lets go of the keys for Grip too.
 
+## The map
+
+Each spot is shaded by how clean it is, and every tick has its mark where it bit. A spot's name and
+count stand off the hide, at the end of a line from a dot on that spot. So however the ticks were
+scattered, no mark, name or count covers another.
+
 ## The rules that it keeps
 
 These are proved of a `Game`, for every slice of time and every input to `Game.advance`. That's the

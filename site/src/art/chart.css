@@ -14,16 +14,12 @@ path { stroke-linecap: round; stroke-linejoin: round }
 
 .label {
   fill: var(--ink);
-  stroke: #fff4ddb0;
-  stroke-width: 4;
-  stroke-linejoin: round;
-  paint-order: stroke;
   font: 700 22px var(--font-sans);
   text-anchor: middle;
 }
 
 .name { font: italic 600 22px var(--font-heading) }
-.leader { stroke: var(--ink); stroke-width: 2 }
+.leader { fill: var(--paper); stroke: var(--ink); stroke-width: 2 }
 
 /* On a narrow screen, this keeps the zoom buttons off the labels. */
 @media (max-width: 760px) { .chart { box-sizing: content-box; padding-bottom: 1.75rem } }

@@ -37,7 +37,9 @@ pub view Chart(ticks: Ticks, footprints: [Patch]) {
       </g>
     }
     <path class="footprints" d={footprints.map(patch => "M{pair(@pose.place(patch))}h0").join("")}/>
-    for spot in Spot.all { <Label spot={spot} ticks={ticks} pose={@pose}/> }
+    for spot in Spot.all {
+      <Label spot={spot} tally={ticks.tally_on(spot)} center={@pose.place(center_of(spot))}/>
+    }
     <TickMarks ticks={ticks} pose={@pose}/>
   </svg>
 }
@@ -75,46 +77,37 @@ pub view Missed() {
   </g>
 }
 
-view Label(spot: Spot, ticks: Ticks, pose: Pose) {
-  live tally = ticks.tally_on(spot)
-  live center = pose.place(center_of(spot))
-  live position = callout(spot) else clearest_near(@center, ticks, pose)
+view Label(spot: Spot, tally: Tally, center: Vector) {
+  live position = callout(spot)
 
-  if callout(spot) is not none {
-    <path
-      class="leader"
-      d="M{pair(@center)} {pair(@position + (@center - @position).limited_to(38.0))}"
-    />
-  }
+  // The line meets the middle of the label's top or bottom, whichever is nearer to the spot.
+  live end = @position + at(0.0, if center.y < @position.y { -30.0 } else { 30.0 })
+
+  <g class="leader leader-{spot.name}">
+    <path d="M{pair(center)} {pair(@end)}"/>
+    <circle r="6" transform={translate(center)}/>
+  </g>
   <g class="label label-{spot.name}" transform={translate(@position)}>
     <text class="name" y="-4">{spot.label}</text>
-    <text y="21">"{@tally.collected}/{@tally.total}"</text>
+    <text class="count" y="21">"{tally.collected}/{tally.total}"</text>
   </g>
 }
 
-// A spot that's too small for its label has that here, at the end of a line.
-table callout(spot: Spot) -> Vector? {
-  :tail      => at(-480, -440)
-  :hind_legs => at(-440, -50)
-  :forelegs  => at(340, -70)
-  :neck      => at(385, -160)
-  :face      => at(600, -200)
-  :far_ear   => at(700, -265)
-  :near_ear  => at(385, -570)
-  else       => none
-}
-
-// Nudges a label away from the ticks. It's twice as wide as it's tall, so it needs more room
-// across.
-fn clearest_near(center: Vector, ticks: Ticks, pose: Pose) -> Vector {
-  choices = [
-    at(0, 0), at(0, -22), at(0, 22), at(-24, 0), at(24, 0), at(-20, -20), at(20, -20), at(-20, 20),
-    at(20, 20),
-  ]
-  nudge = choices.min_by(nudge => ticks.all.count(tick => {
-    gap = pose.place(tick.patch) - center - nudge
-    gap.x.abs() < 56.0 and gap.y.abs() < 28.0
-  }))
-
-  center + (nudge else Vector {})
+// The middle of each spot's label. A tick can bite almost anywhere, so they're all off the hide.
+table callout(spot: Spot) -> Vector {
+  :tail      => at(-470, -490)
+  :rump      => at(-290, -545)
+  :haunch    => at(-435, -75)
+  :flank     => at(-165, -75)
+  :back      => at(-60, -530)
+  :ribs      => at(60, -75)
+  :withers   => at(110, -585)
+  :shoulder  => at(378, -115)
+  :neck      => at(495, -125)
+  :face      => at(600, -165)
+  :near_ear  => at(385, -585)
+  :far_ear   => at(700, -218)
+  :belly     => at(-55, -75)
+  :hind_legs => at(-385, 10)
+  :forelegs  => at(350, -10)
 }

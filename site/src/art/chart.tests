@@ -1,5 +1,5 @@
 import test_tabs { BoundingBox, BrowserTab, css, open_tab, wait }
-import ../helpers { numbers_in }
+import ../helpers { numbers_in, position_of }
 import ../rules/herd { Buffalo }
 import ../rules/vector { Transform, mix, scale, shift }
 
@@ -102,4 +102,36 @@ test "wherever on the hide a tick bit, its mark couldn't touch a label" {
   expect Spot.all.filter(
     spot => could_be_marked(tab.bounding_box(css(".label-{spot.name}")), to_window)
   ) == []
+}
+
+// The spots whose labels are within 12 units of this point of the map.
+fn labels_by(point: Vector, labels: [BoundingBox], to_window: Transform) -> List<Spot> {
+  pixel = to_window.apply(point)
+  around = grown(
+    BoundingBox { x: pixel.x, y: pixel.y, width: 0.0, height: 0.0 },
+    12.0 * to_window.x_axis.x,
+  )
+  Spot.all.filter(spot => labels[Int(spot)].overlaps(around))
+}
+
+test "a line joins each label to its own spot, and passes no other label" {
+  set_time_limit(4m)
+  tab = start_day_on(:dozy)
+  sit_out_day(tab)
+  tab.resize(1280, 720)
+  to_window = map_to_window(tab)
+  labels = Spot.all.map(spot => tab.bounding_box(css(".label-{spot.name}")))
+  for spot in Spot.all {
+    line = tab.attribute(css(".leader-{spot.name} path"), "d") else ""
+    [x, y, end_x, end_y] = line.replace("M", "").words().list().filter_map(word => word.to_float())
+      else panic("that isn't a line")
+    (start, end) = (at(x, y), at(end_x, end_y))
+    expect start == position_of(tab, ".leader-{spot.name} circle")
+    expect standing().patch_at(start)?.spot() == spot
+    expect labels_by(end, labels, to_window) == [spot]
+    for step in 0..20 {
+      passed = labels_by(start.toward(end, F64(step) / 20.0), labels, to_window)
+      expect passed.filter(other => other != spot) == []
+    }
+  }
 }
