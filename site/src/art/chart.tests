@@ -135,3 +135,38 @@ test "a line joins each label to its own spot, and passes no other label" {
     }
   }
 }
+
+// A line of text is up to a fifth taller than its type.
+fn expect_type_of_11_pixels(tab: BrowserTab, selector: Str) {
+  sizes = tab.bounding_boxes(css(selector)).map(box => box.height / 1.2)
+  expect (selector, sizes.size, sizes.filter(size => size < 11.0)) == (selector, 15, [])
+}
+
+const names: List<Text> = [
+  "tail", "rump", "haunch", "flank", "back", "ribs", "withers", "shoulder", "neck", "face",
+  "near ear", "far ear", "belly", "hind legs", "forelegs",
+]
+
+test "on a phone, either way up, every name and count can be read, and every button reached" {
+  set_time_limit(4m)
+  (width, height) = each((390, 800), (800, 360))
+  tab = start_day_on(:thunder)
+  tab.resize(width, height)
+  for button in ["Another day", "Choose a buffalo"] {
+    sit_out_day(tab)
+    expect tab.texts(css(".sunset .name")) == names
+    totals =
+      tab.texts(css(".sunset .count")).filter_map(count => count.strip_prefix("0/")?.to_int())
+    expect totals.size == 15 and totals.sum() == 54
+    expect_type_of_11_pixels(tab, ".sunset .name")
+    expect_type_of_11_pixels(tab, ".sunset .count")
+    expect_apart(
+      tab.bounding_boxes(css(".sunset :is(hgroup, figure, dl, footer button), .tools button"))
+    )
+    tab.click("Mute")
+    tab.click("Mute")
+    tab.click(button)
+  }
+
+  expect tab.is_checked("Thunder")
+}
