@@ -30,10 +30,10 @@ fn grown(box: BoundingBox, by: F64) -> BoundingBox {
   }
 }
 
-// A box leaves out the shape's stroke, so this asks for two pixels between them.
-fn expect_apart(boxes: [BoundingBox]) {
+// A box leaves out the shape's stroke, so it takes a gap to be sure that two don't touch.
+fn expect_apart(boxes: [BoundingBox], gap: F64 = 2.0) {
   for i, box in boxes {
-    expect boxes[..i].filter(other => other.overlaps(grown(box, 2.0))) == []
+    expect boxes[..i].filter(other => other.overlaps(grown(box, gap))) == []
   }
 }
 
@@ -169,4 +169,25 @@ test "on a phone, either way up, every name and count can be read, and every but
   }
 
   expect tab.is_checked("Thunder")
+}
+
+test "in a window of any shape, the names and counts can be read, and nothing covers them" {
+  set_time_limit(4m)
+  tab = start_day_on(:thunder)
+  sit_out_day(tab)
+  for width in [320, 390, 568, 760, 800, 1024, 1150, 1160, 1280, 1920] {
+    for height in [320, 360, 500, 568, 720, 1080] {
+      if width < 568 and height < 568 { continue }
+      tab.resize(width, height)
+      expect_type_of_11_pixels(tab, ".sunset .name")
+      expect_type_of_11_pixels(tab, ".sunset .count")
+      expect not tab.overflows_horizontally(css(".sunset"))
+
+      // The buttons here are the zoom's.
+      expect_apart(tab.bounding_boxes(css("figure :is(.mark, .label, li > *, button)")), gap: 0.0)
+
+      // All of the card but its padding may scroll past Mute.
+      expect not grown(tab.bounding_box(css(".sunset")), -16.0).overlaps(tab.bounding_box("Mute"))
+    }
+  }
 }
