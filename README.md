@@ -53,6 +53,10 @@ Each spot is shaded by how clean it is, and every tick has its mark where it bit
 count stand off the hide, at the end of a line from a dot on that spot. So however the ticks were
 scattered, no mark, name or count covers another.
 
+In a window that's up to 1200 pixels wide or 544 high, the map has a letter in place of each label,
+and a list under it gives the names and counts. Either way, they're in type of at least 11 pixels
+without zooming. The card scrolls if it has to.
+
 ## The rules that it keeps
 
 These are proved of a `Game`, for every slice of time and every input to `Game.advance`. That's the
@@ -111,5 +115,5 @@ find it, or how the sounds sound.
 
 It uses Stet's look, icons, dialog, tooltips, shortcuts and zoomable. The keys for play don't go
 through shortcuts, which reports presses and not what's held. The warnings aren't toasts, since each
-has to last exactly as long as its wind-up. The day's figures are a short list and not a table, so
-there's no data_table.
+has to last exactly as long as its wind-up. The day's figures and the map's key are short lists and
+not tables, with nothing to sort or filter, so there's no data_table.

@@ -25,7 +25,7 @@ hgroup { grid-area: title }
 h1 { margin: 0; font: 800 1.9rem / 1.1 var(--font-heading) }
 hgroup p { margin: 0.4rem 0 0; color: var(--ink) }
 
-figure { grid-area: map; align-self: center; min-width: 0; margin: 0 }
+figure { grid-area: map; align-self: safe center; min-width: 0; margin: 0; container-type: inline-size }
 
 figcaption {
   display: flex;
@@ -63,14 +63,16 @@ footer { grid-area: buttons; display: flex; flex-wrap: wrap; gap: 0.5rem }
 footer button { flex: 1 1 8.5rem; min-height: 2.6rem }
 
 @media (max-width: 760px) and (orientation: portrait) {
+  /* The card stays below the Mute button, so that nothing scrolls under that. */
   .sunset {
+    top: calc(50% + 1.625rem);
     grid-template: "title" "map" "figures" "buttons" / minmax(0, 1fr);
     width: calc(100vw - 1rem);
+    max-height: calc(100dvh - 4.25rem);
     padding: 1rem;
   }
 
-  /* The Mute button may be over this corner. */
-  h1 { margin-right: 2.25rem; font-size: min(1.9rem, 7.5vw) }
+  h1 { font-size: min(1.9rem, 7.5vw) }
 }
 
 @media (max-height: 480px) {

@@ -1,6 +1,6 @@
 // The end of the day: the map of the cleaned hide, and the score.
 import extra/zoomable { Zoomable }
-import ./art/chart { Chart, Missed, Picked, Shade }
+import ./art/chart { Chart, Missed, Picked, Shade, SpotList }
 import ./play
 import ./records
 import ./rules/game { Game }
@@ -21,6 +21,7 @@ pub view Sunset(game: Game) {
       <Zoomable label="Map of the hide">
         <Chart ticks={game.ticks} footprints={game.footprints}/>
       </Zoomable>
+      <SpotList ticks={game.ticks}/>
       <Legend/>
     </figure>
     <Figures game={game}/>

@@ -1,11 +1,11 @@
 path { stroke-linecap: round; stroke-linejoin: round }
 
-.chart { display: block; width: 100%; max-height: calc(100dvh - 9rem) }
+.chart { display: block; width: 100%; max-height: max(100dvh - 9rem, 13.5rem) }
 .edge { stroke: var(--ink); stroke-width: 7 }
 .region { stroke: #2c223055; stroke-width: 2 }
-.clean { fill: var(--clean) }
-.partly { fill: var(--partly) }
-.untouched { fill: var(--untouched) }
+.clean { fill: var(--clean); background: var(--clean) }
+.partly { fill: var(--partly); background: var(--partly) }
+.untouched { fill: var(--untouched); background: var(--untouched) }
 .horn { fill: var(--paper); stroke: var(--ink); stroke-width: 4 }
 .feature { fill: none; stroke: var(--ink); stroke-width: 4 }
 .footprints { stroke: var(--ink); stroke-width: 5.5; opacity: 0.38 }
@@ -18,8 +18,41 @@ path { stroke-linecap: round; stroke-linejoin: round }
   text-anchor: middle;
 }
 
-.name { font: italic 600 22px var(--font-heading) }
+.label .name { font: italic 600 22px var(--font-heading) }
+.letter { font: 700 46px var(--font-heading) }
 .leader { fill: var(--paper); stroke: var(--ink); stroke-width: 2 }
 
-/* On a narrow screen, this keeps the zoom buttons off the labels. */
-@media (max-width: 760px) { .chart { box-sizing: content-box; padding-bottom: 1.75rem } }
+.spots {
+  columns: 6.5rem;
+  column-gap: 0.6rem;
+  margin: 0.25rem 0 0;
+  padding: 0;
+  list-style: none;
+  color: var(--ink);
+  font-size: 0.82rem;
+  line-height: 1.1rem;
+  white-space: nowrap;
+}
+
+.spots li {
+  display: flex;
+  flex-wrap: wrap;
+  gap: 0 0.25rem;
+  margin: 0;
+  padding-block: 1px;
+  break-inside: avoid;
+}
+
+.spots b { width: 1rem; border-radius: 4px; font-family: var(--font-heading); text-align: center }
+.spots .count { font-weight: 700 }
+
+/* In a smaller window than this, the names on the map would shrink toward 11 pixels and below. */
+.letter, .spots { display: none }
+
+@media (max-width: 75rem), (max-height: 34rem) {
+  .label :is(.name, .count) { display: none }
+  .letter, .spots { display: block }
+}
+
+/* On a narrow map, this keeps the zoom buttons off the labels. */
+@container (max-width: 24.5rem) { .chart { box-sizing: content-box; padding-bottom: 2.5rem } }

@@ -89,9 +89,28 @@ view Label(spot: Spot, tally: Tally, center: Vector) {
   </g>
   <g class="label label-{spot.name}" transform={translate(@position)}>
     <text class="name" y="-4">{spot.label}</text>
-    <text class="count" y="21">"{tally.collected}/{tally.total}"</text>
+    <text class="count" y="21">{count_of(tally)}</text>
+    <text class="letter" y="16">{letter_of(spot)}</text>
   </g>
 }
+
+// Where the map is too small for its names, it shows letters, and this says what they stand for.
+pub view SpotList(ticks: Ticks) {
+  <ul class="spots" aria-label="Ticks picked on each spot">
+    for spot in Spot.all {
+      tally = ticks.tally_on(spot)
+      <li>
+        <b class={shade_of(tally).name}>{letter_of(spot)}</b>
+        <span class="name">{spot.label}</span>
+        <span class="count">{count_of(tally)}</span>
+      </li>
+    }
+  </ul>
+}
+
+fn count_of(tally: Tally) -> Text { "{tally.collected}/{tally.total}" }
+
+fn letter_of(spot: Spot) -> Text { "{Char(u8('A' + Int(spot)))}" }
 
 // The middle of each spot's label. A tick can bite almost anywhere, so they're all off the hide.
 table callout(spot: Spot) -> Vector {

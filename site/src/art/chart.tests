@@ -1,12 +1,14 @@
-import test_tabs { BoundingBox, BrowserTab, css, open_tab, wait }
-import ../helpers { numbers_in, position_of }
+import test_tabs { BoundingBox, BrowserTab, css, open_blank_tab, wait }
+import ../helpers { hold_key, numbers_in, position_of }
 import ../rules/herd { Buffalo }
 import ../rules/vector { Transform, mix, scale, shift }
 
 with test_tabs
 
-fn start_day_on(buffalo: Buffalo) -> BrowserTab {
-  tab = open_tab("/")
+fn start_day_on(buffalo: Buffalo, has_touch_screen: Bool = false) -> BrowserTab {
+  tab = open_blank_tab()
+  if has_touch_screen { tab.add_touch_screen() }
+  tab.visit("/")
   tab.set_frame_rate(10)
   tab.click("Mute")
   tab.click(buffalo.title)
@@ -160,9 +162,13 @@ test "on a phone, either way up, every name and count can be read, and every but
     expect totals.size == 15 and totals.sum() == 54
     expect_type_of_11_pixels(tab, ".sunset .name")
     expect_type_of_11_pixels(tab, ".sunset .count")
+    expect_type_of_11_pixels(tab, ".sunset .letter")
     expect_apart(
       tab.bounding_boxes(css(".sunset :is(hgroup, figure, dl, footer button), .tools button"))
     )
+    tab.scroll_by(css("#summary"), 0.0, 500.0)
+    legend = tab.bounding_box(css("figcaption"))
+    expect legend.y + legend.height < F64(height)
     tab.click("Mute")
     tab.click("Mute")
     tab.click(button)
@@ -173,15 +179,18 @@ test "on a phone, either way up, every name and count can be read, and every but
 
 test "in a window of any shape, the names and counts can be read, and nothing covers them" {
   set_time_limit(4m)
-  tab = start_day_on(:thunder)
+  tab = start_day_on(:thunder, has_touch_screen: each(false, true))
   sit_out_day(tab)
-  for width in [320, 390, 568, 760, 800, 1024, 1150, 1160, 1280, 1920] {
-    for height in [320, 360, 500, 568, 720, 1080] {
+  for width in [320, 390, 568, 760, 800, 830, 1024, 1200, 1201, 1280, 1920] {
+    for height in [320, 360, 545, 568, 720, 1080] {
       if width < 568 and height < 568 { continue }
       tab.resize(width, height)
       expect_type_of_11_pixels(tab, ".sunset .name")
       expect_type_of_11_pixels(tab, ".sunset .count")
       expect not tab.overflows_horizontally(css(".sunset"))
+
+      // Nothing above the top of the card can be scrolled to.
+      expect tab.bounding_box(css(".chart")).y > tab.bounding_box(css(".sunset")).y
 
       // The buttons here are the zoom's.
       expect_apart(tab.bounding_boxes(css("figure :is(.mark, .label, li > *, button)")), gap: 0.0)
@@ -189,5 +198,21 @@ test "in a window of any shape, the names and counts can be read, and nothing co
       // All of the card but its padding may scroll past Mute.
       expect not grown(tab.bounding_box(css(".sunset")), -16.0).overlaps(tab.bounding_box("Mute"))
     }
+  }
+}
+
+test "the list on a phone has the map's own names and counts, under the letters that stand for them" {
+  set_time_limit(4m)
+  tab = start_day_on(:thunder)
+  hold_key(tab, "down", 3s)
+  sit_out_day(tab)
+  labels = Spot.all.map(spot => tab.texts(css(".label-{spot.name} text")).join(" "))
+  expect labels.any(label => not label.contains(" 0/")) and not tab.is_visible(css(".spots"))
+
+  tab.resize(390, 800)
+  letters = Spot.all.map(spot => tab.texts(css(".label-{spot.name} text")).join(" "))
+  expect letters.join("") == "ABCDEFGHIJKLMNO"
+  for i, label in labels {
+    expect tab.texts(css(".spots li:nth-child({i + 1}) > *")).join(" ") == "{letters[i]} {label}"
   }
 }
