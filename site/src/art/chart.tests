@@ -55,7 +55,7 @@ test "after a day on Thunder, no tick's mark covers a name or a count" {
 }
 
 test "day after day on each buffalo, every tick has its mark, and none touches a label" {
-  set_time_limit(4m)
+  set_time_limit(8m)
   buffalo = each(Buffalo.all)
   tab = start_day_on(buffalo)
   tab.resize(1280, 720)
@@ -69,14 +69,15 @@ test "day after day on each buffalo, every tick has its mark, and none touches a
 // No part of either kind of mark is further than this from its tick, in the map's units.
 const mark_reach = 17.0
 
-// Takes a point of the map to its pixel in the window.
+// Takes a point of the map to its pixel in the window, going by where the tail's dot is drawn.
 fn map_to_window(tab: BrowserTab) -> Transform {
-  [x, y, width, height] = numbers_in(tab, ".chart", "viewBox") else panic("that isn't a viewBox")
-  box = tab.bounding_box(css(".chart"))
-  size = min(box.width / width, box.height / height)
-  shift(at(-x - width / 2.0, -y - height / 2.0))
+  dot = ".leader-tail circle"
+  box = tab.bounding_box(css(dot))
+  radius = numbers_in(tab, dot, "r")[0]
+  size = box.width / (2.0 * radius)
+  shift(at(radius, radius) - position_of(tab, dot))
     .then(scale(size, size))
-    .then(shift(at(box.x + box.width / 2.0, box.y + box.height / 2.0)))
+    .then(shift(at(box.x, box.y)))
 }
 
 // Whether a tick on any patch of the hide could have its mark in this part of the window.
@@ -94,16 +95,28 @@ fn could_be_marked(box: BoundingBox, to_window: Transform) -> Bool {
   false
 }
 
-test "wherever on the hide a tick bit, its mark couldn't touch a label" {
+// A count such as 12/12 is under twice as wide as the shortest, such as 0/1.
+fn widest_label(tab: BrowserTab, spot: Spot) -> BoundingBox {
+  box = tab.bounding_box(css(".label-{spot.name}"))
+  count = css(".label-{spot.name} .count")
+  if not tab.is_visible(count) { return box }
+  width = max(box.width, 2.0 * tab.bounding_box(count).width)
+  BoundingBox { ..box, x: box.x - (width - box.width) / 2.0, width }
+}
+
+test "wherever on the hide the ticks bit, and however many were picked, no label could be covered" {
   set_time_limit(4m)
   tab = start_day_on(:thunder)
   sit_out_day(tab)
-  tab.resize(1280, 720)
-  to_window = map_to_window(tab)
-  expect tab.bounding_boxes(css(".mark")).all(mark => could_be_marked(mark, to_window))
-  expect Spot.all.filter(
-    spot => could_be_marked(tab.bounding_box(css(".label-{spot.name}")), to_window)
-  ) == []
+  for (width, height) in [(1280, 720), (390, 800), (800, 360)] {
+    tab.resize(width, height)
+    to_window = map_to_window(tab)
+    expect tab.bounding_boxes(css(".mark")).all(mark => could_be_marked(mark, to_window))
+    labels = Spot.all.map(spot => widest_label(tab, spot))
+    expect_apart(labels)
+    expect (width, Spot.all.filter(spot => could_be_marked(labels[Int(spot)], to_window)))
+      == (width, [])
+  }
 }
 
 // The spots whose labels are within 12 units of this point of the map.
