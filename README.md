@@ -3,7 +3,8 @@
 You're an oxpecker, and a buffalo's hide is the only ground. You have 90 seconds to pick off its
 ticks. Every step tickles, and it answers with a tail swipe, a shrug, a head toss or a roll in the
 mud. Sunset shows a map of what you cleaned. There are three buffaloes, each touchier than the last,
-and the browser keeps your best score on each.
+and the browser keeps your best score on each. Old Dozy has 26 ticks, Thistle has 42, and Thunder
+has 54, which is meant to be tight.
 
 It's a web page of HTML and SVG, written in Stet. Stet's pages are experimental, and this one has
 been tried only in Chromium.
@@ -11,13 +12,6 @@ been tried only in Chromium.
     stet run --watch    # serves it at http://127.0.0.1:8080, and needs Node 22.15 or later
     stet test           # some of the tests need Chromium
     stet prove
-
-## Questions for the owner
-
-The spec doesn't settle these.
-
-- **Is Thunder meant to be this tight?** A scripted player runs out of time on about one route in
-  five, and no person has tried it. It could have fewer ticks.
 
 ## How to play
 
@@ -34,6 +28,8 @@ The spec doesn't settle these.
   as it itches, until a blow relieves it.
 - When the buffalo marks a spot, you can leave, grip, or stay and be launched. A swipe sends you to
   the head, a toss to the rump, a shrug straight up, and a roll onto the upturned belly.
+- The buffalo only rolls for a spot if that puts a third of it in the mud. So it rolls for the
+  belly, the legs and the back, and never for the ribs or the flank.
 - A launched bird snatches the ticks that it passes, for double. Steer down to swoop across the
   hide, and let go to land.
 - A fall to the earth costs 3.5 seconds. Being rolled into the mud slows you and stops you from
@@ -44,6 +40,7 @@ The spec doesn't settle these.
   Shift held, and a key that's held down acts once.
 - If C or either Shift is down as you go from the menu back to play, even by Start over, the bird
   grips from the first moment until that key is let go. It doesn't matter when the key went down.
+  A day that's begun from the title or the sunset begins with no key held.
 - A pause lets go of steering, Hop and every finger, and no key moves the bird, the buffalo or the
   clock until it's over. Leaving the window pauses, and lets go of the keys for Grip too.
 
@@ -97,7 +94,9 @@ count as staying put is only tested too. The proofs say nothing about a call tha
 overflow, or a day's scatter that finds no room on a spot, is checked for at run time.
 
 Everything else is only tested: flight, falls and mud, the scattering of the ticks, the controls,
-pausing, the sparks and warnings, the figures, the map and the saved scores.
+pausing, the sparks and warnings, the figures, the map and the saved scores. So a gripping bird is
+proved to stay on, but that a held key still grips after a pause is only tested, with C and the
+left Shift. The map's labels are measured in Chromium, against every place where a tick could bite.
 
 That a day can be won is tested too. A scripted player with only the arrows and Grip cleans all
 three buffaloes on 200 generated days, with up to 16 routes for each. On Thunder about one route in
