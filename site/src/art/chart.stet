@@ -88,8 +88,8 @@ view Label(spot: Spot, tally: Tally, center: Vector) {
     <circle r="6" transform={translate(center)}/>
   </g>
   <g class="label label-{spot.name}" transform={translate(@position)}>
-    <text class="name" y="-4">{spot.label}</text>
-    <text class="count" y="21">{count_of(tally)}</text>
+    <text class="name" y="-5">{spot.label}</text>
+    <text class="count" y="22">{count_of(tally)}</text>
     <text class="letter" y="16">{letter_of(spot)}</text>
   </g>
 }
