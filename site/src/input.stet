@@ -85,6 +85,7 @@ pub fn release_all() {
   @wants_to_hop = false
 }
 
+// Play calls this as it resumes, since a key that's already down may send no further event.
 pub fn take_up_grip_keys() { @held_keys = @grip_keys_down }
 
 // A key that's let go in another window is never reported, so leaving this one calls this.

@@ -25,7 +25,13 @@ hgroup { grid-area: title }
 h1 { margin: 0; font: 800 1.9rem / 1.1 var(--font-heading) }
 hgroup p { margin: 0.4rem 0 0; color: var(--ink) }
 
-figure { grid-area: map; align-self: safe center; min-width: 0; margin: 0; container-type: inline-size }
+figure {
+  grid-area: map;
+  align-self: safe center;
+  min-width: 0;
+  margin: 0;
+  container-type: inline-size;
+}
 
 figcaption {
   display: flex;

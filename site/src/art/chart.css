@@ -46,9 +46,9 @@ path { stroke-linecap: round; stroke-linejoin: round }
 .spots b { width: 1rem; border-radius: 4px; font-family: var(--font-heading); text-align: center }
 .spots .count { font-weight: 700 }
 
-/* In a smaller window than this, the names on the map would shrink toward 11 pixels and below. */
 .letter, .spots { display: none }
 
+/* In these windows, the names on the map would be too small to read. */
 @media (max-width: 75rem), (max-height: 34rem) {
   .label :is(.name, .count) { display: none }
   .letter, .spots { display: block }

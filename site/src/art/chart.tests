@@ -206,7 +206,10 @@ test "in a window of any shape, the names and counts can be read, and nothing co
       expect tab.bounding_box(css(".chart")).y > tab.bounding_box(css(".sunset")).y
 
       // The buttons here are the zoom's.
-      expect_apart(tab.bounding_boxes(css("figure :is(.mark, .label text, li > *, button)")), gap: 0.0)
+      expect_apart(
+        tab.bounding_boxes(css("figure :is(.mark, .label text, li > *, button)")),
+        gap: 0.0,
+      )
 
       // All of the card but its padding may scroll past Mute.
       expect not grown(tab.bounding_box(css(".sunset")), -16.0).overlaps(tab.bounding_box("Mute"))
