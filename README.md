@@ -44,11 +44,41 @@ been tried only in Chromium.
 - A pause lets go of steering, Hop and every finger, and no key moves the bird, the buffalo or the
   clock until it's over. Leaving the window pauses, and lets go of the keys for Grip too.
 
+## Mud
+
+Each spot is bare, wet or crusted. To get at the ticks under a crust, tickle the buffalo into
+striking there.
+
+- At dawn Old Dozy has one crusted spot, Thistle two and Thunder three. They're drawn afresh each
+  day from the rump, haunch, flank, ribs, withers and shoulder.
+- A crust is pale and cracked. A tick under it shows as a lump, and can't be tugged or snatched. It
+  still has to be picked for a clean hide, and never keeps the bird from another tick in reach.
+- A swipe, shrug or toss cracks the crust off the spot that it was aimed at, and no other, wherever
+  the bird is. It leaves wet mud as it was.
+- Any roll leaves the back, belly, hind legs and forelegs wet, whatever they were. Wet mud is dark
+  and glossy, and its ticks can be taken as usual. It sets into crust 20 seconds of play after the
+  latest roll landed, and dries visibly through the last 5. An unfinished tug there is lost.
+- The first crack of each spot in a day is worth 50 points. Later cracks of it earn nothing, and nor
+  does softening it by a roll. The last tick ends the day, whatever mud is left.
+- Within one instant the bird acts, then mud sets, then a blow lands. The day's last instant is
+  played out like any other, so a crack that comes with the last tick counts.
+- When the bird stops by a buried tick, the advice says how to free it. Only a wind-up's warning
+  comes before that.
+- Mud on the hide changes nothing about steps, tickles, aim, wind-ups, Grip, launches or muddy wings.
+
+## Out of sight
+
+During play, the left and right sides of the window each count the unpicked ticks, buried or not,
+whose middles are beyond them, and show no count for none. From the start of a wind-up until its
+blow lands, a side also warns whenever the middle of the buffalo's mark is beyond it. These signs
+cover no control or advice, and a finger on one steers as it does anywhere else.
+
 ## The map
 
 Each spot is shaded by how clean it is, and every tick has its mark where it bit. A spot's name and
 count stand off the hide, at the end of a line from a dot on that spot. So however the ticks were
-scattered, no mark, name or count covers another.
+scattered, no mark, name or count covers another. A spot that ended the day crusted has cracks drawn
+over its shading, and the figures have a line for the points from cracks.
 
 In a window that's up to 1200 pixels wide or 544 high, the map has a letter in place of each label,
 and a list under it gives the names and counts. Either way, they're in type of at least 11 pixels
