@@ -7,6 +7,7 @@ import ./rules/bird { Controls }
 import ./rules/camera { Camera }
 import ./rules/game { Game, day_length }
 import ./rules/herd { Buffalo }
+import ./rules/mud { Mud }
 import ./rules/scatter { scatter }
 import ./rules/temper { longest_slice }
 import ./rules/vector { Vector, at, ease, mix }
@@ -49,7 +50,7 @@ pub live day = (
 live day_played = F64(@game.elapsed) / F64(day_length)
 
 fn new_game(chosen: Buffalo) -> Game {
-  Game(chosen, scatter(chosen.tick_count, Random.below(1_000_000_000)))
+  Game(chosen, scatter(chosen.tick_count, Random.below(1_000_000_000)), Mud([]))
 }
 
 pub fn show_title(chosen: Buffalo) {

@@ -5,6 +5,7 @@ import ./anatomy { Part, Patch }
 import ./bird { Controls }
 import ./game { Game }
 import ./herd { Buffalo }
+import ./mud { Mud }
 import ./scatter { scatter }
 import ./ticks { Tick }
 import ./vector { Vector, at, polar }
@@ -74,7 +75,7 @@ fn choose_quarry(game: Game, leaning: Vector) -> Size {
 }
 
 fn play_day(buffalo: Buffalo, seed: Int, leaning: Vector) -> Game {
-  var game = Game(buffalo, scatter(buffalo.tick_count, seed))
+  var game = Game(buffalo, scatter(buffalo.tick_count, seed), Mud([]))
   var quarry = choose_quarry(game, leaning)
   while not game.is_over() {
     if not game.ticks.all[quarry].is_biting() { quarry = choose_quarry(game, leaning) }

@@ -8,6 +8,7 @@ import ./laws {
   throws_fairly, tickle_of_beak, tickle_of_feet, tugs_fairly, turn_of, worth,
 }
 import ./moves { Aim, Spot }
+import ./mud { Mud }
 import ./pose { Pose, standing }
 import ./posture { posture_of }
 import ./temper {
@@ -30,7 +31,13 @@ const footprint_gap = 17.0
 const landing_tickle = 320
 
 // Something that the page may want to show or sound.
-pub type Event = bird(Deed) | collected(tick: Size) | wound_up(Aim) | struck(Aim) | launched
+pub type Event =
+  | bird(Deed)
+  | collected(tick: Size)
+  | wound_up(Aim)
+  | struck(Aim)
+  | cracked(spot: Spot, earned: Int)
+  | launched
 
 // The tick that the bird is pulling at, and for how many milliseconds it has been.
 pub data Tug { tick: Size, elapsed: Int }
@@ -38,6 +45,7 @@ pub data Tug { tick: Size, elapsed: Int }
 pub type Game {
   pub readonly temper: Temper,
   pub readonly ticks: Ticks,
+  pub readonly mud: Mud,
   pub readonly bird: Bird = Bird(),
   pub readonly pose: Pose,
   pub readonly elapsed: Int = 0,
@@ -58,11 +66,11 @@ pub type Game {
     }
   }
 
-pub fn Game.new(buffalo: Buffalo, take ticks: Ticks) -> Game {
+pub fn Game.new(buffalo: Buffalo, take ticks: Ticks, take mud: Mud) -> Game {
   claim result.temper.mood == :calm and result.temper.buffalo == buffalo and result.elapsed == 0
-  claim identical(result.ticks, ticks)
+  claim identical(result.ticks, ticks) and identical(result.mud, mud)
 
-  Game { temper: Temper(buffalo), ticks, pose: standing() }
+  Game { temper: Temper(buffalo), ticks, mud, pose: standing() }
 }
 
 // The day ends at sunset, or with the last tick.
@@ -88,15 +96,22 @@ pub fn Game.bonus(self) -> Int {
 }
 
 pub fn Game.score(self) -> Int {
-  claim result == @ticks.all.sum(worth) + if is_spotless(self) { 10 * @seconds_left() } else { 0 }
+  claim result
+    == @ticks.all.sum(worth)
+      + 50 * Spot.all.count(spot => @mud.has_cracked(spot))
+      + if is_spotless(self) { 10 * @seconds_left() } else { 0 }
 
-  @ticks.points + @bonus()
+  @ticks.points + @mud.points() + @bonus()
 }
 
 pub fn Game.bird_position(self) -> Vector {
   claim if @bird.stance is :clinging(patch) { identical(result, @pose.place(patch)) }
 
   @bird.position(@pose)
+}
+
+pub fn Game.is_buried(self, tick: Tick) -> Bool {
+  tick.is_biting() and @mud.coat(tick.patch.spot()) == :crusted
 }
 
 pub fn Game.advance(edit self, controls: Controls, ms: Slice) -> List<Event> {
@@ -183,7 +198,7 @@ fn Game.move_bird(edit self, controls: Controls, ms: Slice, edit events: List<Ev
 }
 
 // A launched bird snatches the ticks that it passes. A clinging one tugs at the nearest, unless
-// it's busy gripping.
+// it's busy gripping. Both pass over the ticks that are buried.
 fn Game.hunt(edit self, controls: Controls, ms: Slice, edit events: List<Event>) {
   claim collected_once(old @ticks.all, @ticks.all) and only_itches_differ(old @temper, @temper)
   claim snatches_fairly(old self, self, @bird)
@@ -245,7 +260,7 @@ fn Game.nearest_tick(self, reach: F64) -> Size? {
 
     if not tick.is_biting() { continue }
     distance = @pose.place(tick.patch).distance_to(bird)
-    if distance < shortest {
+    if distance < shortest and not @is_buried(tick) {
       nearest = i
       shortest = distance
     }
@@ -275,6 +290,7 @@ fn Game.move_buffalo(edit self, controls: Controls, ms: Slice, edit events: List
 
   aim = blow else return
   events.push(:struck(aim))
+  if @mud.take_blow(aim) is some(earned) { events.push(:cracked(aim.spot, earned)) }
   if @bird.take_blow(aim, @pose, controls.grip) {
     @launches += 1
     events.push(:launched)

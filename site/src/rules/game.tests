@@ -1,5 +1,6 @@
 import ./anatomy { center_of }
 import ./moves { Move, Spot }
+import ./mud { Coat }
 import ./scatter { scatter }
 import ./ticks { Kind }
 import ./vector { at, polar }
@@ -8,7 +9,7 @@ import ./vector { at, polar }
 // body.
 fn day_with(others: [(F64, F64, Kind)]) -> Game {
   near = others.map(((x, y, kind)) => Tick { patch: Patch { part: :body, point: at(x, y) }, kind })
-  Game(:thistle, Ticks(near + [Tick { patch: center_of(:forelegs), kind: :small }]))
+  Game(:thistle, Ticks(near + [Tick { patch: center_of(:forelegs), kind: :small }]), Mud([]))
 }
 
 fn hold(edit game: Game, controls: Controls, ms: Int) -> List<Event> {
@@ -64,8 +65,11 @@ test "a small tick comes out at once, and a fat one takes tugging that gripping 
 }
 
 test "the last tick ends the day, with ten points for each second that's left" {
-  var game =
-    Game(:dozy, Ticks([Tick { patch: Patch { part: :body, point: at(-120, -440) }, kind: :small }]))
+  var game = Game(
+    :dozy,
+    Ticks([Tick { patch: Patch { part: :body, point: at(-120, -440) }, kind: :small }]),
+    Mud([]),
+  )
   _ = hold(edit game, Controls { grip: true }, 5000)
   _ = hold(edit game, Controls {}, 5000)
   expect game.is_over() and game.elapsed == 5260 and game.score() == 10 + 850
@@ -131,7 +135,7 @@ test "whatever is pressed, the bird stays in the picture and each tick is report
   seed: u8,
   whims: List<Whim>,
 ) {
-  var game = Game(:thunder, scatter(54, seed)), reported = Set<Size>()
+  var game = Game(:thunder, scatter(54, seed), Mud([])), reported = Set<Size>()
   for whim in whims {
     steer = if whim.is_steering { polar(F64(whim.direction), 1.0) } else { none }
     for i in 0..Int(whim.slices) % 64 {
@@ -162,7 +166,7 @@ fn plodding_controls(game: Game) -> Controls {
 
 test "a player who only scrambles meets every move, and gets most of the ticks" {
   for buffalo in Buffalo.all {
-    var game = Game(buffalo, scatter(buffalo.tick_count, 1)), moves = Set<Move>()
+    var game = Game(buffalo, scatter(buffalo.tick_count, 1), Mud([])), moves = Set<Move>()
     while not game.is_over() {
       for event in game.advance(plodding_controls(game), 20) {
         if event is :struck(aim) { moves.add(aim.move) }
@@ -267,5 +271,110 @@ test "footprints follow the bird, about a bird's stride apart" {
   expect game.footprints.size == 6
   for i, print in game.footprints {
     expect print.point.distance_to(at(-120.0, -450.0 + 18.9 * F64(i))) < 3.0
+  }
+}
+
+// Puts the bird there at once, and unnoticed.
+fn perch(edit game: Game, patch: Patch) {
+  for _ in 0..500 {
+    if toward(game, patch).steer is none { return }
+    _ = game.bird.advance(game.pose, toward(game, patch), 20)
+  }
+
+  panic("the bird didn't get there")
+}
+
+fn spots_that_are(coat: Coat, game: Game) -> List<Spot> {
+  Spot.all.filter(spot => game.mud.coat(spot) == coat)
+}
+
+// The bird grips until the buffalo has struck at this spot. It returns what came with the blow.
+fn strike(edit game: Game, spot: Spot) -> List<Event> {
+  game.temper.tickle(spot, 5000)
+  for _ in 0..500 {
+    events = game.advance(Controls { grip: true }, 20)
+    if events.any(event => event is :struck(aim) and aim.spot == spot) { return events }
+  }
+
+  panic("no blow came")
+}
+
+fn pace(edit game: Game) {
+  for i in 0..200 {
+    if game.temper.mood is :winding_up(_) { return }
+    _ = game.advance(Controls { steer: at(if i % 10 < 5 { 1.0 } else { -1.0 }, 0.0) }, 20)
+  }
+
+  panic("the buffalo wasn't provoked")
+}
+
+test "a buried tick isn't tugged, and doesn't keep the bird from one that's further off" {
+  var game = day_with([])
+  game.mud = Mud([:ribs])
+  perch(edit game, Patch { part: :body, point: at(-58, -305) })
+  bird = game.bird.patch() else panic("the bird isn't clinging")
+  buried = Tick { patch: Patch { ..bird, point: bird.point + at(15, 0) }, kind: :small }
+  free = Tick { patch: Patch { ..bird, point: bird.point - at(32, 0) }, kind: :small }
+  game.ticks = Ticks([buried, free])
+  expect [bird.spot(), buried.patch.spot(), free.patch.spot()] == [:flank, :ribs, :flank]
+
+  expect hold(edit game, Controls {}, 240).is_empty()
+  expect hold(edit game, Controls {}, 20) == [:collected(1)] and game.score() == 10
+  expect hold(edit game, Controls {}, 5000).is_empty() and game.tug is none
+  expect itches_of(game) == [(:flank, 260)] and not game.is_over()
+}
+
+test "a launched bird that swoops over a buried tick leaves it, and snatches the free one beside it" {
+  for is_crusted in [false, true] {
+    var game = day_with([(-45.0, -305.0, :small), (-90.0, -305.0, :small)])
+    game.mud = Mud(if is_crusted { [:ribs] } else { [] })
+    perch(edit game, center_of(:back))
+    game.temper.tickle(:back, 5000)
+    while not game.bird.is_launched() { _ = game.advance(Controls {}, 20) }
+    _ = hold(edit game, Controls { steer: at(0, 1) }, 3500)
+    expect game.ticks.all[0].fate == if is_crusted { :biting } else { :snatched }
+    expect game.ticks.all[1].fate == :snatched
+  }
+}
+
+test "a blow cracks just the spot that it's aimed at, as it lands, though the bird has left" {
+  var game = day_with([])
+  game.mud = Mud([:rump, :haunch])
+  expect strike(edit game, :tail) == [:struck(Aim { move: :tail_swipe, spot: :tail })]
+  expect spots_that_are(:crusted, game) == [:rump, :haunch] and game.score() == 0
+
+  // The tuft has to be off the haunch again, or the bird would step onto it.
+  expect game.pose.patch_at(game.pose.place(center_of(:haunch)))?.part == :tail_tuft
+  _ = hold(edit game, Controls {}, 1000)
+  perch(edit game, center_of(:haunch))
+  pace(edit game)
+  aim = Aim { move: :tail_swipe, spot: :haunch }
+  var events = List<Event>()
+  while game.temper.mood.threat() == aim {
+    expect spots_that_are(:crusted, game) == [:rump, :haunch] and game.score() == 0
+    events += game.advance(Controls { steer: at(1, 0) }, 20)
+  }
+
+  expect events == [:struck(aim), :cracked(:haunch, 50)] and game.bird.patch()?.spot() == :flank
+  expect spots_that_are(:crusted, game) == [:rump] and game.score() == 50
+}
+
+test "the blow that cracks a spot can launch the bird through its ticks, for double" {
+  var game = day_with([(-290.0, -300.0, :small)])
+  game.mud = Mud([:rump, :haunch])
+  perch(edit game, center_of(:haunch))
+  pace(edit game)
+  aim = Aim { move: :tail_swipe, spot: :haunch }
+  expect hold(edit game, Controls {}, 1400)
+    == [:struck(aim), :cracked(:haunch, 50), :launched, :collected(0)]
+  expect game.ticks.all[0].fate == :snatched and game.score() == 70
+}
+
+test "a swipe, a shrug and a toss each crack, and a blow at a bare spot earns nothing" {
+  var game = day_with([])
+  game.mud = Mud([:flank, :withers, :shoulder])
+  for i, spot in [Spot.flank, :withers, :shoulder] {
+    expect strike(edit game, spot)[1..] == [:cracked(spot, 50)]
+    expect strike(edit game, spot).size == 1 and game.score() == 50 * (i + 1)
   }
 }
