@@ -7,8 +7,7 @@ import ./rules/bird { Controls }
 import ./rules/camera { Camera }
 import ./rules/game { Game, day_length }
 import ./rules/herd { Buffalo }
-import ./rules/mud { Mud }
-import ./rules/scatter { scatter }
+import ./rules/scatter { dawn_mud, scatter }
 import ./rules/temper { longest_slice }
 import ./rules/vector { Vector, at, ease, mix }
 import ./sound
@@ -50,7 +49,8 @@ pub live day = (
 live day_played = F64(@game.elapsed) / F64(day_length)
 
 fn new_game(chosen: Buffalo) -> Game {
-  Game(chosen, scatter(chosen.tick_count, Random.below(1_000_000_000)), Mud([]))
+  seed = Random.below(1_000_000_000)
+  Game(chosen, scatter(chosen.tick_count, seed), dawn_mud(chosen.crust_count, seed))
 }
 
 pub fn show_title(chosen: Buffalo) {

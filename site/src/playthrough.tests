@@ -1,6 +1,8 @@
 // A player who sees only the picture and has only the keys cleans a whole buffalo.
 import test_tabs { BrowserTab, css, wait }
-import ./helpers { bird_position, figure, is_bird, position_of, start_day, transform_of }
+import ./helpers {
+  bird_position, figure, is_bird, numbers_in, position_of, start_day, transform_of,
+}
 import ./rules/anatomy { Part }
 import ./rules/vector { Vector, at }
 
@@ -51,20 +53,31 @@ fn keys_for(way: Vector) -> List<Text> {
   keys
 }
 
-fn chase(tab: BrowserTab, quarry: Quarry) {
+// The ring has nearly closed, or has gone as the blow begins.
+fn is_blow_near(tab: BrowserTab) -> Bool {
+  tab.count(css(".target")) > 0
+    and (tab.count(css(".sights")) == 0 or numbers_in(tab, ".sights circle", "r")[0] < 45.0)
+}
+
+// It grips through every blow but those that come before its first ride.
+fn chase(tab: BrowserTab, quarry: Quarry, edit has_ridden: Bool) {
   while tab.count(css(quarry.selector)) > 0 and tab.count(css("#ticks")) > 0 {
     bird = bird_position(tab)
     is_busy = is_bird(tab, "tugging") or is_bird(tab, "soaring")
-    keys = if is_busy {
-      List<Text>()
-    } else {
-      keys_for(waypoint(bird, place_of(tab, quarry)) - bird)
-    }
+    var keys = keys_for(waypoint(bird, place_of(tab, quarry)) - bird)
+
+    // It paces over a lump, until the buffalo strikes there.
+    if keys.is_empty() and tab.count(css("{quarry.selector}.buried")) > 0 { keys = ["up"] }
+    if is_busy { keys = [] }
+    if has_ridden and is_blow_near(tab) { keys = ["c"] }
 
     for key in keys { tab.key_down(key) }
     wait(200ms)
     for key in keys { tab.key_up(key) }
-    if is_bird(tab, "soaring") { return }
+    if is_bird(tab, "soaring") {
+      has_ridden = true
+      return
+    }
   }
 }
 
@@ -72,12 +85,12 @@ test "the last tick brings on the sunset, with a clean map and a bonus for the d
   set_time_limit(4m)
   tab = start_day()
   tab.set_frame_rate(10)
-  var left = find_ticks(tab)
+  var left = find_ticks(tab), has_ridden = false
   while tab.count(css("#ticks")) > 0 {
     left.retain(quarry => tab.count(css(quarry.selector)) > 0)
     bird = bird_position(tab)
     nearest = left.min_by(quarry => place_of(tab, quarry).distance_to(bird)) else break
-    chase(tab, nearest)
+    chase(tab, nearest, edit has_ridden)
   }
 
   wait(2s)
@@ -90,7 +103,7 @@ test "the last tick brings on the sunset, with a clean map and a bonus for the d
     tab.texts(css(".sunset dd")).map(number_in) else panic("a figure is missing")
   snatched = tab.count(css(".mark.snatched"))
   expect 380 + 10 * snatched <= ticks <= 380 + 30 * snatched and launches > 0
-  expect bonus > 0 and bonus % 10 == 0 and score == ticks + bonus and best == score
+  expect bonus > 0 and bonus % 10 == 0 and score == ticks + 50 + bonus and best == score
 }
 
 fn number_in(text: Str) -> Int { text.cut(' ').0.to_int() else panic("{text} isn't a number") }

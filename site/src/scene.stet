@@ -1,5 +1,6 @@
 // The picture that fills the window.
 import ./art/buffalo { Figure }
+import ./art/caking { Caking }
 import ./art/face { expression_of }
 import ./art/irritation { Irritation, Sights }
 import ./art/marks { BitingTicks }
@@ -37,6 +38,7 @@ pub view Scene() {
 
 view Beast() {
   live ticks = play.game.ticks.all
+  live mud = play.game.mud
   live tugged = play.game.tug?.tick
   live itches = irritation.glows(play.game.temper)
   live threat = play.game.temper.mood.threat()
@@ -44,8 +46,9 @@ view Beast() {
   <irritation.Paints/>
   <Figure buffalo={play.buffalo} pose={play.game.pose} expression={expression_of(play.game)}>
     view marks(part) {
+      <Caking part={part} mud={@mud}/>
       <Irritation part={part} itches={@itches} threat={@threat}/>
-      <BitingTicks ticks={@ticks} part={part} tugged={@tugged}/>
+      <BitingTicks ticks={@ticks} part={part} mud={@mud} tugged={@tugged}/>
     }
   </Figure>
   if play.game.temper.mood is :winding_up(aim) {

@@ -11,4 +11,7 @@
 
 .sights { fill: none; stroke: var(--paper); stroke-width: 5; stroke-linecap: round }
 
+/* A dark line under the pale ones keeps them plain on a pale crust. */
+.casing { fill: none; stroke: var(--ink); stroke-width: 10; stroke-linecap: round; stroke-linejoin: round }
+
 @keyframes throb { to { fill-opacity: 0.5 } }

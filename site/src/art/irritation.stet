@@ -37,6 +37,7 @@ view SoreSpot(part: Part, region: Region, itch: F64, threat: Aim?) {
     </g>
   }
   if threat is some(aim) and aim.shakes(region.spot) {
+    if aim.spot == region.spot { <path class="casing" d={@path}/> }
     <path
       class="shaken shaken-{region.spot.name}"
       class.target={aim.spot == region.spot}
@@ -47,10 +48,13 @@ view SoreSpot(part: Part, region: Region, itch: F64, threat: Aim?) {
 
 // A ring that closes on the target as the wind-up runs out.
 pub view Sights(position: Vector, progress: F64) {
-  <g class="sights" transform={translate(position)}>
-    <circle r={(26.0 + 90.0 * (1.0 - progress)).to_fixed(1)}/>
-    <path d="M-34 0 h18 M34 0 h-18 M0 -34 v18 M0 34 v-18"/>
-  </g>
+  <g class="casing" transform={translate(position)}><Ring progress={progress}/></g>
+  <g class="sights" transform={translate(position)}><Ring progress={progress}/></g>
+}
+
+view Ring(progress: F64) {
+  <circle r={(26.0 + 90.0 * (1.0 - progress)).to_fixed(1)}/>
+  <path d="M-34 0 h18 M34 0 h-18 M0 -34 v18 M0 34 v-18"/>
 }
 
 // How strongly each spot glows, from 0 to 1. The itchiest is always the brightest, even when

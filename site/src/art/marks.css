@@ -13,4 +13,10 @@
 .fat .shell { fill: #9fe3e0 }
 .tugged .bug { animation: wriggle 0.09s infinite alternate }
 
+.feet { stroke: #4a2f18; stroke-width: 2.2; stroke-linecap: round }
+.shadow { fill: #5c3d20 }
+.mound { fill: #c9a875 }
+.crown { fill: #e3cfa8 }
+.fat .lump { scale: 1.25 }
+
 @keyframes wriggle { from { transform: rotate(-16deg) } to { transform: rotate(16deg) scale(1.2) } }

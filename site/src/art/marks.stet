@@ -1,20 +1,36 @@
 // What's drawn on the buffalo's skin, in the coordinates of the part that it's on.
 import ../rules/anatomy { Part }
+import ../rules/mud { Mud }
 import ../rules/ticks { Tick }
 import ./svg { translate }
 
-pub view BitingTicks(ticks: [Tick], part: Part, tugged: Size?) {
+pub view BitingTicks(ticks: [Tick], part: Part, mud: Mud, tugged: Size?) {
   for i, tick in ticks key i {
     if tick.patch.part == part and tick.is_biting() {
+      is_buried = mud.buries(tick)
       <g
         class="tick {tick.kind.name}"
         class.tugged={tugged == i}
-        transform="{translate(tick.patch.point)} rotate({i * 137})"
+        class.buried={is_buried}
+        transform={translate(tick.patch.point)}
       >
-        <Bug/>
+        if is_buried { <Lump/> } else { <g transform="rotate({i * 137})"><Bug/></g> }
       </g>
     }
   }
+}
+
+// Only its feet stick out.
+view Lump() {
+  <g class="lump">
+    <path class="feet" d="M-15 -8 L15 8 M-17 1 L17 -1 M-14 10 L14 -10"/>
+    <path
+      class="shadow"
+      d="M0 -13 C9 -13 14 -5 13 3 C12 11 6 14 -1 14 C-9 13 -14 8 -13 0 C-13 -7 -8 -13 0 -13Z"
+    />
+    <ellipse class="mound" cx="-0.7" cy="-1.7" rx="10.5" ry="9.5"/>
+    <ellipse class="crown" cx="-1.7" cy="-4" rx="8" ry="6.3"/>
+  </g>
 }
 
 pub view Bug() {

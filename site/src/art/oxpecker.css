@@ -1,5 +1,7 @@
 path { stroke-linecap: round; stroke-linejoin: round }
 
+/* The pale rim shows on dark hide, and its casing on a pale crust. */
+.casing { stroke: var(--ink); stroke-width: 10 }
 .rim { fill: #8a6a3f; stroke: var(--paper); stroke-width: 5; paint-order: stroke }
 .breast { fill: #f5d79a }
 .wing { fill: #5f4628; transform-origin: 4px -31px }

@@ -29,12 +29,13 @@ pub view Oxpecker(position: Vector, bearing: Bearing, activity: Activity, is_mud
   </g>
 }
 
+const silhouette =
+  "M-46 -10 L-20 -29 Q-8 -40 6 -40 Q10 -54 22 -52 Q34 -49 31 -36 Q26 -26 20 -22 Q12 -7 -6 -10 Q-14 -12 -20 -16 L-43 -3Z"
+
 view Plumage() {
   <g class="plumage">
-    <path
-      class="rim"
-      d="M-46 -10 L-20 -29 Q-8 -40 6 -40 Q10 -54 22 -52 Q34 -49 31 -36 Q26 -26 20 -22 Q12 -7 -6 -10 Q-14 -12 -20 -16 L-43 -3Z"
-    />
+    <path class="casing" d={silhouette}/>
+    <path class="rim" d={silhouette}/>
     <path class="breast" d="M-20 -17 Q0 -30 23 -27 Q14 -6 -6 -10 Q-14 -12 -20 -17Z"/>
     <path class="bill" d="M29 -47 Q41 -46 46 -38 Q38 -34 28 -35Z"/>
     <circle class="eye-ring" cx="21" cy="-42" r="6"/>

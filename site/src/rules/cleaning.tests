@@ -1,12 +1,11 @@
 // A careful player cleans each buffalo before sunset. It has only the arrow keys and Grip, changes
 // them ten times a second, and makes no use of hops or launches.
 import math { pi }
-import ./anatomy { Part, Patch }
+import ./anatomy { Part, Patch, center_of }
 import ./bird { Controls }
 import ./game { Game }
 import ./herd { Buffalo }
-import ./mud { Mud }
-import ./scatter { scatter }
+import ./scatter { dawn_mud, scatter }
 import ./ticks { Tick }
 import ./vector { Vector, at, polar }
 
@@ -62,7 +61,14 @@ fn choose_controls(game: Game, quarry: Tick) -> Controls {
     return Controls {}
   }
 
-  Controls { steer: nearest_arrows(waypoint(game, patch, quarry.patch) - bird) }
+  // It never stops at the middle of a crust, but paces to and fro over it.
+  goal = if game.mud.buries(quarry) { center_of(quarry.patch.spot()) } else { quarry.patch }
+  Controls { steer: nearest_arrows(waypoint(game, patch, goal) - bird) }
+}
+
+// Whether the tick is under a crust that has been tickled enough to be struck.
+fn is_waiting(game: Game, tick: Tick) -> Bool {
+  game.mud.buries(tick) and game.temper.itch(tick.patch.spot()) >= game.temper.buffalo.patience
 }
 
 // The nearest tick, with some favor for those that lie toward `leaning`.
@@ -70,15 +76,16 @@ fn choose_quarry(game: Game, leaning: Vector) -> Size {
   ticks = game.ticks.all
   List.filled_by(ticks.size, i => i).filter(i => ticks[i].is_biting()).min_by(i => {
     way = game.pose.place(ticks[i].patch) - game.bird_position()
-    way.length() - way.along(leaning)
+    way.length() - way.along(leaning) + if is_waiting(game, ticks[i]) { 150.0 } else { 0.0 }
   }) else panic("the hide is clean")
 }
 
 fn play_day(buffalo: Buffalo, seed: Int, leaning: Vector) -> Game {
-  var game = Game(buffalo, scatter(buffalo.tick_count, seed), Mud([]))
+  var game = Game(buffalo, scatter(buffalo.tick_count, seed), dawn_mud(buffalo.crust_count, seed))
   var quarry = choose_quarry(game, leaning)
   while not game.is_over() {
-    if not game.ticks.all[quarry].is_biting() { quarry = choose_quarry(game, leaning) }
+    tick = game.ticks.all[quarry]
+    if not tick.is_biting() or is_waiting(game, tick) { quarry = choose_quarry(game, leaning) }
     controls = choose_controls(game, game.ticks.all[quarry])
     for _ in 0..5 { _ = game.advance(controls, 20) }
   }

@@ -110,10 +110,6 @@ pub fn Game.bird_position(self) -> Vector {
   @bird.position(@pose)
 }
 
-pub fn Game.is_buried(self, tick: Tick) -> Bool {
-  tick.is_biting() and @mud.coat(tick.patch.spot()) == :crusted
-}
-
 pub fn Game.advance(edit self, controls: Controls, ms: Slice) -> List<Event> {
   spec turn = turn_of(old self, controls, ms)
 
@@ -260,7 +256,7 @@ fn Game.nearest_tick(self, reach: F64) -> Size? {
 
     if not tick.is_biting() { continue }
     distance = @pose.place(tick.patch).distance_to(bird)
-    if distance < shortest and not @is_buried(tick) {
+    if distance < shortest and not @mud.buries(tick) {
       nearest = i
       shortest = distance
     }

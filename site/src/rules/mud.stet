@@ -1,5 +1,6 @@
 // The mud on the hide, and the points that have been earned by cracking it.
 import ./moves { Aim, Spot }
+import ./ticks { Tick }
 
 pub const points_for_a_crack = 50
 
@@ -20,9 +21,13 @@ pub fn Mud.new(crusts: [Spot]) -> Mud {
 
 pub fn Mud.coat(self, spot: Spot) -> Coat { @coats[Int(spot)] }
 
+pub fn Mud.buries(self, tick: Tick) -> Bool { @coat(tick.patch.spot()) == :crusted }
+
 pub fn Mud.has_cracked(self, spot: Spot) -> Bool { @cracked[Int(spot)] }
 
-pub fn Mud.points(self) -> Int { points_for_a_crack * Spot.all.count(spot => @has_cracked(spot)) }
+pub fn Mud.points(self) -> Int {
+  points_for_a_crack * Spot.all.count(spot => @has_cracked(spot))
+}
 
 // Takes the buffalo's blow. If that cracks a crust, it returns the points earned, which may be 0.
 pub fn Mud.take_blow(edit self, aim: Aim) -> Int? {

@@ -33,6 +33,8 @@ fn edges(points: [Vector]) -> List<(Vector, Vector)> {
   List.filled_by(points.size, i => (points[i], points[(i + 1) % points.size]))
 }
 
+pub fn Outline.middle(self) -> Vector { @low.toward(@high, 0.5) }
+
 // A point is inside if a ray from it crosses the outline an odd number of times.
 pub fn Outline.contains(self, point: Vector) -> Bool {
   if not (@low.x <= point.x <= @high.x and @low.y <= point.y <= @high.y) { return false }

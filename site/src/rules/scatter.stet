@@ -1,7 +1,8 @@
-// Where the ticks are at the start of a day.
+// Where the ticks and the crusts are at the start of a day.
 import random
 import ./anatomy { Part, Patch, horn }
 import ./moves { Spot }
+import ./mud { Mud }
 import ./pose { Pose, standing }
 import ./ticks { Tick, Ticks }
 import ./vector { Vector, at }
@@ -12,6 +13,8 @@ const spacing = 46.0
 
 // The fat ticks are in the places that are hardest to get to.
 const remote_spots: List<Spot> = [:tail, :near_ear, :far_ear, :belly, :hind_legs, :forelegs]
+
+const dawn_spots: List<Spot> = [:rump, :haunch, :flank, :ribs, :withers, :shoulder]
 
 // A patch that could have a tick, and where that is on the standing buffalo.
 data Site { patch: Patch, spot: Spot, position: Vector }
@@ -36,6 +39,11 @@ pub fn scatter(count: Size, seed: Int) -> Ticks {
     is_fat = i < Spot.all.size and remote_spots.has(chosen[i].spot)
     Tick { patch: chosen[i].patch, kind: if is_fat { :fat } else { :small } }
   }))
+}
+
+pub fn dawn_mud(crust_count: Size, seed: Int) -> Mud {
+  var rng = random.stream(seed, 1)
+  Mud(rng.sample(dawn_spots, crust_count))
 }
 
 fn has_room(site: Site, chosen: [Site]) -> Bool {

@@ -51,3 +51,21 @@ test "ticks are apart and in view, and the fat ones are on the tail, ears, belly
   fat_spots = ticks.filter(tick => tick.kind == :fat).map(tick => tick.patch.spot())
   expect fat_spots == [:tail, :near_ear, :far_ear, :belly, :hind_legs, :forelegs]
 }
+
+test "each dawn has one, two or three crusts, and all six spots take their turn" {
+  six: List<Spot> = [:rump, :haunch, :flank, :ribs, :withers, :shoulder]
+  for (buffalo, count) in [(Buffalo.dozy, 1), (Buffalo.thistle, 2), (Buffalo.thunder, 3)] {
+    var seen = Set<Spot>()
+    for seed in 0..200 {
+      mud = dawn_mud(buffalo.crust_count, seed)
+      muddy = Spot.all.filter(spot => mud.coat(spot) != :bare)
+      expect muddy.size == count and mud.points() == 0
+      for spot in muddy {
+        expect six.has(spot) and mud.coat(spot) == :crusted
+        seen.add(spot)
+      }
+    }
+
+    expect seen.size == 6
+  }
+}
