@@ -1,6 +1,6 @@
 // The picture that fills the window.
 import ./art/buffalo { Figure }
-import ./art/caking { Caking }
+import ./art/caking { Caking, dryness_of }
 import ./art/face { expression_of }
 import ./art/irritation { Irritation, Sights }
 import ./art/marks { BitingTicks }
@@ -39,6 +39,7 @@ pub view Scene() {
 view Beast() {
   live ticks = play.game.ticks.all
   live mud = play.game.mud
+  live dryness = dryness_of(@mud, play.game.elapsed)
   live tugged = play.game.tug?.tick
   live itches = irritation.glows(play.game.temper)
   live threat = play.game.temper.mood.threat()
@@ -46,7 +47,7 @@ view Beast() {
   <irritation.Paints/>
   <Figure buffalo={play.buffalo} pose={play.game.pose} expression={expression_of(play.game)}>
     view marks(part) {
-      <Caking part={part} mud={@mud}/>
+      <Caking part={part} mud={@mud} dryness={@dryness}/>
       <Irritation part={part} itches={@itches} threat={@threat}/>
       <BitingTicks ticks={@ticks} part={part} mud={@mud} tugged={@tugged}/>
     }

@@ -3,17 +3,35 @@ import math { tau }
 import random { Rng }
 import ../rules/anatomy { Part, Region }
 import ../rules/moves { Spot }
+import ../rules/mud { dawn_spots, wallowed_spots }
 import ../rules/outline { Outline, rounded }
-import ../rules/vector { Vector, at, polar }
+import ../rules/vector { Vector, at, polar, rotation, scale, shift }
 
 const lobe_length = 24.0
 const plate_width = 24.0
 const crumb_length = 8.0
+const swell_width = 30.0
+
+const swell_shape =
+  rounded([(-22, 2), (-12, -11), (10, -10), (23, 0), (9, 5), (0, 12), (-8, 5)], passes: 2)
+
+const gleam_shape = rounded([(-17, 1), (-9, -8), (6, -8), (14, -3), (4, -4), (-7, -3)], passes: 2)
 
 // `splats` is the patch itself and the spatters around it, and `plates` is what it cracks into.
-pub data Daub { key spot: Spot, splats: List<Outline>, plates: List<Outline> }
+// While it's wet, it sags into `swells`, and each of those has one of the `gleams`.
+pub data Daub {
+  key spot: Spot,
+  splats: List<Outline>,
+  plates: List<Outline>,
+  swells: List<Outline>,
+  gleams: List<Outline>,
+}
 
-pub fn daubs_on(part: Part) -> List<Daub> { part.regions().map(region => daub(part, region)) }
+pub fn daubs_on(part: Part) -> List<Daub> {
+  part.regions()
+    .filter(region => dawn_spots.has(region.spot) or wallowed_spots.has(region.spot))
+    .map(region => daub(part, region))
+}
 
 fn daub(part: Part, region: Region) -> Daub {
   var rng = random.stream(Int(part), Int(region.spot))
@@ -28,7 +46,19 @@ fn daub(part: Part, region: Region) -> Daub {
     }
   }
 
-  Daub { spot: region.spot, plates: cracked(splat, edit rng) + splats[1..], splats }
+  plates = cracked(splat, edit rng) + splats[1..]
+  var swells = List<Outline>(), gleams = List<Outline>()
+  for center in scattered(splat, swell_width, edit rng) {
+    size = 0.7 + 0.7 * rng.float()
+    placing = scale(size, size).then(rotation(0.7 * rng.float() - 0.35)).then(shift(center))
+    swell = Outline(swell_shape.points.map(point => placing.apply(point)))
+    if swell.points.all(point => splat.contains(point)) {
+      swells.push(swell)
+      gleams.push(Outline(gleam_shape.points.map(point => placing.apply(point))))
+    }
+  }
+
+  Daub { spot: region.spot, splats, plates, swells, gleams }
 }
 
 // Points at even steps around an outline.
@@ -73,17 +103,23 @@ fn blob(center: Vector, radius: F64) -> Outline {
   Outline(List.filled_by(9, i => center + polar(F64(i) * tau / 9.0, radius)))
 }
 
-// Each plate is the mud that's nearest to one of some scattered points, shrunk unevenly.
-fn cracked(splat: Outline, edit rng: Rng) -> List<Outline> {
-  var seeds = List<Vector>()
-  size = splat.high - splat.low
+// Points inside an outline, no two of which are within `gap`.
+fn scattered(outline: Outline, gap: F64, edit rng: Rng) -> List<Vector> {
+  var points = List<Vector>()
+  size = outline.high - outline.low
   for _ in 0..250 {
-    seed = splat.low + at(size.x * rng.float(), size.y * rng.float())
-    if seeds.all(other => other.distance_to(seed) > plate_width) and splat.contains(seed) {
-      seeds.push(seed)
+    point = outline.low + at(size.x * rng.float(), size.y * rng.float())
+    if points.all(other => other.distance_to(point) > gap) and outline.contains(point) {
+      points.push(point)
     }
   }
 
+  points
+}
+
+// Each plate is the mud that's nearest to one of some scattered points, shrunk unevenly.
+fn cracked(splat: Outline, edit rng: Rng) -> List<Outline> {
+  seeds = scattered(splat, plate_width, edit rng)
   seeds.map(seed => {
     var plate = copy splat
     for rival in seeds {

@@ -3,7 +3,7 @@ import ../rules/anatomy { Patch }
 test "no mud hangs off the part that it's on" {
   for part in Part.all {
     for daub in daubs_on(part) {
-      for shape in daub.splats + daub.plates {
+      for shape in daub.splats + daub.plates + daub.swells + daub.gleams {
         // A plate's edge can cut across a dip in the part's, by less than can be seen.
         expect shape.points.all(point => is_near(part.outline(), point, 1.0))
       }

@@ -29,8 +29,7 @@ pub view Oxpecker(position: Vector, bearing: Bearing, activity: Activity, is_mud
   </g>
 }
 
-const silhouette =
-  "M-46 -10 L-20 -29 Q-8 -40 6 -40 Q10 -54 22 -52 Q34 -49 31 -36 Q26 -26 20 -22 Q12 -7 -6 -10 Q-14 -12 -20 -16 L-43 -3Z"
+const silhouette = "M-46 -10 L-20 -29 Q-8 -40 6 -40 Q10 -54 22 -52 Q34 -49 31 -36 Q26 -26 20 -22 Q12 -7 -6 -10 Q-14 -12 -20 -16 L-43 -3Z"
 
 view Plumage() {
   <g class="plumage">

@@ -93,11 +93,11 @@ fn play_day(buffalo: Buffalo, seed: Int, leaning: Vector) -> Game {
   game
 }
 
-// This player takes a poor route on Thunder about one day in five, so it may try sixteen. That
-// shows that the day can be won, and not that it's easy.
+// This player often takes a poor route, and on Thunder most of its routes are, so it may try many.
+// That shows that the day can be won, and not that it's easy.
 fn can_be_cleaned(buffalo: Buffalo, seed: Int) -> Bool {
-  for route in 0..16 {
-    game = play_day(buffalo, seed, polar(F64(route) * pi / 8.0, 0.4))
+  for route in 0..(if buffalo == :thunder { 64 } else { 16 }) {
+    game = play_day(buffalo, seed, polar(F64(route) * 2.4, 0.4))
     if game.elapsed < 90_000 and game.ticks.all.all(tick => not tick.is_biting()) { return true }
   }
 
@@ -113,4 +113,8 @@ test "each buffalo can be cleaned before sunset, however its ticks are scattered
 
 test "a day whose first route ends just as the sun sets is won by another" {
   expect can_be_cleaned(:thunder, 329_180)
+}
+
+test "the day that took the most routes, of 3000 on Thunder, can be won" {
+  expect can_be_cleaned(:thunder, 1873)
 }

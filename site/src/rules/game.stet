@@ -159,11 +159,12 @@ pub fn Game.advance(edit self, controls: Controls, ms: Slice) -> List<Event> {
   var events = List<Event>()
   @move_bird(controls, ms, edit events)
   @hunt(controls, ms, edit events)
+  @set_mud(ms)
   @move_buffalo(controls, ms, edit events)
   events
 }
 
-// Each of the three stages says what it does and what it leaves alone. The claims of `advance`
+// Each of the four stages says what it does and what it leaves alone. The claims of `advance`
 // follow from those, which keeps their proofs short.
 fn Game.move_bird(edit self, controls: Controls, ms: Slice, edit events: List<Event>) {
   spec turn = turn_of(old self, controls, ms)
@@ -267,6 +268,12 @@ fn Game.nearest_tick(self, reach: F64) -> Size? {
 
 spec fn Game.distance_to(self, tick: Tick) -> F64 { distance_to_tick(self, @bird, tick) }
 
+// A tug is lost as its tick is buried, even if a blow frees that again in the same instant.
+fn Game.set_mud(edit self, ms: Slice) {
+  @mud.set_if_due(@elapsed + ms)
+  if @tug is some(tug) and @mud.buries(@ticks.all[tug.tick]) { @tug = none }
+}
+
 fn Game.move_buffalo(edit self, controls: Controls, ms: Slice, edit events: List<Event>) {
   claim follows(old @temper, @temper, ms) and answers(old @temper, @temper, ms)
   claim aims_well(old @temper, @temper) and relieves(old @temper, @temper)
@@ -286,7 +293,7 @@ fn Game.move_buffalo(edit self, controls: Controls, ms: Slice, edit events: List
 
   aim = blow else return
   events.push(:struck(aim))
-  if @mud.take_blow(aim) is some(earned) { events.push(:cracked(aim.spot, earned)) }
+  if @mud.take_blow(aim, @elapsed) is some(earned) { events.push(:cracked(aim.spot, earned)) }
   if @bird.take_blow(aim, @pose, controls.grip) {
     @launches += 1
     events.push(:launched)

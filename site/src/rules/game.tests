@@ -378,3 +378,128 @@ test "a swipe, a shrug and a toss each crack, and a blow at a bare spot earns no
     expect strike(edit game, spot).size == 1 and game.score() == 50 * (i + 1)
   }
 }
+
+const wallowed: List<Spot> = [:back, :belly, :hind_legs, :forelegs]
+
+fn grip_until(edit game: Game, time: Int) {
+  _ = hold(edit game, Controls { grip: true }, time - game.elapsed)
+  expect game.elapsed == time
+}
+
+// Tickles a spot at just the moment that brings the blow at this time.
+fn time_blow(edit game: Game, move: Move, spot: Spot, time: Int) {
+  grip_until(edit game, time - move.swing - move.extra_wind_up - game.temper.buffalo.wind_up - 20)
+  game.temper.tickle(spot, 5000)
+}
+
+fn strike_at(edit game: Game, move: Move, spot: Spot, time: Int) {
+  time_blow(edit game, move, spot, time)
+  grip_until(edit game, time - 20)
+  expect game.advance(Controls { grip: true }, 20).has(:struck(Aim { move, spot }))
+}
+
+// A roll has landed at 10 seconds, and the bird grips by a fat tick. That's on Old Dozy, who can
+// bear a whole tug.
+fn after_a_roll(spot: Spot) -> Game {
+  ticks = [
+    Tick { patch: center_of(spot), kind: :fat },
+    Tick { patch: center_of(:face), kind: :fat },
+  ]
+  var game = Game(:dozy, Ticks(ticks), Mud([:flank]))
+  perch(edit game, center_of(spot))
+  strike_at(edit game, :roll, :belly, 10_000)
+  game
+}
+
+test "a roll wets four spots, which a shrug leaves wet, and which set 20 seconds later" {
+  var game = after_a_roll(:belly)
+  expect spots_that_are(:wet, game) == wallowed and spots_that_are(:crusted, game) == [:flank]
+  mud = game.mud
+  strike_at(edit game, :shrug, :back, 20_000)
+  grip_until(edit game, 29_980)
+  _ = game.advance(Controls { grip: true }, 19)
+  expect game.mud == mud and game.score() == 0
+  _ = game.advance(Controls { grip: true }, 1)
+  expect spots_that_are(:crusted, game) == [Spot.flank] + wallowed
+}
+
+test "a tug in wet mud counts if it's over by the instant that the mud sets" {
+  for (start, score) in [(28_000, 30), (28_700, 30), (28_720, 0), (29_000, 0)] {
+    var game = after_a_roll(:belly)
+    grip_until(edit game, start)
+    _ = hold(edit game, Controls {}, 30_000 - start)
+    expect (start, game.score()) == (start, score) and game.tug is none
+    _ = hold(edit game, Controls {}, 5000)
+    expect game.score() == score and itches_of(game) == [(:belly, min(30_000 - start, 1300))]
+  }
+}
+
+test "another roll softens a crust for nothing, a lost tug starts afresh, and the latest roll counts" {
+  var game = after_a_roll(:belly)
+  grip_until(edit game, 29_000)
+  _ = hold(edit game, Controls {}, 2000)
+  strike_at(edit game, :roll, :forelegs, 40_000)
+  expect spots_that_are(:wet, game) == wallowed and game.score() == 0
+  expect hold(edit game, Controls {}, 1280).is_empty()
+  expect hold(edit game, Controls {}, 20) == [:collected(0)] and game.score() == 30
+
+  // This forgets the itch of those two tugs, which would bring the next roll too soon.
+  game.temper = Temper(:dozy)
+  strike_at(edit game, :roll, :belly, 55_000)
+  for time in [60_000, 74_980] {
+    grip_until(edit game, time)
+    expect spots_that_are(:wet, game) == wallowed
+  }
+
+  grip_until(edit game, 75_000)
+  expect spots_that_are(:crusted, game) == [Spot.flank] + wallowed
+}
+
+test "a blow in the instant that mud sets finds a crust, and the tug is lost all the same" {
+  (move, spot, coat, score) =
+    each((Move.shrug, Spot.back, Coat.bare, 50), (Move.roll, Spot.belly, Coat.wet, 0))
+  var game = after_a_roll(:back)
+  time_blow(edit game, move, spot, 30_000)
+  grip_until(edit game, 29_500)
+  _ = hold(edit game, Controls {}, 480)
+  expect game.tug == Tug { tick: 0, elapsed: 480 }
+  expect game.advance(Controls {}, 20).has(:struck(Aim { move, spot }))
+  expect game.mud.coat(:back) == coat and game.score() == score and game.tug is none
+}
+
+test "a roll for a crusted back softens it, and earns nothing" {
+  var game = after_a_roll(:belly)
+  strike_at(edit game, :shrug, :back, 20_000)
+  strike_at(edit game, :roll, :back, 35_000)
+  expect spots_that_are(:wet, game) == wallowed and game.score() == 0
+}
+
+test "a spot's second crack earns nothing, and the last tick ends the day with the legs crusted" {
+  var game = after_a_roll(:back)
+  picked = scatter(26, 1).all[..25].map(tick => Tick { ..tick, fate: :pecked })
+  game.ticks = Ticks([Tick { patch: center_of(:back), kind: :small }] + picked)
+  expect strike(edit game, :flank).has(:cracked(:flank, 50))
+  grip_until(edit game, 30_000)
+  expect strike(edit game, :back).has(:cracked(:back, 50))
+  strike_at(edit game, :roll, :belly, 40_000)
+  grip_until(edit game, 60_000)
+  expect strike(edit game, :back).has(:cracked(:back, 0))
+
+  grip_until(edit game, 80_240)
+  _ = hold(edit game, Controls {}, 1000)
+  expect game.is_over() and game.elapsed == 80_500
+  expect (game.ticks.points, game.mud.points(), game.bonus(), game.score()) == (380, 100, 100, 580)
+  expect spots_that_are(:crusted, game) == [:belly, :hind_legs, :forelegs]
+}
+
+test "a crack in the last tick's instant counts, and no mud changes after that" {
+  for (last_tick, score) in [(20_000, 30 + 50 + 700), (19_980, 30 + 710)] {
+    var game = after_a_roll(:belly)
+    game.ticks = Ticks(game.ticks.all[..1])
+    time_blow(edit game, :tail_swipe, :flank, 20_000)
+    grip_until(edit game, last_tick - 1300)
+    _ = hold(edit game, Controls {}, 30_000)
+    expect game.elapsed == last_tick and game.score() == score
+    expect spots_that_are(:wet, game) == wallowed
+  }
+}

@@ -2,7 +2,7 @@
 import random
 import ./anatomy { Part, Patch, horn }
 import ./moves { Spot }
-import ./mud { Mud }
+import ./mud { Mud, dawn_spots }
 import ./pose { Pose, standing }
 import ./ticks { Tick, Ticks }
 import ./vector { Vector, at }
@@ -13,8 +13,6 @@ const spacing = 46.0
 
 // The fat ticks are in the places that are hardest to get to.
 const remote_spots: List<Spot> = [:tail, :near_ear, :far_ear, :belly, :hind_legs, :forelegs]
-
-const dawn_spots: List<Spot> = [:rump, :haunch, :flank, :ribs, :withers, :shoulder]
 
 // A patch that could have a tick, and where that is on the standing buffalo.
 data Site { patch: Patch, spot: Spot, position: Vector }
