@@ -103,6 +103,9 @@ pub fn Bird.advance(edit self, pose: Pose, controls: Controls, ms: Slice) -> Dee
 pub fn Bird.take_blow(edit self, aim: Aim, pose: Pose, is_gripping: Bool) -> Bool {
   claim result == (not is_gripping and old @stance is :clinging(patch) and aim.shakes(patch.spot()))
   claim if result { @is_launched() } else { identical(self, old self) }
+  claim if result and old @stance is :clinging(patch) {
+    @stance is :flying(flight) and identical(flight, launch_from(pose.place(patch), aim.move))
+  }
 
   patch = @patch() else return false
   if is_gripping or not aim.shakes(patch.spot()) { return false }

@@ -4,8 +4,9 @@ import ./anatomy { Patch }
 import ./bird { Bird, Controls, Deed }
 import ./herd { Buffalo }
 import ./laws {
-  distance_to_tick, holds_only_hide, is_in_the_way, is_spotless, itches_fairly, snatches_fairly,
-  throws_fairly, tickle_of_beak, tickle_of_feet, tugs_fairly, turn_of, worth,
+  coat_at, distance_to_tick, holds_only_hide, is_in_the_way, is_nearest, is_spotless, is_tugged,
+  is_within, itches_fairly, muddies_fairly, snatches_fairly, throws_fairly, tickle_of_beak,
+  tickle_of_feet, tugs_fairly, turn_of, worth,
 }
 import ./moves { Aim, Spot }
 import ./mud { Mud }
@@ -141,7 +142,7 @@ pub fn Game.advance(edit self, controls: Controls, ms: Slice) -> List<Event> {
   // The hide is the only ground.
   claim if holds_only_hide(old @bird) { holds_only_hide(@bird) }
 
-  claim old @is_over() or itches_fairly(old self, self, turn, ms)
+  claim old @is_over() or itches_fairly(old self, self, turn, controls.grip, ms)
 
   // Every step tickles, though a blow that lands there in the same instant relieves the itch.
   claim if old @bird.stance is :clinging(from) and @bird.stance is :clinging(to) {
@@ -153,11 +154,25 @@ pub fn Game.advance(edit self, controls: Controls, ms: Slice) -> List<Event> {
   // A tick is collected only once, and only by a bird that has earned it.
   claim collected_once(old @ticks.all, @ticks.all)
   claim old @is_over() or snatches_fairly(old self, self, turn.bird)
-  claim old @is_over() or tugs_fairly(old self, self, turn.bird, controls.grip, ms)
+  claim old @is_over() or tugs_fairly(old self, self, turn.bird, controls.grip, ms, @elapsed)
+
+  // Mud changes only by a crack, a roll or setting on time.
+  claim old @is_over() or muddies_fairly(old self, self)
+
+  // No tick is collected through a crust, and no crust outlasts a blow that's aimed at it.
+  claim every i, tick in old @ticks.all {
+    if old @mud.coat(tick.patch.spot()) == :crusted { @ticks.all[i].fate == tick.fate }
+  }
+
+  claim if blow_between(old @temper, @temper) is some(aim) { @mud.coat(aim.spot) != :crusted }
 
   if @is_over() { return [] }
   var events = List<Event>()
   @move_bird(controls, ms, edit events)
+  prove every i: Size {
+    is_tugged(self, @bird, controls.grip, i) == is_tugged(old self, turn.bird, controls.grip, i)
+  }
+
   @hunt(controls, ms, edit events)
   @set_mud(ms)
   @move_buffalo(controls, ms, edit events)
@@ -199,10 +214,11 @@ fn Game.move_bird(edit self, controls: Controls, ms: Slice, edit events: List<Ev
 fn Game.hunt(edit self, controls: Controls, ms: Slice, edit events: List<Event>) {
   claim collected_once(old @ticks.all, @ticks.all) and only_itches_differ(old @temper, @temper)
   claim snatches_fairly(old self, self, @bird)
-  claim tugs_fairly(old self, self, @bird, controls.grip, ms)
+  claim tugs_fairly(old self, self, @bird, controls.grip, ms, none)
   claim every spot: Spot {
     @temper.itch(spot)
-      == old @temper.itch(spot) + spot.ticklishness * tickle_of_beak(old self, self, spot, ms)
+      == old @temper.itch(spot)
+        + spot.ticklishness * tickle_of_beak(old self, @bird, controls.grip, spot, ms)
   }
 
   claim identical(self, Game { ..old self, temper: @temper, ticks: @ticks, tug: @tug })
@@ -230,13 +246,9 @@ fn Game.collect(edit self, tick: Size, fate: Fate, edit events: List<Event>) {
 
 fn Game.nearest_tick(self, reach: F64) -> Size? {
   claim if result is some(i) {
-    i < @ticks.all.size and @ticks.all[i].is_biting() and @distance_to(@ticks.all[i]) < reach
-  }
-
-  claim every tick in @ticks.all {
-    if tick.is_biting() and @distance_to(tick) < reach {
-      result is some(i) and @distance_to(@ticks.all[i]) <= @distance_to(tick)
-    }
+    is_nearest(reach, self, @bird, i)
+  } else {
+    every tick in @ticks.all { not is_within(reach, self, @bird, tick) }
   }
 
   bird = @bird_position()
@@ -244,15 +256,21 @@ fn Game.nearest_tick(self, reach: F64) -> Size? {
   for i, tick in @ticks.all {
     invariant if nearest is some(best) {
       best < i
-        and @ticks.all[best].is_biting()
-        and shortest < reach
+        and is_within(reach, self, @bird, @ticks.all[best])
         and identical(shortest, @distance_to(@ticks.all[best]))
     } else {
       identical(shortest, reach)
     }
 
     invariant every j in 0..i {
-      not (@ticks.all[j].is_biting() and @distance_to(@ticks.all[j]) < shortest)
+      if is_within(reach, self, @bird, @ticks.all[j]) {
+        nearest is some(best)
+          and if j < best {
+            shortest < @distance_to(@ticks.all[j])
+          } else {
+            shortest <= @distance_to(@ticks.all[j])
+          }
+      }
     }
 
     if not tick.is_biting() { continue }
@@ -270,11 +288,23 @@ spec fn Game.distance_to(self, tick: Tick) -> F64 { distance_to_tick(self, @bird
 
 // A tug is lost as its tick is buried, even if a blow frees that again in the same instant.
 fn Game.set_mud(edit self, ms: Slice) {
+  claim every spot: Spot {
+    @mud.coat(spot) == coat_at(@elapsed + ms, old @mud, spot)
+      and @mud.has_cracked(spot) == old @mud.has_cracked(spot)
+  }
+
+  claim @mud.sets_at == old @mud.sets_at
+  claim @tug
+    == if old @tug is some(tug) and @mud.buries(@ticks.all[tug.tick]) { none } else { old @tug }
+  claim identical(self, Game { ..old self, mud: @mud, tug: @tug })
+
   @mud.set_if_due(@elapsed + ms)
   if @tug is some(tug) and @mud.buries(@ticks.all[tug.tick]) { @tug = none }
 }
 
 fn Game.move_buffalo(edit self, controls: Controls, ms: Slice, edit events: List<Event>) {
+  proved require every spot: Spot { coat_at(@elapsed + ms, @mud, spot) == @mud.coat(spot) }
+  claim muddies_fairly(old self, self)
   claim follows(old @temper, @temper, ms) and answers(old @temper, @temper, ms)
   claim aims_well(old @temper, @temper) and relieves(old @temper, @temper)
   claim throws_fairly(old self, self, old @bird, controls.grip)

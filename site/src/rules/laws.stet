@@ -5,6 +5,7 @@ import ./bird { Bird, Controls, Deed }
 import ./flight { launch_from }
 import ./game { Game }
 import ./moves { Aim, Spot }
+import ./mud { Coat, Mud }
 import ./temper { Slice, blow_between }
 import ./ticks { Fate, Kind, Tick }
 
@@ -52,8 +53,11 @@ pub spec fn distance_to_tick(game: Game, bird: Bird, tick: Tick) -> F64 {
   game.pose.place(tick.patch).distance_to(bird.position(game.pose))
 }
 
-spec fn is_within(reach: F64, game: Game, bird: Bird, tick: Tick) -> Bool {
-  tick.fate == :biting and distance_to_tick(game, bird, tick) < reach
+// A tick under a crust is never within reach.
+pub spec fn is_within(reach: F64, game: Game, bird: Bird, tick: Tick) -> Bool {
+  tick.fate == :biting
+    and game.mud.coat(tick.patch.spot()) != :crusted
+    and distance_to_tick(game, bird, tick) < reach
 }
 
 // Whether the tick met this fate in this very slice.
@@ -64,8 +68,25 @@ spec fn has_just_been(fate: Fate, was: Game, now: Game, i: Size) -> Bool {
     and now.ticks.all[i].fate == fate
 }
 
-spec fn is_tugged(was: Game, now: Game, i: Size) -> Bool {
-  now.tug?.tick == i or has_just_been(:pecked, was, now, i)
+// Whether this is the nearest of the ticks within reach, or the first of several that are as near.
+pub spec fn is_nearest(reach: F64, game: Game, bird: Bird, i: Size) -> Bool {
+  ticks = game.ticks.all
+  i < ticks.size and is_within(reach, game, bird, ticks[i]) and every j in 0..ticks.size {
+    if is_within(reach, game, bird, ticks[j]) {
+      (own, other) =
+        (distance_to_tick(game, bird, ticks[i]), distance_to_tick(game, bird, ticks[j]))
+      if j < i { own < other } else { own <= other }
+    }
+  }
+}
+
+spec fn can_tug(bird: Bird, is_gripping: Bool) -> Bool {
+  bird.stance is :clinging(_) and not is_gripping
+}
+
+// Only a bird that clings and doesn't grip tugs, and only at the nearest tick within 34 units.
+pub spec fn is_tugged(game: Game, bird: Bird, is_gripping: Bool, i: Size) -> Bool {
+  can_tug(bird, is_gripping) and is_nearest(34.0, game, bird, i)
 }
 
 // Only a launched bird snatches, and only within 46 units. If there's a tick to snatch, it gets
@@ -85,27 +106,34 @@ pub spec fn snatches_fairly(was: Game, now: Game, bird: Bird) -> Bool {
     }
 }
 
-// Only a bird that clings and doesn't grip tugs, and only within 34 units. If there's a tick to tug
-// at, it tugs at one, which comes out just when that has gone on for long enough without a break.
-pub spec fn tugs_fairly(was: Game, now: Game, bird: Bird, is_gripping: Bool, ms: Int) -> Bool {
-  can_tug = bird.stance is :clinging(_) and not is_gripping
+// If there's a tick to tug at, the bird tugs at it, and it comes out just when that has gone on for
+// long enough without a break. An unfinished tug is lost if the mud there has set by `time`,
+// which is none while the mud has yet to have its turn.
+pub spec fn tugs_fairly(
+  was: Game,
+  now: Game,
+  bird: Bird,
+  is_gripping: Bool,
+  ms: Int,
+  time: Int?,
+) -> Bool {
   ticks = was.ticks.all
   is_fair = every i in 0..ticks.size {
-    if is_tugged(was, now, i) {
-      effort = ms + if was.tug is some(tug) and tug.tick == i { tug.elapsed } else { 0 }
-      can_tug
-        and is_within(34.0, was, bird, ticks[i])
-        and if effort < ticks[i].kind.tugging {
-          now.tug?.elapsed == effort and not has_just_been(:pecked, was, now, i)
-        } else {
-          now.tug is none
-        }
+    effort = ms + if was.tug is some(tug) and tug.tick == i { tug.elapsed } else { 0 }
+    if not is_tugged(was, bird, is_gripping, i) {
+      now.tug?.tick != i and not has_just_been(:pecked, was, now, i)
+    } else if effort >= ticks[i].kind.tugging {
+      now.tug is none and has_just_been(:pecked, was, now, i)
+    } else if time is some(end) and coat_at(end, was.mud, ticks[i].patch.spot()) == :crusted {
+      now.tug is none and not has_just_been(:pecked, was, now, i)
+    } else {
+      now.tug?.tick == i and now.tug?.elapsed == effort and not has_just_been(:pecked, was, now, i)
     }
   }
 
   is_fair
-    and if can_tug and any tick in ticks { is_within(34.0, was, bird, tick) } {
-      any i in 0..ticks.size { is_tugged(was, now, i) }
+    and if can_tug(bird, is_gripping) and any tick in ticks { is_within(34.0, was, bird, tick) } {
+      any i in 0..ticks.size { is_tugged(was, bird, is_gripping, i) }
     }
 }
 
@@ -119,9 +147,9 @@ pub spec fn tickle_of_feet(turn: Turn, spot: Spot, ms: Int) -> Int {
 }
 
 // Tugging tickles the tick's spot, which may not be the bird's.
-pub spec fn tickle_of_beak(was: Game, now: Game, spot: Spot, ms: Int) -> Int {
-  is_tugged_there = any i in 0..was.ticks.all.size {
-    is_tugged(was, now, i) and was.ticks.all[i].patch.spot() == spot
+pub spec fn tickle_of_beak(game: Game, bird: Bird, is_gripping: Bool, spot: Spot, ms: Int) -> Int {
+  is_tugged_there = any i in 0..game.ticks.all.size {
+    is_tugged(game, bird, is_gripping, i) and game.ticks.all[i].patch.spot() == spot
   }
 
   if is_tugged_there { ms } else { 0 }
@@ -129,9 +157,9 @@ pub spec fn tickle_of_beak(was: Game, now: Game, spot: Spot, ms: Int) -> Int {
 
 // An itch grows by just what the feet and the beak add, which is doubled on the ears and the tail.
 // Nothing relieves it but a blow that's aimed at it, which leaves none.
-pub spec fn itches_fairly(was: Game, now: Game, turn: Turn, ms: Int) -> Bool {
+pub spec fn itches_fairly(was: Game, now: Game, turn: Turn, is_gripping: Bool, ms: Int) -> Bool {
   every spot: Spot {
-    tickle = tickle_of_feet(turn, spot, ms) + tickle_of_beak(was, now, spot, ms)
+    tickle = tickle_of_feet(turn, spot, ms) + tickle_of_beak(was, turn.bird, is_gripping, spot, ms)
     now.temper.itch(spot)
       == if blow_between(was.temper, now.temper)?.spot == spot {
         0
@@ -141,6 +169,26 @@ pub spec fn itches_fairly(was: Game, now: Game, turn: Turn, ms: Int) -> Bool {
         was.temper.itch(spot) + tickle
       }
   }
+}
+
+// What a spot's mud is by this time, if no blow has landed.
+pub spec fn coat_at(time: Int, mud: Mud, spot: Spot) -> Coat {
+  if mud.coat(spot) == :wet and time >= mud.sets_at { :crusted } else { mud.coat(spot) }
+}
+
+// Wet mud sets on time. Then a roll wets four spots for 20 seconds, or any other blow cracks a
+// crust that it was aimed at. Nothing else changes the mud, or counts as a crack.
+pub spec fn muddies_fairly(was: Game, now: Game) -> Bool {
+  blow = blow_between(was.temper, now.temper)
+  is_roll = blow?.move == :roll
+  now.mud.sets_at == (if is_roll { now.elapsed + 20_000 } else { was.mud.sets_at })
+    and every spot: Spot {
+      coat = coat_at(now.elapsed, was.mud, spot)
+      is_wetted = is_roll and spot is :back | :belly | :hind_legs | :forelegs
+      is_cracked = not is_roll and blow?.spot == spot and coat == :crusted
+      now.mud.coat(spot) == (if is_wetted { :wet } else if is_cracked { :bare } else { coat })
+        and now.mud.has_cracked(spot) == (was.mud.has_cracked(spot) or is_cracked)
+    }
 }
 
 pub spec fn is_spotless(game: Game) -> Bool {

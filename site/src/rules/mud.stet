@@ -22,6 +22,11 @@ pub type Mud {
 }
 
 pub fn Mud.new(crusts: [Spot]) -> Mud {
+  claim every spot: Spot {
+    result.coat(spot) == (if crusts.has(spot) { :crusted } else { :bare })
+      and not result.has_cracked(spot)
+  }
+
   Mud {
     coats: Spot.all.map(spot => if crusts.has(spot) { Coat.crusted } else { Coat.bare }),
     cracked: List.filled(Spot.all.size, false),
