@@ -1,15 +1,16 @@
 // A line or two on what's happening, and what the player can do about it.
 import ./rules/bird { time_lost_by_falling }
 import ./rules/game { Game }
-import ./rules/moves { Aim }
+import ./rules/moves { Aim, Spot, aim_at }
 
 // For this many milliseconds at the start of a day, it explains the controls.
 const lesson_length = 9000
 
 pub data Advice { headline: Text, detail: Text, is_warning: Bool = false }
 
-pub fn advice_for(game: Game, is_gripping: Bool) -> Advice? {
+pub fn advice_for(game: Game, is_gripping: Bool, is_staying: Bool) -> Advice? {
   if game.temper.mood.threat() is some(aim) { return warning(game, aim, is_gripping) }
+  if is_staying and game.buried_tick_in_reach() is some(tick) { return way_to_free(tick.patch.spot()) }
   if game.bird.stance is :fallen(_) {
     return Advice {
       headline: "In the dust!",
@@ -39,6 +40,14 @@ pub fn advice_for(game: Game, is_gripping: Bool) -> Advice? {
   Advice {
     headline: "Scramble to a tick",
     detail: "Use the arrow keys, or press and hold where you want to go.",
+  }
+}
+
+fn way_to_free(spot: Spot) -> Advice {
+  remedy = if aim_at(spot, none).move == :roll { "rolls and softens" } else { "strikes and cracks" }
+  Advice {
+    headline: "Buried in mud",
+    detail: "Pace on the {spot.label} until the buffalo {remedy} the crust.",
   }
 }
 

@@ -1,5 +1,7 @@
 // Reads the picture back, from its attributes alone.
 import test_tabs { BrowserTab, css, open_tab, wait }
+import ./rules/anatomy { center_of }
+import ./rules/moves { Spot }
 import ./rules/vector { Transform, Vector, at }
 
 // It mutes the page, since sound would move the test to Chromium, which is much slower.
@@ -37,6 +39,10 @@ pub fn is_bird(tab: BrowserTab, activity: Str) -> Bool {
   tab.count(css(".oxpecker.{activity}")) == 1
 }
 
+pub fn spots_drawn(tab: BrowserTab, coat: Str) -> List<Spot> {
+  Spot.all.filter(spot => tab.count(css(".{coat}.cake-{spot.name}")) > 0)
+}
+
 pub fn hold_key(tab: BrowserTab, key: Str, time: Duration) {
   tab.key_down(key)
   wait(time)
@@ -68,4 +74,16 @@ pub fn scramble_to(tab: BrowserTab, goal: Vector) {
   }
 
   panic("the bird didn't get there")
+}
+
+// The walk to a spot on the body may provoke blows at others, which the bird grips through.
+pub fn provoke_at(tab: BrowserTab, spot: Spot) {
+  for _ in 0..5 {
+    scramble_to(tab, center_of(spot).point)
+    provoke(tab)
+    if tab.count(css(".target.shaken-{spot.name}")) > 0 { return }
+    hold_key(tab, "c", 3s)
+  }
+
+  panic("the buffalo didn't aim there")
 }

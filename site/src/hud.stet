@@ -29,7 +29,7 @@ pub view Hud() {
 }
 
 view Coach() {
-  live advice = advice_for(play.game, input.is_gripping)
+  live advice = advice_for(play.game, input.is_gripping, play.controls.is_staying())
 
   <div class="advice" role="status">
     if @advice is some(advice) {

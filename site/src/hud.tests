@@ -1,5 +1,8 @@
 import test_tabs { becomes_true, css, wait }
-import ./helpers { advice, figure, hold_key, is_bird, position_of, provoke, scramble_to, start_day }
+import ./helpers {
+  advice, figure, hold_key, is_bird, position_of, provoke, provoke_at, scramble_to, spots_drawn,
+  start_day,
+}
 
 with test_tabs
 
@@ -46,4 +49,47 @@ test "on a phone that's 320 pixels wide, the advice doesn't hide the clock" {
   tab = start_day()
   tab.resize(320, 568)
   expect not tab.bounding_box(css("#daylight")).overlaps(tab.bounding_box(css(".advice p")))
+}
+
+test "a stop by a lump brings advice, and following it cracks the crust, with flakes and points" {
+  set_time_limit(120s)
+  tab = start_day()
+  [spot] = spots_drawn(tab, "crusted") else panic("Old Dozy has one crust")
+  scramble_to(tab, position_of(tab, ".part-body > .buried:nth-child(1 of .buried)"))
+  expect advice(tab).first() != "Buried in mud"
+  lumps = tab.count(css(".lump"))
+  wait(5s)
+  expect tab.count(css(".lump")) == lumps
+  expect advice(tab)
+    == ["Buried in mud", "Pace on the {spot.label} until the buffalo strikes and cracks the crust."]
+
+  provoke(tab)
+  tab.key_down("c")
+  wait(100ms)
+  expect advice(tab)[0].ends_with("for the {spot.label}!") and tab.count(css(".flake")) == 0
+  score = figure(tab, "score").to_int() else panic("that isn't a score")
+  expect becomes_true(2s, () => tab.count(css(".flake")) > 0)
+  expect tab.texts(css(".points")) == ["+50"] and figure(tab, "score") == "{score + 50}"
+  expect tab.count(css(".lump, .cake")) == 0 and advice(tab).first() != "Buried in mud"
+  wait(1s)
+  expect tab.count(css(".flake")) == 0
+}
+
+test "a lump on the belly calls for a roll, and the back's second crack shows flakes but no points" {
+  set_time_limit(120s)
+  tab = start_day()
+  tab.set_frame_rate(10)
+  for points in [["+50"], List<Text>()] {
+    provoke_at(tab, :belly)
+    hold_key(tab, "c", 24s)
+    scramble_to(tab, position_of(tab, ".part-body > .tick.fat"))
+    wait(200ms)
+    expect advice(tab)[1] == "Pace on the belly until the buffalo rolls and softens the crust."
+
+    provoke_at(tab, :back)
+    tab.key_down("c")
+    expect becomes_true(4s, () => tab.count(css(".flake")) > 0)
+    expect tab.texts(css(".points")) == points and not spots_drawn(tab, "crusted").has(:back)
+    tab.key_up("c")
+  }
 }

@@ -19,6 +19,14 @@ pub view PauseMenu(on.key: KeyEvent) {
       <dd>
         "Stand on the marked spot when a blow lands, and you're launched. Steer down to swoop, and snatch ticks for double."
       </dd>
+      <dt>"Crust"</dt>
+      <dd>
+        "Pale, cracked mud buries ticks. Pace on it until a swipe, shrug or toss cracks it. Each spot's first crack is worth 50."
+      </dd>
+      <dt>"Wet mud"</dt>
+      <dd>
+        "A roll wets the back, belly and legs, even through a crust. Pick their ticks before it sets, 20 seconds later."
+      </dd>
     </dl>
     <footer>
       <button on.click={play.show_title(play.buffalo)}>"Choose a buffalo"</button>

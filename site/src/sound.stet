@@ -11,6 +11,7 @@ table Voice | from_hertz: F64 | to_hertz: F64 | seconds: F64 | loudness: F64 | i
   tumble    | 520.0           | 70.0          | 0.5          | 0.2           | false
   grumble   | 62.0            | 104.0         | 0.8          | 0.09          | true
   thump     | 150.0           | 40.0          | 0.22         | 0.4           | false
+  crack     | 1900.0          | 240.0         | 0.13         | 0.2           | true
 }
 
 table voice_of(event: Event) -> Voice? {
@@ -21,6 +22,7 @@ table voice_of(event: Event) -> Voice? {
   :launched       => :whoop
   :wound_up(_)    => :grumble
   :struck(_)      => :thump
+  :cracked(_, _)  => :crack
   else            => none
 }
 
@@ -60,3 +62,5 @@ pub fn announce(event: Event) {
   tone.start(start)
   tone.stop(end)
 }
+
+expect voice_of(:cracked(:back, 0)) == :crack and voice_of(:cracked(:rump, 50)) == :crack

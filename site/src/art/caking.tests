@@ -1,13 +1,9 @@
 import test_tabs { BrowserTab, becomes_true, css, open_tab, wait }
-import ../helpers { hold_key, numbers_in, position_of, provoke, start_day }
+import ../helpers { hold_key, numbers_in, position_of, provoke, spots_drawn, start_day }
 import ../rules/anatomy { Patch }
 import ../rules/herd { Buffalo }
 
 with test_tabs
-
-fn spots_drawn(tab: BrowserTab, coat: Str) -> List<Spot> {
-  Spot.all.filter(spot => tab.count(css(".{coat}.cake-{spot.name}")) > 0)
-}
 
 test "each day begins with crusts of its own, and just the ticks under them are lumps" {
   set_time_limit(120s)

@@ -8,7 +8,7 @@ import ./svg { pair, translate }
 const spark_life = 900
 const wake_length = 22
 
-type Kind = points(earned: Int, is_snatched: Bool) | blow | dust
+type Kind = points(earned: Int, is_snatched: Bool) | blow | dust | crack(earned: Int)
 data Spark { key id: Int, kind: Kind, position: Vector, born: Int }
 
 // `wake` is the line that a launched bird leaves behind it.
@@ -23,6 +23,7 @@ pub fn Sparks.mark(edit self, event: Event, game: Game) {
       (Kind.points(tick.earned(), tick.fate == :snatched), game.pose.place(tick.patch))
     }
     :struck(aim) => (Kind.blow, game.pose.place(center_of(aim.spot)))
+    :cracked(spot, earned) => (Kind.crack(earned), game.pose.place(center_of(spot)))
     :bird(:fell) => (Kind.dust, game.bird_position())
     else => return
   }
@@ -56,7 +57,22 @@ pub view Flourishes(sparks: Sparks) {
         :dust => for i in -2..=2 {
           <circle class="dust" cx={i * 24} cy={i * i * 4 - 24} r={26 - i * i * 3}/>
         }
+        :crack(earned) => {
+          <Flakes/>
+          if earned > 0 { <text class="points cracked" y="-46">"+{earned}"</text> }
+        }
       }
     </g>
   }
+}
+
+// Each flake flies outward, and they all fall together.
+view Flakes() {
+  <g class="flakes">
+    for i in 0..18 {
+      <g transform="rotate({i * 137}) scale({0.6 + 0.15 * F64(i % 5)})">
+        <path class="flake" d="M-13 -6 L-2 -13 L12 -7 L10 8 L-7 12Z"/>
+      </g>
+    }
+  </g>
 }

@@ -111,6 +111,14 @@ pub fn Game.bird_position(self) -> Vector {
   @bird.position(@pose)
 }
 
+// The nearest buried tick that a clinging bird could otherwise tug.
+pub fn Game.buried_tick_in_reach(self) -> Tick? {
+  bird = @pose.place(try @bird.patch())
+  @ticks.all
+    .filter(tick => tick.is_biting() and @pose.place(tick.patch).distance_to(bird) < beak_reach and @mud.buries(tick))
+    .min_by(tick => @pose.place(tick.patch).distance_to(bird))
+}
+
 pub fn Game.advance(edit self, controls: Controls, ms: Slice) -> List<Event> {
   spec turn = turn_of(old self, controls, ms)
 
