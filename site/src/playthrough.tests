@@ -99,11 +99,11 @@ test "the last tick brings on the sunset, with a clean map and a bonus for the d
   expect tab.name_of(css(".chart")) == "Map of the hide. Every spot is clean."
 
   // Twenty small ticks and six fat ones are worth 380, and each that was snatched counts again.
-  [ticks, bonus, score, best, launches, _] =
+  [ticks, cracks, bonus, score, best, launches, _] =
     tab.texts(css(".sunset dd")).map(number_in) else panic("a figure is missing")
   snatched = tab.count(css(".mark.snatched"))
-  expect 380 + 10 * snatched <= ticks <= 380 + 30 * snatched and launches > 0
-  expect bonus > 0 and bonus % 10 == 0 and score == ticks + 50 + bonus and best == score
+  expect 380 + 10 * snatched <= ticks <= 380 + 30 * snatched and launches > 0 and cracks == 50
+  expect bonus > 0 and bonus % 10 == 0 and score == ticks + cracks + bonus and best == score
 }
 
 fn number_in(text: Str) -> Int { text.cut(' ').0.to_int() else panic("{text} isn't a number") }

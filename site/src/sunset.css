@@ -37,7 +37,7 @@ figcaption {
   display: flex;
   flex-wrap: wrap;
   justify-content: center;
-  gap: 0.1rem 1rem;
+  gap: 0.1rem 0.6rem;
   margin-top: 0.5rem;
   color: var(--ink);
   font-size: 0.82rem;

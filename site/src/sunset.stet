@@ -1,6 +1,6 @@
 // The end of the day: the map of the cleaned hide, and the score.
 import extra/zoomable { Zoomable }
-import ./art/chart { Chart, Missed, Picked, Shade, SpotList }
+import ./art/chart { Chart, Cracks, Missed, Picked, Shade, SpotList }
 import ./play
 import ./records
 import ./rules/game { Game }
@@ -19,7 +19,7 @@ pub view Sunset(game: Game) {
     </hgroup>
     <figure>
       <Zoomable label="Map of the hide">
-        <Chart ticks={game.ticks} footprints={game.footprints}/>
+        <Chart ticks={game.ticks} mud={game.mud} footprints={game.footprints}/>
       </Zoomable>
       <SpotList ticks={game.ticks}/>
       <Legend/>
@@ -44,6 +44,7 @@ fn verdict(tally: Tally) -> Str { verdict_for(100 * tally.collected / max(tally.
 view Figures(game: Game) {
   <dl>
     <div><dt>"Ticks"</dt><dd>"{game.ticks.points} pts"</dd></div>
+    <div><dt>"Cracks"</dt><dd>"{game.mud.points()} pts"</dd></div>
     <div><dt>"Spare daylight"</dt><dd>"{game.bonus()} pts"</dd></div>
     <div class="total"><dt>"Score"</dt><dd>"{game.score()}"</dd></div>
     <div class.new-best={records.is_new_best}>
@@ -62,6 +63,9 @@ view Legend() {
     for shade in Shade.all {
       <span><i class="swatch {shade.name}"></i>{shade.label}</span>
     }
+    <span>
+      <svg class="swatch" viewBox="18 12 38 38" aria-hidden="true"><Cracks/></svg>"Crusted"
+    </span>
     <span><svg viewBox="-16 -16 32 32" aria-hidden="true"><Picked/></svg>"Tick picked"</span>
     <span><svg viewBox="-16 -16 32 32" aria-hidden="true"><Missed/></svg>"Tick missed"</span>
     <span><b aria-hidden="true">"···"</b>"Your footprints"</span>

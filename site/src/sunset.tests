@@ -1,6 +1,9 @@
 import test_tabs { BrowserTab, becomes_true, css, open_tab, role, wait }
-import ./helpers { figure, hold_key, is_bird, position_of, scramble_to, start_day }
+import ./helpers {
+  figure, hold_key, is_bird, position_of, provoke_at, scramble_to, spots_drawn, start_day,
+}
 import ./rules/anatomy { Part }
+import ./rules/moves { Spot }
 import ./rules/pose { standing }
 import ./rules/vector { Vector }
 
@@ -23,7 +26,7 @@ test "a day with nothing picked ends with a map of every tick" {
   expect tab.is_visible("Still rather itchy")
   expect figure(tab, "summary") == "You picked 0 of Old Dozy's 26 ticks."
   expect tab.count(css(".mark.biting")) == 26 and tab.count(css(".region:not(.untouched)")) == 0
-  expect tab.texts(css(".sunset dd")) == ["0 pts", "0 pts", "0", "500", "0", "0"]
+  expect tab.texts(css(".sunset dd")) == ["0 pts", "0 pts", "0 pts", "0", "500", "0", "0"]
   expect tab.is_visible("Your best")
   expect tab.attribute(css(".footprints"), "d") == ""
 
@@ -47,7 +50,7 @@ test "the map shows a picked tick where it was, and counts it toward its own spo
 
   // That was the belly's fat tick, and any others were small ones on the way.
   points = 30 + 10 * (picked - 1)
-  expect tab.texts(css(".sunset dd"))[..3] == ["{points} pts", "0 pts", "{points}"]
+  expect tab.texts(css(".sunset dd"))[..4] == ["{points} pts", "0 pts", "0 pts", "{points}"]
   expect tab.count(css(".mark.pecked")) == picked and tab.count(css(".mark.biting")) == 26 - picked
   expect tab.count(
     css(".mark.pecked[transform='translate({tick.x.to_fixed(1)} {tick.y.to_fixed(1)})']")
@@ -86,7 +89,7 @@ test "the map marks each missed tick on its own part, and a fall and an equal sc
   missed = biting_ticks(tab)
   wait_for_sunset(tab)
 
-  expect tab.texts(css(".sunset dd")) == ["0 pts", "0 pts", "0", "0", "0", "1"]
+  expect tab.texts(css(".sunset dd")) == ["0 pts", "0 pts", "0 pts", "0", "0", "0", "1"]
   expect tab.is_visible("Your best") and not tab.is_visible("A new best!")
   marks = List.filled_by(26, i => position_of(tab, ".mark:nth-child({i + 1} of .mark)"))
   expect missed.size == 26
@@ -110,7 +113,7 @@ test "starting over, the best score and another day all keep to the chosen buffa
   tab.key_down("c")
   wait_for_sunset(tab)
 
-  [_, _, score, best, ..] = tab.texts(css(".sunset dd")) else panic("a figure is missing")
+  [_, _, _, score, best, ..] = tab.texts(css(".sunset dd")) else panic("a figure is missing")
   expect score != "0" and best == score and tab.is_visible("A new best!")
   tab.click("Another day")
   expect figure(tab, "ticks") == "0 / 42"
@@ -119,4 +122,50 @@ test "starting over, the best score and another day all keep to the chosen buffa
   expect tab.is_checked("Thistle")
   expect tab.texts(css(".facts"))
     == ["26 ticks · best 500", "42 ticks · best {score}", "54 ticks · best 900"]
+}
+
+fn crusts_on_map(tab: BrowserTab) -> List<Spot> {
+  Spot.all.filter(spot => tab.count(css(".chart .crust-{spot.name}")) > 0)
+}
+
+test "the map shows the spots that ended crusted, the figures have the cracks, and a new day is fresh" {
+  set_time_limit(120s)
+  tab = start_day()
+  for tick in biting_ticks(tab) {
+    if standing().patch_at(tick)?.spot() == :back {
+      scramble_to(tab, tick)
+      wait(400ms)
+    }
+  }
+
+  provoke_at(tab, spots_drawn(tab, "crusted")[0])
+  hold_key(tab, "c", 3s)
+  provoke_at(tab, :belly)
+  tab.key_down("c")
+  points = 10 * (26 - tab.count(css(".tick"))) + 20 * (6 - tab.count(css(".tick.fat")))
+  wait_for_sunset(tab)
+
+  expect crusts_on_map(tab) == [:back, :belly, :hind_legs, :forelegs]
+  expect tab.count(css(".of-back.clean")) == 1 and tab.count(css(".of-forelegs.untouched")) == 4
+  expect tab.name_of(css(".chart")).ends_with("crusted on the back, belly, hind legs, forelegs.")
+  expect tab.is_visible("Crusted") and tab.count(css("figcaption .cracks")) == 1
+  expect tab.texts(css(".sunset dt"))[..4] == ["Ticks", "Cracks", "Spare daylight", "Score"]
+  expect tab.texts(css(".sunset dd"))[..4] == ["{points} pts", "50 pts", "0 pts", "{points + 50}"]
+  expect tab.texts(css(".new-best dd")) == ["{points + 50}"]
+
+  tab.key_up("c")
+  tab.click("Another day")
+  expect figure(tab, "score") == "0" and tab.count(css(".cake")) == 1
+  dawn = spots_drawn(tab, "crusted")
+  expect dawn.size == 1
+
+  // Mud that's still wet at sunset doesn't set in the dusk, and isn't on the map.
+  hold_key(tab, "c", 66s)
+  hold_key(tab, "down", 2600ms)
+  provoke_at(tab, :belly)
+  tab.key_down("c")
+  expect becomes_true(3s, () => tab.count(css(".wet")) > 0)
+  crusted = spots_drawn(tab, "crusted")
+  wait(30s)
+  expect crusts_on_map(tab) == crusted and not crusted.has(:belly)
 }

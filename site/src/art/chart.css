@@ -6,9 +6,12 @@ path { stroke-linecap: round; stroke-linejoin: round }
 .clean { fill: var(--clean); background: var(--clean) }
 .partly { fill: var(--partly); background: var(--partly) }
 .untouched { fill: var(--untouched); background: var(--untouched) }
+.crust { fill: url(#cracks); stroke: #7a4a1c; stroke-width: 7 }
+.cracks { fill: none; stroke: #8f5f2c; stroke-width: 3.5 }
 .horn { fill: var(--paper); stroke: var(--ink); stroke-width: 4 }
 .feature { fill: none; stroke: var(--ink); stroke-width: 4 }
 .footprints { stroke: var(--ink); stroke-width: 5.5; opacity: 0.38 }
+.halo { fill: none; stroke: var(--paper); stroke-width: 10 }
 .picked { fill: none; stroke: #1d5c2e; stroke-width: 5 }
 .missed { fill: #c4200c; stroke: #6b1005; stroke-width: 2.5 }
 

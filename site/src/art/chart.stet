@@ -1,6 +1,8 @@
-// The map of the hide: how clean each spot is, where the bird walked, and what it missed.
+// The map of the hide: how clean each spot is, which are crusted, where the bird walked, and what
+// it missed.
 import ../rules/anatomy { Part, Patch, center_of, horn }
 import ../rules/moves { Spot }
+import ../rules/mud { Mud }
 import ../rules/pose { Pose, standing }
 import ../rules/ticks { Tally, Ticks }
 import ../rules/vector { Vector, at }
@@ -20,10 +22,11 @@ expect shade_of(Tally { collected: 0, total: 2 }) == :untouched
 expect shade_of(Tally { collected: 1, total: 2 }) == :partly
 expect shade_of(Tally { collected: 2, total: 2 }) == :clean
 
-pub view Chart(ticks: Ticks, footprints: [Patch]) {
+pub view Chart(ticks: Ticks, mud: Mud, footprints: [Patch]) {
   live pose = standing()
 
-  <svg class="chart" viewBox="-535 -615 1300 660" role="img" aria-label={summary(ticks)}>
+  <svg class="chart" viewBox="-535 -615 1300 660" role="img" aria-label={summary(ticks, mud)}>
+    <pattern id="cracks" patternUnits="userSpaceOnUse" width="80" height="80"><Cracks/></pattern>
     for part in Part.all {
       <g transform={matrix(@pose.transform(part))}>
         <path class="edge" d={path_of(part.outline())}/>
@@ -32,6 +35,11 @@ pub view Chart(ticks: Ticks, footprints: [Patch]) {
             class="region {shade_of(ticks.tally_on(region.spot)).name} of-{region.spot.name}"
             d={path_of(region.outline)}
           />
+        }
+        for region in part.regions() {
+          if mud.coat(region.spot) == :crusted {
+            <path class="crust crust-{region.spot.name}" d={path_of(region.outline)}/>
+          }
         }
         if part == :head { <Features/> }
       </g>
@@ -45,10 +53,27 @@ pub view Chart(ticks: Ticks, footprints: [Patch]) {
 }
 
 // The same news, for someone who can't see the map.
-fn summary(ticks: Ticks) -> Text {
+fn summary(ticks: Ticks, mud: Mud) -> Text {
   missed = Spot.all.filter(spot => not ticks.tally_on(spot).is_clean())
-  if missed.is_empty() { return "Map of the hide. Every spot is clean." }
-  "Map of the hide. Ticks are left on the {missed.map(spot => Text(spot.label)).join(", ")}."
+  crusted = Spot.all.filter(spot => mud.coat(spot) == :crusted)
+  news = if missed.is_empty() {
+    "Every spot is clean."
+  } else {
+    "Ticks are left on the {listed(missed)}."
+  }
+
+  if crusted.is_empty() { return "Map of the hide. {news}" }
+  "Map of the hide. {news} Mud is crusted on the {listed(crusted)}."
+}
+
+fn listed(spots: [Spot]) -> Text { spots.map(spot => Text(spot.label)).join(", ") }
+
+// A square of 80 units that tiles. It's only lines, so that a spot's shade shows through.
+pub view Cracks() {
+  <path
+    class="cracks"
+    d="M0 22 L16 16 L36 27 L58 14 L80 22 M0 60 L20 66 L42 54 L62 64 L80 60 M16 16 L22 0 M58 14 L56 0 M36 27 L42 54 M20 66 L22 80 M62 64 L56 80 M8 19 L4 42 L10 63"
+  />
 }
 
 view Features() {
@@ -68,7 +93,11 @@ view TickMarks(ticks: Ticks, pose: Pose) {
   }
 }
 
-pub view Picked() { <path class="picked" d="M-8 0 l6 7 l11 -15"/> }
+// The halo keeps it apart from a crust's cracks.
+pub view Picked() {
+  <path class="halo" d="M-8 0 l6 7 l11 -15"/>
+  <path class="picked" d="M-8 0 l6 7 l11 -15"/>
+}
 
 pub view Missed() {
   <g class="missed">
