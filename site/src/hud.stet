@@ -5,25 +5,29 @@ import ./art/marks { Bug }
 import ./input
 import ./play
 import ./rules/game { day_length }
+import ./signs { Signs }
 
 pub view Hud() {
   live tally = play.game.ticks.tally()
   live seconds_left = play.game.seconds_left()
 
   <div class="readouts">
-    <div class="figures">
-      <p class="pill">
-        <svg viewBox="-16 -16 32 32" role="img" aria-label="Ticks"><Bug/></svg>
-        <b id="ticks">"{@tally.collected} / {@tally.total}"</b>
-      </p>
-      <p class="pill"><b id="score">"{play.game.score()}"</b> <small>"pts"</small></p>
-      <p class="pill" class.late={@seconds_left <= 10} role="timer" aria-label="Daylight left">
-        <Icon name={icons.sun}/>
-        <meter aria-hidden="true" max={day_length / 1000} value={@seconds_left}></meter>
-        <b id="daylight">"{@seconds_left} s"</b>
-      </p>
+    <div class="upper">
+      <div class="figures">
+        <p class="pill">
+          <svg viewBox="-16 -16 32 32" role="img" aria-label="Ticks"><Bug/></svg>
+          <b id="ticks">"{@tally.collected} / {@tally.total}"</b>
+        </p>
+        <p class="pill"><b id="score">"{play.game.score()}"</b> <small>"pts"</small></p>
+        <p class="pill" class.late={@seconds_left <= 10} role="timer" aria-label="Daylight left">
+          <Icon name={icons.sun}/>
+          <meter aria-hidden="true" max={day_length / 1000} value={@seconds_left}></meter>
+          <b id="daylight">"{@seconds_left} s"</b>
+        </p>
+      </div>
+      <Coach/>
     </div>
-    <Coach/>
+    <Signs/>
   </div>
   <Pads/>
 }

@@ -15,6 +15,8 @@ pub data Camera { focus: Vector, distance: F64 }
 
 pub data Frame { corner: Vector, size: Vector }
 
+pub type Side = left | right
+
 pub fn Camera.toward(self, goal: Camera, seconds: F64) -> Camera {
   share = min(5.0 * seconds, 1.0)
   Camera { focus: @focus.toward(goal.focus, share), distance: mix(@distance, goal.distance, share) }
@@ -37,6 +39,11 @@ pub fn Camera.frame(self, window: Vector) -> Frame {
 // The point in the world that's under a pixel of the window.
 pub fn Frame.point_under(self, pixel: Vector, window: Vector) -> Vector {
   @corner + pixel * (@size.x / window.x)
+}
+
+// The side that a point is beyond, if any.
+pub fn Frame.side_hiding(self, point: Vector) -> Side? {
+  if point.x < @corner.x { :left } else if point.x > @corner.x + @size.x { :right } else { none }
 }
 
 test "the bird is in the frame, in a window of any shape" {
