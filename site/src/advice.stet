@@ -10,7 +10,10 @@ pub data Advice { headline: Text, detail: Text, is_warning: Bool = false }
 
 pub fn advice_for(game: Game, is_gripping: Bool, is_staying: Bool) -> Advice? {
   if game.temper.mood.threat() is some(aim) { return warning(game, aim, is_gripping) }
-  if is_staying and game.buried_tick_in_reach() is some(tick) { return way_to_free(tick.patch.spot()) }
+  if is_staying and game.buried_tick_in_reach() is some(tick) {
+    return way_to_free(tick.patch.spot())
+  }
+
   if game.bird.stance is :fallen(_) {
     return Advice {
       headline: "In the dust!",

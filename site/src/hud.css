@@ -1,7 +1,7 @@
 .readouts { position: absolute; inset: 0; padding: 0.75rem; pointer-events: none }
 
-/* The signs come after this, so they're halfway down unless the advice needs that room. */
-.upper { min-height: calc(50% - 1.4rem) }
+/* The signs come after this, so they're just above the hide unless the advice needs that room. */
+.upper { min-height: calc(37% - 1.4rem) }
 
 /* The margin leaves room for the Mute and Pause buttons. */
 .figures { display: flex; flex-wrap: wrap; gap: 0.4rem; margin-right: 5.75rem }

@@ -255,7 +255,7 @@ test "in play the bird grips just while a Grip key is down, and in a pause nothi
   }
 }
 
-test "the menu explains mud, and its buttons can still be reached in a small window" {
+test "the menu explains mud, and its buttons stay in view in a small window" {
   set_time_limit(120s)
   tab = start_day()
   for (width, height) in [(1280, 720), (390, 800), (800, 360)] {
@@ -263,6 +263,8 @@ test "the menu explains mud, and its buttons can still be reached in a small win
     tab.press("p")
     expect tab.texts(css("dialog dt"))[4..] == ["Crust", "Wet mud"]
     expect not tab.overflows_horizontally(css("dialog"))
+    button = tab.bounding_box("Keep going")
+    expect button.y + button.height < F64(height)
     tab.click("Keep going")
     expect not is_paused(tab)
   }

@@ -11,6 +11,7 @@ p {
   margin: 0;
   color: var(--paper);
   font-variant-numeric: tabular-nums;
+  white-space: nowrap;
 }
 
 .left p {
@@ -26,6 +27,5 @@ p {
 .beyond { background: var(--paper); color: var(--ink) }
 .beyond svg { width: 1.25rem; height: 1.25rem; border-radius: 50%; background: var(--ink) }
 .alarm { background: #b92812; animation: flash 0.25s infinite alternate }
-.alarm > * { width: 1.4rem; height: 1.4rem }
 
 @keyframes flash { to { background: #ff4d3a } }

@@ -17,8 +17,7 @@ fn is_beyond(side: Side, patch: Patch) -> Bool {
 
 view Sign(side: Side) {
   live count = play.game.ticks.all.count(tick => tick.is_biting() and is_beyond(side, tick.patch))
-  live is_marked =
-    play.game.temper.mood.threat() is some(aim) and is_beyond(side, center_of(aim.spot))
+  live threat = play.game.temper.mood.threat()
 
   <div class="side {side.name}">
     if @count > 0 {
@@ -31,9 +30,10 @@ view Sign(side: Side) {
         <b>"{@count}"</b>
       </p>
     }
-    if @is_marked {
+    if @threat is some(aim) and is_beyond(side, center_of(aim.spot)) {
       <p class="alarm" role="img" aria-label="A blow is coming to the {side.name}">
         <Icon name={icons.triangle_alert}/>
+        <b>{aim.spot.label}</b>
       </p>
     }
   </div>

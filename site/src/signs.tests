@@ -101,7 +101,7 @@ test "a side warns of a mark that's beyond it, until the blow lands" {
     was_marked = is_marked
     mark = transform_of(tab, ".scene .part-body").apply(at(-270, -412))
     is_hidden = is_marked and mark.x < edges(tab).0
-    expect tab.count(css(".left .alarm")) == if is_hidden { 1 } else { 0 }
+    expect tab.texts(css(".left .alarm")) == if is_hidden { ["rump"] } else { [] }
     expect tab.count(css(".right .alarm")) == 0
     if is_hidden { frames_warned += 1 }
     if i % 8 == 0 { tab.press("space") }

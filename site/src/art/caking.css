@@ -1,4 +1,4 @@
-.splat { fill: #80603c }
+.splat { fill: #80603c; stroke: #5c3d20; stroke-width: 3 }
 .plates { fill: #c9b08a }
 .plates > :nth-child(2n) { fill: #c3a981 }
 .plates > :nth-child(3n) { fill: #cfb894 }

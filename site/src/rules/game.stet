@@ -115,7 +115,11 @@ pub fn Game.bird_position(self) -> Vector {
 pub fn Game.buried_tick_in_reach(self) -> Tick? {
   bird = @pose.place(try @bird.patch())
   @ticks.all
-    .filter(tick => tick.is_biting() and @pose.place(tick.patch).distance_to(bird) < beak_reach and @mud.buries(tick))
+    .filter(
+      tick => tick.is_biting()
+        and @pose.place(tick.patch).distance_to(bird) < beak_reach
+        and @mud.buries(tick)
+    )
     .min_by(tick => @pose.place(tick.patch).distance_to(bird))
 }
 
