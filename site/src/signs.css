@@ -28,4 +28,4 @@ p {
 .beyond svg { width: 1.25rem; height: 1.25rem; border-radius: 50%; background: var(--ink) }
 .alarm { background: #b92812; animation: flash 0.25s infinite alternate }
 
-@keyframes flash { to { background: #ff4d3a } }
+@keyframes flash { to { opacity: 0.7 } }

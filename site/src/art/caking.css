@@ -5,4 +5,4 @@
 
 .wet .splat { fill: #331c0b; stroke: #70492a; stroke-width: 2 }
 .swells { fill: #4b2d15 }
-.gleams { fill: #fff0dc; fill-opacity: 0.65 }
+.gleams { fill: #c4ad97 }

@@ -15,12 +15,20 @@ data Cake { key spot: Spot, splats: Text, tones: List<Text>, swells: Text, gleam
 const cakes: List<List<Cake>> = Part.all.map(part => daubs_on(part).map(daub => Cake {
   spot: daub.spot,
   splats: path_of_all(daub.splats),
-  tones: daub.plates.chunks(daub.plates.size.ceil_div(5)).map(path_of_all),
+  tones: daub.plates.chunks(daub.plates.size.ceil_div(5)).map(rough_path_of),
   swells: path_of_all(daub.swells),
   gleams: path_of_all(daub.gleams),
 }))
 
 fn path_of_all(outlines: [Outline]) -> Text { outlines.map(path_of).join("") }
+
+// Whole units are fine enough for crumbling plates, and make the page smaller.
+fn rough_path_of(plates: [Outline]) -> Text {
+  plates
+    .map(plate => plate.points.map(point => "{point.x.to_fixed(0)} {point.y.to_fixed(0)}"))
+    .map(corners => "M{corners.join(" ")}Z")
+    .join("")
+}
 
 // How far any wet mud has dried, from 0 to 1.
 pub fn dryness_of(mud: Mud, now: Int) -> F64 {
@@ -35,7 +43,7 @@ pub view Caking(part: Part, mud: Mud, dryness: F64) {
       <g class="cake {coat.name} cake-{cake.spot.name}">
         <path class="splat" d={cake.splats}/>
         if coat == :wet {
-          <g class="gloss" opacity={(1.0 - 0.8 * dryness).to_fixed(2)}>
+          <g class="gloss" fill-opacity={(1.0 - 0.8 * dryness).to_fixed(2)}>
             <path class="swells" d={cake.swells}/>
             <path class="gleams" d={cake.gleams}/>
           </g>
