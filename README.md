@@ -2,9 +2,9 @@
 
 You're an oxpecker, and a buffalo's hide is the only ground. You have 90 seconds to pick off its
 ticks. Every step tickles, and it answers with a tail swipe, a shrug, a head toss or a roll in the
-mud. Sunset shows a map of what you cleaned. There are three buffaloes, each touchier than the last,
-and the browser keeps your best score on each. Old Dozy has 26 ticks, Thistle has 42, and Thunder
-has 54, which is meant to be tight.
+mud. You need those blows, since crusts of mud lock some ticks away. Sunset shows a map of what you
+cleaned. There are three buffaloes, each touchier than the last, and the browser keeps your best
+score on each. Old Dozy has 26 ticks, Thistle has 42, and Thunder has 54, which is meant to be tight.
 
 It's a web page of HTML and SVG, written in Stet. Stet's pages are experimental, and this one has
 been tried only in Chromium.
@@ -62,8 +62,8 @@ striking there.
   does softening it by a roll. The last tick ends the day, whatever mud is left.
 - Within one instant the bird acts, then mud sets, then a blow lands. The day's last instant is
   played out like any other, so a crack that comes with the last tick counts.
-- When the bird stops by a buried tick, the advice says how to free it. Only a wind-up's warning
-  comes before that.
+- When the bird stops within a beak's reach of a buried tick, the advice says how to free it. Only a
+  wind-up's warning comes before that.
 - Mud on the hide changes nothing about steps, tickles, aim, wind-ups, Grip, launches or muddy wings.
 
 ## Out of sight
@@ -112,10 +112,19 @@ only way in which the page can change one. Each rule says where its proof stops.
   blow that's aimed at a spot relieves it, and that leaves no itch there.
 - **Each tick can be collected only once.** No tick appears, moves or comes back.
 - **A tick has to be earned.** Only a launched bird snatches, within 46 units. Only one that clings
-  and doesn't grip tugs, within 34 units, and the tick comes out after an unbroken tug of its kind's
-  length. If such a bird has a tick in reach, it does snatch or tug.
-- **The score is what the collected ticks are worth,** with the bonus only on a clean hide. The day
-  is over just when 90 seconds have passed or no tick is left, and nothing changes after that.
+  and doesn't grip tugs, at the nearest unburied tick within 34 units, and that comes out after an
+  unbroken tug of its kind's length. If such a bird has an unburied tick in reach, it does snatch or
+  tug.
+- **No tick is collected while its spot is crusted.** A tug that's unfinished when the mud sets is
+  lost, even if a blow frees the tick in the same instant.
+- **Any blow that's aimed at a crusted spot leaves it uncrusted.** That the bird can get to each spot
+  to provoke one is only tested.
+- **Mud changes only by a crack, a roll or setting on time,** and each of those does just what the
+  section on mud says. Which spots are crusted at dawn, and that the page stops the game's clock in
+  a pause, are only tested.
+- **The score is what the collected ticks are worth, and 50 for each different spot cracked,** with
+  the bonus only on a clean hide. The day is over just when 90 seconds have passed or no tick is
+  left, and nothing changes after that, not even the mud.
 
 The proofs share some things with the code, and those are only tested: which spot a patch belongs
 to, whether a point is inside an outline, which pose goes with each moment of a move, where a pose
@@ -123,15 +132,16 @@ puts a patch, each buffalo's patience and rest, and how long each kind of tick t
 count as staying put is only tested too. The proofs say nothing about a call that panics. An
 overflow, or a day's scatter that finds no room on a spot, is checked for at run time.
 
-Everything else is only tested: flight, falls and mud, the scattering of the ticks, the controls,
-pausing, the sparks and warnings, the figures, the map and the saved scores. So a gripping bird is
-proved to stay on, but that a held key still grips after a pause is only tested, with C and the
-left Shift. The map's labels are measured in Chromium, against every place where a tick could bite.
+Everything else is only tested: flight, falls and muddy wings, the scattering of the ticks, the
+controls, pausing, how mud is drawn, the sparks, advice and signs, the figures, the map and the saved
+scores. So a gripping bird is proved to stay on, but that a held key still grips after a pause is
+only tested, with C and the left Shift. The map's labels are measured in Chromium, against every
+place where a tick could bite.
 
-That a day can be won is tested too. A scripted player with only the arrows and Grip cleans all
-three buffaloes on 200 generated days, with up to 16 routes for each. On Thunder about one route in
-five runs out of time. Another test cleans Old Dozy through the page. Nothing checks how hard people
-find it, or how the sounds sound.
+That a day can be won is tested too. A scripted player with only the arrows and Grip, who paces on
+crusts to have them struck, cleans all three buffaloes on 200 generated days. It may try 16 routes,
+or 64 on Thunder, where about seven in ten run out of time. Another test cleans Old Dozy through the
+page. Nothing checks how hard people find it, or how the sounds sound.
 
 ## The code
 
@@ -139,7 +149,8 @@ find it, or how the sounds sound.
   `Patch`, which is a part of the buffalo and a point on that part, and a `Pose` says where that is.
   `laws.stet` spells out what the claims mean, and `reach.stet` measures what each move reaches.
   No play depends on those two, so keep them apart from the code that they judge.
-- `site/src/art/` draws. It uses the same outlines and transforms that the bird stands on.
+- `site/src/art/` draws. It uses the same outlines and transforms that the bird stands on. The
+  shapes of mud are worked out from those at build time, in `daub.stet`.
 - `site/src/play.stet` runs the frames, `input.stet` reads the player, and the rest are the screens.
 
 It uses Stet's look, icons, dialog, tooltips, shortcuts and zoomable. The keys for play don't go
