@@ -24,8 +24,9 @@ been tried only in Chromium.
 | Turn the sound off or on | M | The button at the top |
 
 - Stop by a tick to peck it. A small one is worth 10. A fat blue one takes tugging, and is worth 30.
-- Steps, landings and tugging all tickle, and the ears and tail are twice as ticklish. A spot glows
-  as it itches, until a blow relieves it.
+- Stop by a lump to rap on its crust, and keep at it until the buffalo strikes there.
+- Steps, landings, tugging and rapping all tickle, and the ears and tail are twice as ticklish. A
+  spot glows as it itches, until a blow relieves it.
 - When the buffalo marks a spot, you can leave, grip, or stay and be launched. A swipe sends you to
   the head, a toss to the rump, a shrug straight up, and a roll onto the upturned belly.
 - The buffalo only rolls for a spot if that puts a third of it in the mud. So it rolls for the
@@ -46,8 +47,8 @@ been tried only in Chromium.
 
 ## Mud
 
-Each spot is bare, wet or crusted. To get at the ticks under a crust, tickle the buffalo into
-striking there.
+Each spot is bare, wet or crusted. To get at the ticks under a crust, stop by a lump and rap until
+the buffalo strikes there. Pacing on the crust works too.
 
 - At dawn Old Dozy has one crusted spot, Thistle two and Thunder three. They're drawn afresh each
   day from the rump, haunch, flank, ribs, withers and shoulder.
@@ -62,9 +63,24 @@ striking there.
   does softening it by a roll. The last tick ends the day, whatever mud is left.
 - Within one instant the bird acts, then mud sets, then a blow lands. The day's last instant is
   played out like any other, so a crack that comes with the last tick counts.
-- When the bird stops within a beak's reach of a buried tick, the advice says how to free it. Only a
-  wind-up's warning comes before that.
+- When the bird stops within a beak's reach of a buried tick, the advice says to rap, or to keep at
+  it, or to let go if the bird grips. Only a wind-up's warning comes before that.
 - Mud on the hide changes nothing about steps, tickles, aim, wind-ups, Grip, launches or muddy wings.
+
+## Rapping
+
+- The bird raps while it clings, isn't steered, doesn't hop or grip, and has a buried tick within a
+  beak's reach and no tick to tug. It raps at the nearest buried one.
+- That tickles the tick's spot just as tugging would, even if the bird stands on another.
+- After one second of unbroken rapping at one spot, and while the rap lasts, a buffalo that's calm
+  and rested winds up for that spot, without waiting for the itch to reach its patience. It uses the
+  move that it would for any itch there. If its patience runs out sooner, it winds up sooner.
+- It still aims only at its most irritated spot. So if another spot itches more, the rapped one has
+  to catch up first, and it wins a tie.
+- The second is counted whatever the buffalo is doing, and a move that's under way goes on as it is.
+  The count starts again whenever the bird stops rapping, or raps at another spot. A pause keeps it.
+- A rapping bird hammers with its bill, its lump shakes, and there's a soft knock unless the sound
+  is off.
 
 ## Out of sight
 
