@@ -58,7 +58,7 @@ test "a stop by a lump brings advice, and following it cracks the crust, with fl
   scramble_to(tab, position_of(tab, ".part-body > .buried:nth-child(1 of .buried)"))
   expect advice(tab).first() != "Buried in mud"
   lumps = tab.count(css(".lump"))
-  wait(5s)
+  hold_key(tab, "c", 5s)
   expect tab.count(css(".lump")) == lumps
   expect advice(tab)
     == ["Buried in mud", "Pace on the {spot.label} until the buffalo strikes and cracks the crust."]

@@ -5,11 +5,11 @@ import ./bird { Bird, Controls, Deed }
 import ./herd { Buffalo }
 import ./laws {
   coat_at, distance_to_tick, holds_only_hide, is_in_the_way, is_nearest, is_spotless, is_tugged,
-  is_within, itches_fairly, muddies_fairly, snatches_fairly, throws_fairly, tickle_of_beak,
-  tickle_of_feet, tugs_fairly, turn_of, worth,
+  is_within, itches_fairly, muddies_fairly, raps_fairly, snatches_fairly, throws_fairly,
+  tickle_of_beak, tickle_of_feet, tugs_fairly, turn_of, worth,
 }
 import ./moves { Aim, Spot }
-import ./mud { Mud }
+import ./mud { Cover, Mud }
 import ./pose { Pose, standing }
 import ./posture { posture_of }
 import ./temper {
@@ -43,6 +43,10 @@ pub type Event =
 // The tick that the bird is pulling at, and for how many milliseconds it has been.
 pub data Tug { tick: Size, elapsed: Int }
 
+// The buried tick that the bird is rapping at, and for how many milliseconds it has been rapping at
+// that tick's spot.
+pub data Rap { tick: Size, spot: Spot, elapsed: Int }
+
 pub type Game {
   pub readonly temper: Temper,
   pub readonly ticks: Ticks,
@@ -52,6 +56,7 @@ pub type Game {
   pub readonly elapsed: Int = 0,
   pub readonly walked: F64 = 0.0,
   pub readonly tug: Tug? = none,
+  pub readonly rap: Rap? = none,
   pub readonly footprints: List<Patch> = [],
   pub readonly launches: Int = 0,
   pub readonly falls: Int = 0,
@@ -113,14 +118,8 @@ pub fn Game.bird_position(self) -> Vector {
 
 // The nearest buried tick that a clinging bird could otherwise tug.
 pub fn Game.buried_tick_in_reach(self) -> Tick? {
-  bird = @pose.place(try @bird.patch())
-  @ticks.all
-    .filter(
-      tick => tick.is_biting()
-        and @pose.place(tick.patch).distance_to(bird) < beak_reach
-        and @mud.buries(tick)
-    )
-    .min_by(tick => @pose.place(tick.patch).distance_to(bird))
+  if @bird.patch() is none { return none }
+  @ticks.all[try @nearest_tick(beak_reach, :buried)]
 }
 
 pub fn Game.advance(edit self, controls: Controls, ms: Slice) -> List<Event> {
@@ -154,7 +153,7 @@ pub fn Game.advance(edit self, controls: Controls, ms: Slice) -> List<Event> {
   // The hide is the only ground.
   claim if holds_only_hide(old @bird) { holds_only_hide(@bird) }
 
-  claim old @is_over() or itches_fairly(old self, self, turn, controls.grip, ms)
+  claim old @is_over() or itches_fairly(old self, self, turn, controls, ms)
 
   // Every step tickles, though a blow that lands there in the same instant relieves the itch.
   claim if old @bird.stance is :clinging(from) and @bird.stance is :clinging(to) {
@@ -167,6 +166,9 @@ pub fn Game.advance(edit self, controls: Controls, ms: Slice) -> List<Event> {
   claim collected_once(old @ticks.all, @ticks.all)
   claim old @is_over() or snatches_fairly(old self, self, turn.bird)
   claim old @is_over() or tugs_fairly(old self, self, turn.bird, controls.grip, ms, @elapsed)
+
+  // A bird that's left alone by a lump raps at it.
+  claim old @is_over() or raps_fairly(old self, self, turn.bird, controls, ms)
 
   // Mud changes only by a crack, a roll or setting on time.
   claim old @is_over() or muddies_fairly(old self, self)
@@ -222,27 +224,34 @@ fn Game.move_bird(edit self, controls: Controls, ms: Slice, edit events: List<Ev
 }
 
 // A launched bird snatches the ticks that it passes. A clinging one tugs at the nearest, unless
-// it's busy gripping. Both pass over the ticks that are buried.
+// it's busy gripping. Both pass over the ticks that are buried. With nothing to tug, a bird that's
+// left alone raps at the nearest of those.
 fn Game.hunt(edit self, controls: Controls, ms: Slice, edit events: List<Event>) {
   claim collected_once(old @ticks.all, @ticks.all) and only_itches_differ(old @temper, @temper)
   claim snatches_fairly(old self, self, @bird)
   claim tugs_fairly(old self, self, @bird, controls.grip, ms, none)
+  claim raps_fairly(old self, self, @bird, controls, ms)
   claim every spot: Spot {
     @temper.itch(spot)
       == old @temper.itch(spot)
-        + spot.ticklishness * tickle_of_beak(old self, @bird, controls.grip, spot, ms)
+        + spot.ticklishness * tickle_of_beak(old self, @bird, controls, spot, ms)
   }
 
-  claim identical(self, Game { ..old self, temper: @temper, ticks: @ticks, tug: @tug })
+  claim identical(self, Game { ..old self, temper: @temper, ticks: @ticks, tug: @tug, rap: @rap })
 
   last_tug = @tug.take()
+  last_rap = @rap.take()
   if @bird.is_launched() {
-    if @nearest_tick(snatch_reach) is some(tick) { @collect(tick, :snatched, edit events) }
+    if @nearest_tick(snatch_reach, :open) is some(tick) { @collect(tick, :snatched, edit events) }
     return
   }
 
   if controls.grip or @bird.patch() is none { return }
-  tick = @nearest_tick(beak_reach) else return
+  tick = @nearest_tick(beak_reach, :open) else {
+    if controls.is_staying() { @rap_at_lump(last_rap, ms) }
+    return
+  }
+
   elapsed = ms + if last_tug is some(tug) and tug.tick == tick { tug.elapsed } else { 0 }
   @temper.tickle(@ticks.all[tick].patch.spot(), ms)
   if elapsed < @ticks.all[tick].kind.tugging {
@@ -252,15 +261,23 @@ fn Game.hunt(edit self, controls: Controls, ms: Slice, edit events: List<Event>)
   }
 }
 
+fn Game.rap_at_lump(edit self, last_rap: Rap?, ms: Slice) {
+  tick = @nearest_tick(beak_reach, :buried) else return
+  spot = @ticks.all[tick].patch.spot()
+  so_far = if last_rap is some(rap) and rap.spot == spot { rap.elapsed } else { 0 }
+  @temper.tickle(spot, ms)
+  @rap = Rap { tick, spot, elapsed: so_far + ms }
+}
+
 fn Game.collect(edit self, tick: Size, fate: Fate, edit events: List<Event>) {
   if @ticks.collect(tick, fate) { events.push(:collected(tick)) }
 }
 
-fn Game.nearest_tick(self, reach: F64) -> Size? {
+fn Game.nearest_tick(self, reach: F64, cover: Cover) -> Size? {
   claim if result is some(i) {
-    is_nearest(reach, self, @bird, i)
+    is_nearest(reach, self, @bird, i, cover)
   } else {
-    every tick in @ticks.all { not is_within(reach, self, @bird, tick) }
+    every tick in @ticks.all { not is_within(reach, self, @bird, tick, cover) }
   }
 
   bird = @bird_position()
@@ -268,14 +285,14 @@ fn Game.nearest_tick(self, reach: F64) -> Size? {
   for i, tick in @ticks.all {
     invariant if nearest is some(best) {
       best < i
-        and is_within(reach, self, @bird, @ticks.all[best])
+        and is_within(reach, self, @bird, @ticks.all[best], cover)
         and identical(shortest, @distance_to(@ticks.all[best]))
     } else {
       identical(shortest, reach)
     }
 
     invariant every j in 0..i {
-      if is_within(reach, self, @bird, @ticks.all[j]) {
+      if is_within(reach, self, @bird, @ticks.all[j], cover) {
         nearest is some(best)
           and if j < best {
             shortest < @distance_to(@ticks.all[j])
@@ -287,7 +304,7 @@ fn Game.nearest_tick(self, reach: F64) -> Size? {
 
     if not tick.is_biting() { continue }
     distance = @pose.place(tick.patch).distance_to(bird)
-    if distance < shortest and not @mud.buries(tick) {
+    if distance < shortest and @mud.buries(tick) == (cover == :buried) {
       nearest = i
       shortest = distance
     }
@@ -321,7 +338,7 @@ fn Game.move_buffalo(edit self, controls: Controls, ms: Slice, edit events: List
   claim aims_well(old @temper, @temper) and relieves(old @temper, @temper)
   claim throws_fairly(old self, self, old @bird, controls.grip)
   claim @elapsed == old @elapsed + ms and identical(@pose.posture, posture_of(@temper))
-  claim identical(@ticks, old @ticks) and @tug == old @tug
+  claim identical(@ticks, old @ticks) and @tug == old @tug and @rap == old @rap
 
   was_calm = @temper.mood == :calm
   blow = @temper.advance(ms)

@@ -320,8 +320,9 @@ test "a buried tick isn't tugged, and doesn't keep the bird from one that's furt
 
   expect hold(edit game, Controls {}, 240).is_empty()
   expect hold(edit game, Controls {}, 20) == [:collected(1)] and game.score() == 10
-  expect hold(edit game, Controls {}, 5000).is_empty() and game.tug is none
-  expect itches_of(game) == [(:flank, 260)] and not game.is_over()
+  expect game.rap is none
+  expect hold(edit game, Controls {}, 500).is_empty() and game.tug is none
+  expect itches_of(game) == [(:flank, 260), (:ribs, 500)] and not game.is_over()
 }
 
 test "a launched bird that swoops over a buried tick leaves it, and snatches the free one beside it" {
@@ -429,15 +430,18 @@ test "a tug in wet mud counts if it's over by the instant that the mud sets" {
     grip_until(edit game, start)
     _ = hold(edit game, Controls {}, 30_000 - start)
     expect (start, game.score()) == (start, score) and game.tug is none
-    _ = hold(edit game, Controls {}, 5000)
-    expect game.score() == score and itches_of(game) == [(:belly, min(30_000 - start, 1300))]
+
+    // That's long enough to have finished a lost tug, but the bird only raps.
+    _ = hold(edit game, Controls {}, 600)
+    itch = min(30_000 - start, 1300) + if score == 0 { 600 } else { 0 }
+    expect game.score() == score and itches_of(game) == [(:belly, itch)]
   }
 }
 
 test "another roll softens a crust for nothing, a lost tug starts afresh, and the latest roll counts" {
   var game = after_a_roll(:belly)
   grip_until(edit game, 29_000)
-  _ = hold(edit game, Controls {}, 2000)
+  _ = hold(edit game, Controls {}, 1500)
   strike_at(edit game, :roll, :forelegs, 40_000)
   expect spots_that_are(:wet, game) == wallowed and game.score() == 0
   expect hold(edit game, Controls {}, 1280).is_empty()
@@ -502,4 +506,89 @@ test "a crack in the last tick's instant counts, and no mud changes after that" 
     expect game.elapsed == last_tick and game.score() == score
     expect spots_that_are(:wet, game) == wallowed
   }
+}
+
+// The buffalo is calm, rested and free of itches, and the bird stands on the first patch. There's a
+// small tick at each of these offsets from it, and one far away.
+fn standing_by(buffalo: Buffalo, crusts: [Spot], stand: Patch, offsets: [Vector]) -> Game {
+  var game = Game(buffalo, day_with([]).ticks, Mud(crusts))
+  grip_until(edit game, 2000)
+  perch(edit game, stand)
+  bird = game.bird.patch() else panic("the bird isn't clinging")
+  near = offsets.map(offset => Tick {
+    patch: Patch { ..bird, point: bird.point + offset },
+    kind: :small,
+  })
+
+  game.ticks = Ticks(near + game.ticks.all)
+  game
+}
+
+fn by_a_lump(buffalo: Buffalo, spot: Spot) -> Game {
+  standing_by(buffalo, [spot], center_of(spot), [at(15, 0)])
+}
+
+// This is on the flank, a few units from the ribs.
+const edge_of_flank = Patch { part: :body, point: at(-58, -305) }
+
+test "a bird that's left alone by a lump raps, which only tickles" {
+  var game = by_a_lump(:dozy, :ribs)
+  (ticks, mud) = (game.ticks, game.mud)
+  _ = hold(edit game, Controls {}, 900)
+  expect game.rap == Rap { tick: 0, spot: :ribs, elapsed: 900 } and game.tug is none
+  expect itches_of(game) == [(:ribs, 900)] and game.temper.mood == :calm
+  expect game.ticks == ticks and game.mud == mud and game.score() == 0
+}
+
+test "a lump is rapped at from within 34 units, and no further" {
+  (distance, itch) = each((33.0, 900), (35.0, 0), (40.0, 0))
+  var game = standing_by(:dozy, [:ribs], center_of(:ribs), [at(distance, 0.0)])
+  _ = hold(edit game, Controls {}, 900)
+  expect game.temper.itch(:ribs) == itch and (game.rap is none) == (itch == 0)
+}
+
+test "of two lumps in reach it raps at the nearer, and tickles that one's spot" {
+  var game = standing_by(:dozy, [:flank, :ribs], edge_of_flank, [at(-25, 0), at(20, 0)])
+  _ = hold(edit game, Controls {}, 500)
+  expect game.bird.patch()?.spot() == :flank and game.rap?.tick == 1
+  expect itches_of(game) == [(:ribs, 500)]
+}
+
+test "a bird that grips by a lump doesn't rap" {
+  var game = by_a_lump(:dozy, :ribs)
+  expect hold(edit game, Controls { grip: true }, 5000).is_empty()
+  expect game.rap is none and itches_of(game).is_empty()
+}
+
+test "a bird that scrambles past a lump tickles only with its steps" {
+  var game = by_a_lump(:dozy, :ribs)
+  expect hold(edit game, Controls { steer: at(1, 0) }, 600).is_empty()
+  expect game.rap is none and itches_of(game) == [(:ribs, 600)]
+}
+
+test "a step, a grip or a hop breaks a rap, and the count starts again" {
+  controls = each(Controls { steer: at(1, 0) }, Controls { grip: true }, Controls { hop: true })
+  var game = by_a_lump(:dozy, :ribs)
+  _ = hold(edit game, Controls {}, 400)
+  _ = game.advance(controls, 20)
+  expect game.rap is none
+
+  // A bird that has hopped grabs the hide again, before it's out of reach.
+  if controls.hop { _ = game.advance(Controls { grip: true }, 20) }
+  _ = game.advance(Controls {}, 20)
+  expect game.rap?.elapsed == 20
+}
+
+// In play, it's the buffalo's movement that brings another lump nearer to a bird that stands still.
+test "the count goes on at another lump of the same spot, and starts again at another spot" {
+  (offset, rap) = each(
+    (at(-10, 0), Rap { tick: 0, spot: :flank, elapsed: 420 }),
+    (at(15, 0), Rap { tick: 0, spot: :ribs, elapsed: 20 }),
+  )
+  var game = standing_by(:dozy, [:flank, :ribs], edge_of_flank, [at(-90, 0), at(-25, 0)])
+  _ = hold(edit game, Controls {}, 400)
+  expect game.rap == Rap { tick: 1, spot: :flank, elapsed: 400 }
+  game.ticks = standing_by(:dozy, [], edge_of_flank, [offset, at(-25, 0)]).ticks
+  _ = game.advance(Controls {}, 20)
+  expect game.rap == rap
 }

@@ -5,7 +5,7 @@ import ./bird { Bird, Controls, Deed }
 import ./flight { launch_from }
 import ./game { Game }
 import ./moves { Aim, Spot }
-import ./mud { Coat, Mud }
+import ./mud { Coat, Cover, Mud }
 import ./temper { Slice, blow_between }
 import ./ticks { Fate, Kind, Tick }
 
@@ -53,10 +53,10 @@ pub spec fn distance_to_tick(game: Game, bird: Bird, tick: Tick) -> F64 {
   game.pose.place(tick.patch).distance_to(bird.position(game.pose))
 }
 
-// A tick under a crust is never within reach.
-pub spec fn is_within(reach: F64, game: Game, bird: Bird, tick: Tick) -> Bool {
+// A tick under a crust is only within reach of a search for buried ones.
+pub spec fn is_within(reach: F64, game: Game, bird: Bird, tick: Tick, cover: Cover) -> Bool {
   tick.fate == :biting
-    and game.mud.coat(tick.patch.spot()) != :crusted
+    and (game.mud.coat(tick.patch.spot()) == :crusted) == (cover == :buried)
     and distance_to_tick(game, bird, tick) < reach
 }
 
@@ -69,10 +69,10 @@ spec fn has_just_been(fate: Fate, was: Game, now: Game, i: Size) -> Bool {
 }
 
 // Whether this is the nearest of the ticks within reach, or the first of several that are as near.
-pub spec fn is_nearest(reach: F64, game: Game, bird: Bird, i: Size) -> Bool {
+pub spec fn is_nearest(reach: F64, game: Game, bird: Bird, i: Size, cover: Cover) -> Bool {
   ticks = game.ticks.all
-  i < ticks.size and is_within(reach, game, bird, ticks[i]) and every j in 0..ticks.size {
-    if is_within(reach, game, bird, ticks[j]) {
+  i < ticks.size and is_within(reach, game, bird, ticks[i], cover) and every j in 0..ticks.size {
+    if is_within(reach, game, bird, ticks[j], cover) {
       (own, other) =
         (distance_to_tick(game, bird, ticks[i]), distance_to_tick(game, bird, ticks[j]))
       if j < i { own < other } else { own <= other }
@@ -86,7 +86,7 @@ spec fn can_tug(bird: Bird, is_gripping: Bool) -> Bool {
 
 // Only a bird that clings and doesn't grip tugs, and only at the nearest tick within 34 units.
 pub spec fn is_tugged(game: Game, bird: Bird, is_gripping: Bool, i: Size) -> Bool {
-  can_tug(bird, is_gripping) and is_nearest(34.0, game, bird, i)
+  can_tug(bird, is_gripping) and is_nearest(34.0, game, bird, i, :open)
 }
 
 // Only a launched bird snatches, and only within 46 units. If there's a tick to snatch, it gets
@@ -96,12 +96,12 @@ pub spec fn snatches_fairly(was: Game, now: Game, bird: Bird) -> Bool {
   ticks = was.ticks.all
   is_fair = every i in 0..ticks.size {
     if has_just_been(:snatched, was, now, i) {
-      is_launched and is_within(46.0, was, bird, ticks[i])
+      is_launched and is_within(46.0, was, bird, ticks[i], :open)
     }
   }
 
   is_fair
-    and if is_launched and any tick in ticks { is_within(46.0, was, bird, tick) } {
+    and if is_launched and any tick in ticks { is_within(46.0, was, bird, tick, :open) } {
       any i in 0..ticks.size { has_just_been(:snatched, was, now, i) }
     }
 }
@@ -132,9 +132,36 @@ pub spec fn tugs_fairly(
   }
 
   is_fair
-    and if can_tug(bird, is_gripping) and any tick in ticks { is_within(34.0, was, bird, tick) } {
+    and if can_tug(bird, is_gripping) and any tick in ticks { is_within(34.0, was, bird, tick, :open) } {
       any i in 0..ticks.size { is_tugged(was, bird, is_gripping, i) }
     }
+}
+
+spec fn can_rap(game: Game, bird: Bird, controls: Controls) -> Bool {
+  bird.stance is :clinging(_)
+    and controls.steer is none
+    and not controls.hop
+    and not controls.grip
+    and every tick in game.ticks.all { not is_within(34.0, game, bird, tick, :open) }
+}
+
+// Only a bird that clings, is left alone and has nothing to tug raps, and only at the nearest
+// buried tick within 34 units.
+pub spec fn is_rapped(game: Game, bird: Bird, controls: Controls, i: Size) -> Bool {
+  can_rap(game, bird, controls) and is_nearest(34.0, game, bird, i, :buried)
+}
+
+// If there's a tick to rap at, the bird raps at it. The count goes on only from a rap at the same
+// spot in the slice before.
+pub spec fn raps_fairly(was: Game, now: Game, bird: Bird, controls: Controls, ms: Int) -> Bool {
+  if now.rap is some(rap) {
+    is_rapped(was, bird, controls, rap.tick)
+      and rap.spot == was.ticks.all[rap.tick].patch.spot()
+      and rap.elapsed == ms + if was.rap is some(last) and last.spot == rap.spot { last.elapsed } else { 0 }
+  } else {
+    not can_rap(was, bird, controls)
+      or every tick in was.ticks.all { not is_within(34.0, was, bird, tick, :buried) }
+  }
 }
 
 // A step tickles for as long as it takes, and a landing as much as 320 ms of steps.
@@ -146,20 +173,21 @@ pub spec fn tickle_of_feet(turn: Turn, spot: Spot, ms: Int) -> Int {
   }
 }
 
-// Tugging tickles the tick's spot, which may not be the bird's.
-pub spec fn tickle_of_beak(game: Game, bird: Bird, is_gripping: Bool, spot: Spot, ms: Int) -> Int {
-  is_tugged_there = any i in 0..game.ticks.all.size {
-    is_tugged(game, bird, is_gripping, i) and game.ticks.all[i].patch.spot() == spot
+// Tugging or rapping tickles the tick's spot, which may not be the bird's.
+pub spec fn tickle_of_beak(game: Game, bird: Bird, controls: Controls, spot: Spot, ms: Int) -> Int {
+  is_busy_there = any i in 0..game.ticks.all.size {
+    (is_tugged(game, bird, controls.grip, i) or is_rapped(game, bird, controls, i))
+      and game.ticks.all[i].patch.spot() == spot
   }
 
-  if is_tugged_there { ms } else { 0 }
+  if is_busy_there { ms } else { 0 }
 }
 
 // An itch grows by just what the feet and the beak add, which is doubled on the ears and the tail.
 // Nothing relieves it but a blow that's aimed at it, which leaves none.
-pub spec fn itches_fairly(was: Game, now: Game, turn: Turn, is_gripping: Bool, ms: Int) -> Bool {
+pub spec fn itches_fairly(was: Game, now: Game, turn: Turn, controls: Controls, ms: Int) -> Bool {
   every spot: Spot {
-    tickle = tickle_of_feet(turn, spot, ms) + tickle_of_beak(was, turn.bird, is_gripping, spot, ms)
+    tickle = tickle_of_feet(turn, spot, ms) + tickle_of_beak(was, turn.bird, controls, spot, ms)
     now.temper.itch(spot)
       == if blow_between(was.temper, now.temper)?.spot == spot {
         0

@@ -13,6 +13,9 @@ pub const wallowed_spots: List<Spot> = [:back, :belly, :hind_legs, :forelegs]
 
 pub type Coat = bare | wet | crusted
 
+// A tick is buried while its spot is crusted.
+pub type Cover = open | buried
+
 pub type Mud {
   coats: List<Coat> where it.size == Spot.all.size,
   // Whether each spot has been cracked today.
