@@ -5,8 +5,8 @@ import ./bird { Bird, Controls, Deed }
 import ./herd { Buffalo }
 import ./laws {
   coat_at, distance_to_tick, holds_only_hide, is_in_the_way, is_nearest, is_spotless, is_tugged,
-  is_within, itches_fairly, muddies_fairly, raps_fairly, snatches_fairly, throws_fairly,
-  tickle_of_beak, tickle_of_feet, tugs_fairly, turn_of, worth,
+  is_within, itches_fairly, long_rapped, muddies_fairly, raps_fairly, snatches_fairly,
+  throws_fairly, tickle_of_beak, tickle_of_feet, tugs_fairly, turn_of, worth,
 }
 import ./moves { Aim, Spot }
 import ./mud { Cover, Mud }
@@ -30,6 +30,9 @@ const footprint_gap = 17.0
 
 // A landing tickles as much as this many milliseconds of scrambling.
 const landing_tickle = 320
+
+// No buffalo can stand this many milliseconds of rapping at one spot.
+const unbearable_rap = 1000
 
 // Something that the page may want to show or sound.
 pub type Event =
@@ -130,7 +133,7 @@ pub fn Game.advance(edit self, controls: Controls, ms: Slice) -> List<Event> {
   // The buffalo aims at its most irritated spot with a move that can reach it, and winds up first.
   claim aims_well(old @temper, @temper)
   claim old @is_over() or follows(old @temper, @temper, ms)
-  claim old @is_over() or answers(old @temper, @temper, ms)
+  claim old @is_over() or answers(old @temper, @temper, ms, long_rapped(self))
 
   // The pose that's drawn, and that the bird stands on, is the one for the buffalo's mood.
   claim old @is_over() or identical(@pose.posture, posture_of(@temper))
@@ -334,14 +337,15 @@ fn Game.set_mud(edit self, ms: Slice) {
 fn Game.move_buffalo(edit self, controls: Controls, ms: Slice, edit events: List<Event>) {
   proved require every spot: Spot { coat_at(@elapsed + ms, @mud, spot) == @mud.coat(spot) }
   claim muddies_fairly(old self, self)
-  claim follows(old @temper, @temper, ms) and answers(old @temper, @temper, ms)
+  claim follows(old @temper, @temper, ms) and answers(old @temper, @temper, ms, long_rapped(self))
   claim aims_well(old @temper, @temper) and relieves(old @temper, @temper)
   claim throws_fairly(old self, self, old @bird, controls.grip)
   claim @elapsed == old @elapsed + ms and identical(@pose.posture, posture_of(@temper))
   claim identical(@ticks, old @ticks) and @tug == old @tug and @rap == old @rap
 
   was_calm = @temper.mood == :calm
-  blow = @temper.advance(ms)
+  rapped = if @rap is some(rap) and rap.elapsed >= unbearable_rap { some(rap.spot) } else { none }
+  blow = @temper.advance(ms, rapped: rapped)
   if was_calm and @temper.mood is :winding_up(aim) { events.push(:wound_up(aim)) }
 
   // It slows to a stop as it kneels.

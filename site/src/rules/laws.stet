@@ -164,6 +164,11 @@ pub spec fn raps_fairly(was: Game, now: Game, bird: Bird, controls: Controls, ms
   }
 }
 
+// The spot that has had a second or more of a rap that's still going on.
+pub spec fn long_rapped(game: Game) -> Spot? {
+  if game.rap is some(rap) and rap.elapsed >= 1000 { rap.spot } else { none }
+}
+
 // A step tickles for as long as it takes, and a landing as much as 320 ms of steps.
 pub spec fn tickle_of_feet(turn: Turn, spot: Spot, ms: Int) -> Int {
   if turn.bird.stance is :clinging(patch) and patch.spot() == spot {

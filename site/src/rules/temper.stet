@@ -68,6 +68,14 @@ pub fn Temper.itchiest(self) -> Spot {
   Spot.all.max_by(spot => @itch(spot)) else panic("there are no spots")
 }
 
+// The spot that it can't bear any longer, if there is one. It only ever aims at its worst itch, so
+// a rapped spot has to catch up with that first.
+fn Temper.target(self, rapped: Spot?) -> Spot? {
+  worst = @itchiest()
+  if rapped is some(spot) and @itch(spot) == @itch(worst) { return spot }
+  if @itch(worst) >= @buffalo.patience { worst } else { none }
+}
+
 // How long this mood lasts. Calm lasts at least this long, and then until something itches enough.
 pub fn Temper.duration(self) -> Int {
   match @mood {
@@ -100,11 +108,14 @@ pub spec fn aims_well(was: Temper, now: Temper) -> Bool {
   }
 }
 
-// A rested buffalo answers an itch that it can't bear, and never lashes out without one.
-pub spec fn answers(was: Temper, now: Temper, ms: Int) -> Bool {
+// A rested buffalo answers an itch that it can't bear, or a long rap on a spot that itches as much
+// as any, and never lashes out without one. It answers such a rap at that very spot.
+pub spec fn answers(was: Temper, now: Temper, ms: Int, rapped: Spot?) -> Bool {
   if was.mood == :calm {
     is_provoked = any spot: Spot { now.itch(spot) >= was.buffalo.patience }
-    (now.mood != :calm) == (is_provoked and was.elapsed + ms >= was.buffalo.rest)
+    is_goaded = rapped is some(spot) and every other: Spot { now.itch(other) <= now.itch(spot) }
+    (now.mood != :calm) == ((is_provoked or is_goaded) and was.elapsed + ms >= was.buffalo.rest)
+      and if is_goaded and now.mood is :winding_up(aim) { rapped == aim.spot }
   }
 }
 
@@ -124,9 +135,11 @@ pub spec fn only_itches_differ(was: Temper, now: Temper) -> Bool {
   now.buffalo == was.buffalo and now.mood == was.mood and now.elapsed == was.elapsed
 }
 
-// Lets time pass, and returns the blow that lands, if one does.
-pub fn Temper.advance(edit self, ms: Slice) -> Aim? {
-  claim follows(old self, self, ms) and aims_well(old self, self) and answers(old self, self, ms)
+// Lets time pass, and returns the blow that lands, if one does. `rapped` is a spot that has been
+// rapped at for longer than any buffalo can stand.
+pub fn Temper.advance(edit self, ms: Slice, rapped: Spot? = none) -> Aim? {
+  claim follows(old self, self, ms) and aims_well(old self, self)
+  claim answers(old self, self, ms, rapped)
   claim result == blow_between(old self, self) and relieves(old self, self)
 
   // Each stage of a move ends just when its progress, which the page shows, is complete.
@@ -139,11 +152,7 @@ pub fn Temper.advance(edit self, ms: Slice) -> Aim? {
   if @elapsed < duration { return none }
 
   match @mood {
-    :calm => {
-      spot = @itchiest()
-      if @itch(spot) < @buffalo.patience { return none }
-      @mood = :winding_up(aim_at(spot, @last_aim))
-    }
+    :calm => @mood = :winding_up(aim_at(try @target(rapped), @last_aim))
     :winding_up(aim) => @mood = :striking(aim)
     :striking(aim) => {
       @mood = :recovering(aim)
