@@ -87,3 +87,11 @@ pub fn provoke_at(tab: BrowserTab, spot: Spot) {
 
   panic("the buffalo didn't aim there")
 }
+
+// Returns the lump's selector. The bird grips there, so that it has yet to rap.
+pub fn grip_by_a_lump(tab: BrowserTab) -> Text {
+  first = ".part-body > .buried:nth-child(1 of .buried)"
+  scramble_to(tab, position_of(tab, first))
+  tab.key_down("c")
+  first
+}

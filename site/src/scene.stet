@@ -41,6 +41,7 @@ view Beast() {
   live mud = play.game.mud
   live dryness = dryness_of(@mud, play.game.elapsed)
   live tugged = play.game.tug?.tick
+  live rapped = play.game.rap?.tick
   live itches = irritation.glows(play.game.temper)
   live threat = play.game.temper.mood.threat()
 
@@ -49,7 +50,7 @@ view Beast() {
     view marks(part) {
       <Caking part={part} mud={@mud} dryness={@dryness}/>
       <Irritation part={part} itches={@itches} threat={@threat}/>
-      <BitingTicks ticks={@ticks} part={part} mud={@mud} tugged={@tugged}/>
+      <BitingTicks ticks={@ticks} part={part} mud={@mud} tugged={@tugged} rapped={@rapped}/>
     }
   </Figure>
   if play.game.temper.mood is :winding_up(aim) {

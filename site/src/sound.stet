@@ -5,6 +5,7 @@ import ./rules/game { Event }
 
 table Voice | from_hertz: F64 | to_hertz: F64 | seconds: F64 | loudness: F64 | is_gruff: Bool {
   peck      | 1300.0          | 2300.0        | 0.09         | 0.16          | false
+  knock     | 340.0           | 170.0         | 0.05         | 0.07          | false
   hop       | 420.0           | 760.0         | 0.1          | 0.1           | false
   flap      | 620.0           | 900.0         | 0.07         | 0.08          | false
   whoop     | 380.0           | 1700.0        | 0.45         | 0.14          | false
@@ -16,6 +17,7 @@ table Voice | from_hertz: F64 | to_hertz: F64 | seconds: F64 | loudness: F64 | i
 
 table voice_of(event: Event) -> Voice? {
   :collected(_)   => :peck
+  :knocked        => :knock
   :bird(:hopped)  => :hop
   :bird(:flapped) => :flap
   :bird(:fell)    => :tumble
@@ -64,3 +66,4 @@ pub fn announce(event: Event) {
 }
 
 expect voice_of(:cracked(:back, 0)) == :crack and voice_of(:cracked(:rump, 50)) == :crack
+expect voice_of(:knocked) == :knock and Voice.all.min_by(voice => voice.loudness) == :knock

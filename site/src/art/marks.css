@@ -18,5 +18,7 @@
 .mound { fill: #c9a875 }
 .crown { fill: #e3cfa8 }
 .fat .lump { scale: 1.25 }
+.rapped .lump { animation: shake 0.0625s infinite alternate }
 
 @keyframes wriggle { from { transform: rotate(-16deg) } to { transform: rotate(16deg) scale(1.2) } }
+@keyframes shake { from { transform: translateX(-3px) rotate(-9deg) } to { transform: translateX(3px) rotate(9deg) } }

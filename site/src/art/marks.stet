@@ -4,13 +4,14 @@ import ../rules/mud { Mud }
 import ../rules/ticks { Tick }
 import ./svg { translate }
 
-pub view BitingTicks(ticks: [Tick], part: Part, mud: Mud, tugged: Size?) {
+pub view BitingTicks(ticks: [Tick], part: Part, mud: Mud, tugged: Size?, rapped: Size?) {
   for i, tick in ticks key i {
     if tick.patch.part == part and tick.is_biting() {
       is_buried = mud.buries(tick)
       <g
         class="tick {tick.kind.name}"
         class.tugged={tugged == i}
+        class.rapped={rapped == i}
         class.buried={is_buried}
         transform={translate(tick.patch.point)}
       >

@@ -19,6 +19,8 @@ path { stroke-linecap: round; stroke-linejoin: round }
   animation: scurry 0.4s infinite alternate;
 }
 
+.knock { fill: var(--paper); stroke: var(--ink); stroke-width: 2; animation: flash 0.25s infinite }
+
 .flap { fill: var(--paper); stroke: var(--ink); stroke-width: 2 }
 .flap.spent { fill: var(--ink); opacity: 0.3 }
 
@@ -28,6 +30,9 @@ path { stroke-linecap: round; stroke-linejoin: round }
 .scrambling .leg.hind { animation-direction: alternate-reverse }
 .scrambling .plumage { animation: bob 0.1s infinite alternate }
 .tugging .plumage { animation: peck 0.13s infinite alternate }
+/* It rears back and hammers, once for each knock that's heard, with its wing out for balance. */
+.rapping .plumage { animation: hammer 0.25s infinite }
+.rapping .wing { transform: rotate(60deg) scale(1.2) }
 .gripping .plumage { transform: translateY(8px) scale(1.1, 0.78) }
 .gripping .leg { stroke: var(--gold); stroke-width: 4; transform: scaleX(2) }
 :is(.fluttering, .soaring) .wing { animation: beat 0.09s infinite alternate }
@@ -37,6 +42,8 @@ path { stroke-linecap: round; stroke-linejoin: round }
 @keyframes scurry { from { transform: rotate(-22deg) } to { transform: rotate(22deg) } }
 @keyframes bob { to { transform: translateY(-3px) rotate(4deg) } }
 @keyframes peck { from { transform: rotate(14deg) } to { transform: rotate(50deg) } }
+@keyframes hammer { from, 20%, to { transform: rotate(62deg) } 70% { transform: rotate(-18deg) } }
+@keyframes flash { 30% { opacity: 1 } 45%, 99% { opacity: 0 } }
 
 @keyframes beat {
   from { transform: rotate(95deg) scale(1.35) }

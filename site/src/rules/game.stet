@@ -34,10 +34,14 @@ const landing_tickle = 320
 // No buffalo can stand this many milliseconds of rapping at one spot.
 const unbearable_rap = 1000
 
+// A rap begins with a knock, and has another after each of these many milliseconds.
+const knock_gap = 250
+
 // Something that the page may want to show or sound.
 pub type Event =
   | bird(Deed)
   | collected(tick: Size)
+  | knocked
   | wound_up(Aim)
   | struck(Aim)
   | cracked(spot: Spot, earned: Int)
@@ -251,7 +255,7 @@ fn Game.hunt(edit self, controls: Controls, ms: Slice, edit events: List<Event>)
 
   if controls.grip or @bird.patch() is none { return }
   tick = @nearest_tick(beak_reach, :open) else {
-    if controls.is_staying() { @rap_at_lump(last_rap, ms) }
+    if controls.is_staying() { @rap_at_lump(last_rap, ms, edit events) }
     return
   }
 
@@ -264,12 +268,13 @@ fn Game.hunt(edit self, controls: Controls, ms: Slice, edit events: List<Event>)
   }
 }
 
-fn Game.rap_at_lump(edit self, last_rap: Rap?, ms: Slice) {
+fn Game.rap_at_lump(edit self, last_rap: Rap?, ms: Slice, edit events: List<Event>) {
   tick = @nearest_tick(beak_reach, :buried) else return
   spot = @ticks.all[tick].patch.spot()
   so_far = if last_rap is some(rap) and rap.spot == spot { rap.elapsed } else { 0 }
   @temper.tickle(spot, ms)
   @rap = Rap { tick, spot, elapsed: so_far + ms }
+  if so_far.ceil_div(knock_gap) < (so_far + ms).ceil_div(knock_gap) { events.push(:knocked) }
 }
 
 fn Game.collect(edit self, tick: Size, fate: Fate, edit events: List<Event>) {

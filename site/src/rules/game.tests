@@ -321,7 +321,7 @@ test "a buried tick isn't tugged, and doesn't keep the bird from one that's furt
   expect hold(edit game, Controls {}, 240).is_empty()
   expect hold(edit game, Controls {}, 20) == [:collected(1)] and game.score() == 10
   expect game.rap is none
-  expect hold(edit game, Controls {}, 500).is_empty() and game.tug is none
+  expect hold(edit game, Controls {}, 500) == [:knocked, :knocked] and game.tug is none
   expect itches_of(game) == [(:flank, 260), (:ribs, 500)] and not game.is_over()
 }
 
@@ -366,8 +366,9 @@ test "the blow that cracks a spot can launch the bird through its ticks, for dou
   perch(edit game, center_of(:haunch))
   pace(edit game)
   aim = Aim { move: :tail_swipe, spot: :haunch }
-  expect hold(edit game, Controls {}, 1400)
-    == [:struck(aim), :cracked(:haunch, 50), :launched, :collected(0)]
+  expect hold(edit game, Controls {}, 1240) == List.filled(5, Event.knocked)
+  expect hold(edit game, Controls {}, 160)
+    == [:knocked, :struck(aim), :cracked(:haunch, 50), :launched, :collected(0)]
   expect game.ticks.all[0].fate == :snatched and game.score() == 70
 }
 
@@ -699,4 +700,14 @@ test "a worse itch that's past bearing is answered before a long rap" {
   sit_out_blow(edit game, :tail)
   game.temper.tickle(:flank, 1900)
   expect next_wind_up(edit game) == (1800, :tail_swipe, :flank)
+}
+
+test "a rap knocks as it begins, and then four times a second, however the time is sliced" {
+  ms = each(1, 7, 16, 20)
+  var game = by_a_lump(:dozy, :ribs), knocks = List<Int>()
+  for time in 0..900 by ms {
+    if game.advance(Controls {}, ms).has(:knocked) { knocks.push(time) }
+  }
+
+  expect knocks == [0, 250, 500, 750].map(time => time - time % ms)
 }
