@@ -1,7 +1,7 @@
 // A line or two on what's happening, and what the player can do about it.
 import ./rules/bird { time_lost_by_falling }
 import ./rules/game { Game }
-import ./rules/moves { Aim, Spot, aim_at }
+import ./rules/moves { Aim, aim_at }
 
 // For this many milliseconds at the start of a day, it explains the controls.
 const lesson_length = 9000
@@ -10,9 +10,7 @@ pub data Advice { headline: Text, detail: Text, is_warning: Bool = false }
 
 pub fn advice_for(game: Game, is_gripping: Bool, is_staying: Bool) -> Advice? {
   if game.temper.mood.threat() is some(aim) { return warning(game, aim, is_gripping) }
-  if is_staying and game.buried_tick_in_reach() is some(tick) {
-    return way_to_free(tick.patch.spot())
-  }
+  if is_staying and game.has_lump_in_reach() { return way_to_free(game, is_gripping) }
 
   if game.bird.stance is :fallen(_) {
     return Advice {
@@ -42,15 +40,24 @@ pub fn advice_for(game: Game, is_gripping: Bool, is_staying: Bool) -> Advice? {
   if game.elapsed >= lesson_length { return none }
   Advice {
     headline: "Scramble to a tick",
-    detail: "Use the arrow keys, or press and hold where you want to go.",
+    detail: "Use the arrow keys, or press and hold where you want to go. Stop by a lump to rap on it.",
   }
 }
 
-fn way_to_free(spot: Spot) -> Advice {
-  remedy = if aim_at(spot, none).move == :roll { "rolls and softens" } else { "strikes and cracks" }
-  Advice {
+fn way_to_free(game: Game, is_gripping: Bool) -> Advice {
+  if is_gripping {
+    return Advice { headline: "Buried in mud", detail: "Let go of Grip to rap on the crust." }
+  }
+
+  spot = game.rap?.spot else return Advice {
     headline: "Buried in mud",
-    detail: "Pace on the {spot.label} until the buffalo {remedy} the crust.",
+    detail: "Stop by the lump to rap on it, once there's no tick to tug.",
+  }
+
+  remedy = if aim_at(spot, none).move == :roll { "softens" } else { "cracks" }
+  Advice {
+    headline: "Rapping on the {spot.label}",
+    detail: "Keep at it until the buffalo {remedy} the crust.",
   }
 }
 

@@ -88,10 +88,18 @@ pub fn provoke_at(tab: BrowserTab, spot: Spot) {
   panic("the buffalo didn't aim there")
 }
 
-// Returns the lump's selector. The bird grips there, so that it has yet to rap.
-pub fn grip_by_a_lump(tab: BrowserTab) -> Text {
-  first = ".part-body > .buried:nth-child(1 of .buried)"
-  scramble_to(tab, position_of(tab, first))
+// The selector of the body's lump that's nearest to the bird.
+pub fn nearest_lump(tab: BrowserTab) -> Text {
+  lumps = ".part-body > .buried"
+  List.filled_by(tab.count(css(lumps)), i => "{lumps}:nth-child({i + 1} of .buried)")
+    .min_by(lump => position_of(tab, lump).distance_to(bird_on_body(tab)))
+    else panic("there's no lump")
+}
+
+// The bird stops a little short, since more steps on the crust could provoke a blow by themselves.
+// It grips there, so it has yet to rap.
+pub fn grip_by_a_lump(tab: BrowserTab) {
+  lump = position_of(tab, nearest_lump(tab))
+  scramble_to(tab, lump + (bird_on_body(tab) - lump).limited_to(20.0))
   tab.key_down("c")
-  first
 }

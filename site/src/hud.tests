@@ -1,7 +1,7 @@
 import test_tabs { becomes_true, css, wait }
 import ./helpers {
-  advice, figure, hold_key, is_bird, position_of, provoke, provoke_at, scramble_to, spots_drawn,
-  start_day,
+  advice, figure, grip_by_a_lump, hold_key, is_bird, position_of, provoke, provoke_at, scramble_to,
+  spots_drawn, start_day,
 }
 
 with test_tabs
@@ -55,15 +55,20 @@ test "a stop by a lump brings advice, and following it cracks the crust, with fl
   set_time_limit(120s)
   tab = start_day()
   [spot] = spots_drawn(tab, "crusted") else panic("Old Dozy has one crust")
-  scramble_to(tab, position_of(tab, ".part-body > .buried:nth-child(1 of .buried)"))
+  expect advice(tab)[1].ends_with("Stop by a lump to rap on it.")
+  grip_by_a_lump(tab)
   expect advice(tab).first() != "Buried in mud"
   lumps = tab.count(css(".lump"))
-  hold_key(tab, "c", 5s)
+  wait(5s)
   expect tab.count(css(".lump")) == lumps
-  expect advice(tab)
-    == ["Buried in mud", "Pace on the {spot.label} until the buffalo strikes and cracks the crust."]
+  expect advice(tab) == ["Buried in mud", "Let go of Grip to rap on the crust."]
 
-  provoke(tab)
+  tab.key_up("c")
+  wait(100ms)
+  expect advice(tab)
+    == ["Rapping on the {spot.label}", "Keep at it until the buffalo cracks the crust."]
+  expect becomes_true(2s, () => tab.count(css(".sights")) > 0)
+  expect is_bird(tab, "rapping") and advice(tab)[0].ends_with("for the {spot.label}!")
   tab.key_down("c")
   wait(100ms)
   expect advice(tab)[0].ends_with("for the {spot.label}!") and tab.count(css(".flake")) == 0
@@ -84,7 +89,8 @@ test "a lump on the belly calls for a roll, and the back's second crack shows fl
     hold_key(tab, "c", 24s)
     scramble_to(tab, position_of(tab, ".part-body > .tick.fat"))
     wait(200ms)
-    expect advice(tab)[1] == "Pace on the belly until the buffalo rolls and softens the crust."
+    expect advice(tab)
+      == ["Rapping on the belly", "Keep at it until the buffalo softens the crust."]
 
     provoke_at(tab, :back)
     tab.key_down("c")

@@ -21,7 +21,7 @@ pub view PauseMenu(on.key: KeyEvent) {
       </dd>
       <dt>"Crust"</dt>
       <dd>
-        "Pale, cracked mud buries ticks. Pace on it until a swipe, shrug or toss cracks it. Each spot's first crack is worth 50."
+        "Pale, cracked mud buries ticks. Stop by a lump and rap until a swipe, shrug or toss cracks it. Each spot's first crack is worth 50."
       </dd>
       <dt>"Wet mud"</dt>
       <dd>

@@ -1,6 +1,7 @@
 import test_tabs { BrowserTab, becomes_true, css, role, wait }
 import ./helpers {
-  bird_on_body, bird_position, figure, hold_key, is_bird, provoke, start_day, transform_of,
+  bird_on_body, bird_position, figure, grip_by_a_lump, hold_key, is_bird, provoke, start_day,
+  transform_of,
 }
 import ./rules/vector { Transform, Vector }
 
@@ -262,10 +263,25 @@ test "the menu explains mud, and its buttons stay in view in a small window" {
     tab.resize(width, height)
     tab.press("p")
     expect tab.texts(css("dialog dt"))[4..] == ["Crust", "Wet mud"]
+    expect tab.has_text(css("dialog"), "Stop by a lump and rap")
     expect not tab.overflows_horizontally(css("dialog"))
     button = tab.bounding_box("Keep going")
     expect button.y + button.height < F64(height)
     tab.click("Keep going")
     expect not is_paused(tab)
   }
+}
+
+test "a pause keeps the count of a rap" {
+  tab = start_day()
+  grip_by_a_lump(tab)
+  tab.key_up("c")
+  wait(600ms)
+  tab.press("p")
+  wait(1m)
+  tab.press("p")
+  wait(350ms)
+  expect is_bird(tab, "rapping") and tab.count(css(".sights")) == 0
+  wait(50ms)
+  expect tab.count(css(".sights")) == 1
 }

@@ -1,7 +1,7 @@
 import test_tabs { becomes_true, css, wait }
 import ./helpers {
-  advice, bird_on_body, bird_position, grip_by_a_lump, hold_key, is_bird, numbers_in, position_of,
-  provoke, scramble_to, start_day, transform_of,
+  advice, bird_on_body, bird_position, grip_by_a_lump, hold_key, is_bird, nearest_lump, numbers_in,
+  position_of, provoke, scramble_to, start_day, transform_of,
 }
 import ./rules/vector { at }
 
@@ -80,14 +80,14 @@ test "a swipe for the rump marks the tail too, warns a bird that's on it, and th
 
 test "a bird that's let go by a lump is seen to rap, and that lump alone shakes" {
   tab = start_day()
-  lump = grip_by_a_lump(tab)
+  grip_by_a_lump(tab)
   wait(5s)
   expect is_bird(tab, "gripping") and tab.count(css(".rapped, .knock")) == 0
   tab.key_up("c")
   wait(100ms)
   expect is_bird(tab, "rapping") and tab.count(css(".knock")) == 1
   expect tab.count(css(".lump")) > 1 and tab.count(css(".rapped")) == 1
-  expect tab.count(css("{lump}.rapped .lump")) == 1
+  expect tab.count(css("{nearest_lump(tab)}.rapped .lump")) == 1
   tab.key_down("left")
   wait(100ms)
   expect is_bird(tab, "scrambling") and tab.count(css(".rapped, .knock")) == 0

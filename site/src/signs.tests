@@ -1,6 +1,7 @@
 import test_tabs { BrowserTab, becomes_true, css, open_tab, wait }
 import ./helpers {
-  bird_position, hold_key, numbers_in, position_of, provoke_at, scramble_to, transform_of,
+  bird_position, grip_by_a_lump, hold_key, numbers_in, position_of, provoke_at, scramble_to,
+  transform_of,
 }
 import ./rules/anatomy { Part }
 import ./rules/vector { at }
@@ -137,9 +138,14 @@ test "a finger on a count steers the bird that way" {
 test "the signs' whole row is clear of the controls and of long advice, in any narrow window" {
   set_time_limit(120s)
   tab = start_day_in(390, 800)
-  scramble_to(tab, position_of(tab, ".part-body > .buried:nth-child(1 of .buried)"))
-  tab.key_down("c")
+  expect tab.is_visible("Scramble to a tick")
+  expect_signs_clear(tab)
+  grip_by_a_lump(tab)
   expect becomes_true(5s, () => tab.is_visible("Buried in mud"))
+  expect_signs_clear(tab)
+}
+
+fn expect_signs_clear(tab: BrowserTab) {
   windows = [(280, 650), (320, 360), (320, 568), (390, 664), (390, 800), (480, 480), (641, 900)]
   for (width, height) in windows {
     tab.resize(width, height)

@@ -123,10 +123,9 @@ pub fn Game.bird_position(self) -> Vector {
   @bird.position(@pose)
 }
 
-// The nearest buried tick that a clinging bird could otherwise tug.
-pub fn Game.buried_tick_in_reach(self) -> Tick? {
-  if @bird.patch() is none { return none }
-  @ticks.all[try @nearest_tick(beak_reach, :buried)]
+// Whether the bird clings within a beak's reach of a buried tick.
+pub fn Game.has_lump_in_reach(self) -> Bool {
+  @bird.patch() is not none and @nearest_tick(beak_reach, :buried) is not none
 }
 
 pub fn Game.advance(edit self, controls: Controls, ms: Slice) -> List<Event> {
