@@ -81,6 +81,9 @@ the buffalo strikes there. Pacing on the crust works too.
   The count starts again whenever the bird stops rapping, or raps at another spot. A pause keeps it.
 - A rapping bird hammers with its bill, its lump shakes, and there's a soft knock unless the sound
   is off.
+- A finger or mouse that's pressed on a lump, or slid onto one, stays with that lump, though the hide
+  bobs or a narrow window scrolls. So the bird goes there and raps. It steers as usual again once the
+  crust is gone, or it has moved more than 10 pixels to somewhere else.
 
 ## Out of sight
 

@@ -91,8 +91,9 @@ pub fn provoke_at(tab: BrowserTab, spot: Spot) {
 // The selector of the body's lump that's nearest to the bird.
 pub fn nearest_lump(tab: BrowserTab) -> Text {
   lumps = ".part-body > .buried"
-  List.filled_by(tab.count(css(lumps)), i => "{lumps}:nth-child({i + 1} of .buried)")
-    .min_by(lump => position_of(tab, lump).distance_to(bird_on_body(tab)))
+  List
+      .filled_by(tab.count(css(lumps)), i => "{lumps}:nth-child({i + 1} of .buried)")
+      .min_by(lump => position_of(tab, lump).distance_to(bird_on_body(tab)))
     else panic("there's no lump")
 }
 

@@ -5,6 +5,9 @@ import ./rules/vector { Vector, at }
 // A pointer that's this near the bird has arrived.
 const arrival_distance = 10.0
 
+// A finger that's meant to be still may wander by this many pixels.
+const wobble = 10.0
+
 type Command = left | right | up | down | hop | grip
 
 // Keys go by where they are on the keyboard, so that WASD is the same shape in any layout.
@@ -18,7 +21,8 @@ table command_for(code: Str) -> Command? {
   else                                  => none
 }
 
-data Pointer { id: Int, pixel: Vector }
+// `lump` is the buried tick that the pointer was on when it was last put or moved, at `placed_at`.
+data Pointer { id: Int, pixel: Vector, placed_at: Vector, lump: Size? }
 
 var held_keys = Set<Text>()
 var wants_to_hop = false
@@ -31,6 +35,7 @@ var pointers = List<Pointer>()
 var ids_on_grip_button = Set<Int>()
 
 pub live pointer_pixel = @pointers.last()?.pixel
+pub live pointer_lump = @pointers.last()?.lump
 pub live is_gripping = @ids_on_grip_button.size > 0 or is_held(:grip)
 
 fn is_held(command: Command) -> Bool { @held_keys.any(code => command_for(code) == command) }
@@ -57,15 +62,20 @@ pub fn cancel_repeat(event: KeyEvent) {
   if event.repeat and event.key is "Enter" | "Escape" { event.prevent_default() }
 }
 
-pub fn press_pointer(event: PointerEvent) {
+pub fn press_pointer(event: PointerEvent, lump: Size?) {
   if event.button != 0 { return }
   release_pointer(event)
-  @pointers.push(Pointer { id: event.id, pixel: at(event.x, event.y) })
+  pixel = at(event.x, event.y)
+  @pointers.push(Pointer { id: event.id, pixel, placed_at: pixel, lump })
 }
 
-pub fn move_pointer(event: PointerEvent) {
-  if @pointers.find_where(pointer => pointer.id == event.id) is some(i) {
-    @pointers[i].pixel = at(event.x, event.y)
+pub fn move_pointer(event: PointerEvent, lump: Size?) {
+  i = @pointers.find_where(pointer => pointer.id == event.id) else return
+  pixel = at(event.x, event.y)
+  @pointers[i].pixel = pixel
+  if pixel.distance_to(@pointers[i].placed_at) > wobble {
+    @pointers[i].placed_at = pixel
+    @pointers[i].lump = lump
   }
 }
 

@@ -1,5 +1,9 @@
-import test_tabs { css, wait }
-import ./helpers { bird_on_body, bird_position, hold_key, is_bird, start_day }
+import test_tabs { BrowserTab, becomes_true, css, wait }
+import ./helpers {
+  advice, bird_on_body, bird_position, hold_key, is_bird, nearest_lump, numbers_in, position_of,
+  start_day, transform_of,
+}
+import ./rules/vector { Vector }
 
 with test_tabs
 
@@ -207,4 +211,83 @@ test "the bird grips for as long as any finger is on Grip, wherever the mouse go
     wait(100ms)
     expect not is_bird(tab, "gripping")
   }
+}
+
+fn start_day_in(width: Int, height: Int) -> BrowserTab {
+  tab = start_day()
+  tab.resize(width, height)
+  tab.set_frame_rate(10)
+  wait(2s)
+  tab
+}
+
+fn place_of(tab: BrowserTab, lump: Str) -> Vector {
+  transform_of(tab, ".scene .part-body").apply(position_of(tab, lump))
+}
+
+// The window's top left corner, in the picture's units.
+fn corner(tab: BrowserTab) -> Vector {
+  box = numbers_in(tab, ".scene", "viewBox")
+  at(box[0], box[1])
+}
+
+// A finger stays where it is on the glass, or trembles there, or follows the lump as that slides
+// by.
+type Hand = still | trembling | following
+
+test "a finger that's held on a lump brings the bird, which raps without a break until the crack" {
+  set_time_limit(4m)
+  (width, height, hand) = each(
+    (1280, 720, Hand.still),
+    (390, 800, Hand.still),
+    (390, 800, Hand.trembling),
+    (390, 800, Hand.following),
+  )
+  tab = start_day_in(width, height)
+  lump = nearest_lump(tab)
+  start = place_of(tab, lump)
+  on_glass = start - corner(tab)
+  tab.finger_down(css(".scene"), start.x, start.y)
+
+  var raps = 0, has_advised = false
+  for i in 0..70 {
+    point = if hand == :following {
+      place_of(tab, lump)
+    } else {
+      corner(tab) + on_glass + at(F64(i % 2) * 6.0, 0.0)
+    }
+
+    if hand != :still { tab.finger_move(css(".scene"), point.x, point.y) }
+    wait(100ms)
+    if tab.count(css(".flake")) > 0 { break }
+    if raps == 0 and not is_bird(tab, "rapping") { continue }
+    raps += 1
+    expect is_bird(tab, "rapping") and tab.count(css(".rapped")) == 1
+    expect tab.count(css("{lump}.rapped")) == 1
+    has_advised = has_advised or advice(tab)[1] == "Keep at it until the buffalo cracks the crust."
+  }
+
+  expect raps > 16 and has_advised and tab.texts(css(".points")).has("+50")
+}
+
+test "a finger that slides off a lump steers as usual, and one that slides onto it stays with it" {
+  set_time_limit(120s)
+  tab = start_day_in(390, 800)
+  lump = nearest_lump(tab)
+  start = place_of(tab, lump)
+  tab.finger_down(css(".scene"), start.x - 60.0, start.y)
+  tab.finger_move(css(".scene"), start.x, start.y)
+  expect becomes_true(4s, () => is_bird(tab, "rapping"))
+  tab.finger_move(css(".scene"), start.x, start.y + 90.0)
+  wait(400ms)
+  expect is_bird(tab, "scrambling") and bird_position(tab).y > start.y + 25.0
+}
+
+test "a lump that slides under a still finger doesn't stop the bird" {
+  set_time_limit(120s)
+  tab = start_day_in(390, 800)
+  start = place_of(tab, nearest_lump(tab))
+  tab.finger_down(css(".scene"), start.x - 60.0, start.y)
+  wait(3500ms)
+  expect bird_position(tab).x > start.x + 60.0
 }

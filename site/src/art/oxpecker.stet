@@ -5,7 +5,15 @@ import ../rules/vector { Vector }
 import ./bearing { Bearing }
 import ./svg { translate }
 
-pub type Activity = perching | scrambling | tugging | rapping | gripping | fluttering | soaring | dazed
+pub type Activity =
+  | perching
+  | scrambling
+  | tugging
+  | rapping
+  | gripping
+  | fluttering
+  | soaring
+  | dazed
 
 pub fn activity_of(game: Game, controls: Controls) -> Activity {
   match game.bird.stance {
@@ -48,7 +56,10 @@ view Plumage() {
 
 // A flash where its bill meets the crust.
 view Knock() {
-  <path class="knock" d="M44 2 l5 9 l12 -6 l-5 11 l11 5 l-12 3 l3 12 l-10 -7 l-7 10 l-2 -12 l-12 1 l8 -9 l-7 -9 l12 1Z"/>
+  <path
+    class="knock"
+    d="M44 2 l5 9 l12 -6 l-5 11 l11 5 l-12 3 l3 12 l-10 -7 l-7 10 l-2 -12 l-12 1 l8 -9 l-7 -9 l12 1Z"
+  />
 }
 
 // A row of pips over a flying bird, with a bright one for each flap that it has left.

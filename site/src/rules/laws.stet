@@ -132,9 +132,10 @@ pub spec fn tugs_fairly(
   }
 
   is_fair
-    and if can_tug(bird, is_gripping) and any tick in ticks { is_within(34.0, was, bird, tick, :open) } {
-      any i in 0..ticks.size { is_tugged(was, bird, is_gripping, i) }
-    }
+    and if can_tug(bird, is_gripping)
+        and any tick in ticks { is_within(34.0, was, bird, tick, :open) } {
+          any i in 0..ticks.size { is_tugged(was, bird, is_gripping, i) }
+        }
 }
 
 spec fn can_rap(game: Game, bird: Bird, controls: Controls) -> Bool {
@@ -157,7 +158,8 @@ pub spec fn raps_fairly(was: Game, now: Game, bird: Bird, controls: Controls, ms
   if now.rap is some(rap) {
     is_rapped(was, bird, controls, rap.tick)
       and rap.spot == was.ticks.all[rap.tick].patch.spot()
-      and rap.elapsed == ms + if was.rap is some(last) and last.spot == rap.spot { last.elapsed } else { 0 }
+      and rap.elapsed
+        == ms + if was.rap is some(last) and last.spot == rap.spot { last.elapsed } else { 0 }
   } else {
     not can_rap(was, bird, controls)
       or every tick in was.ticks.all { not is_within(34.0, was, bird, tick, :buried) }
