@@ -15,6 +15,7 @@ pub view BitingTicks(ticks: [Tick], part: Part, mud: Mud, tugged: Size?, rapped:
         class.buried={is_buried}
         transform={translate(tick.patch.point)}
       >
+        if rapped == i { <Knock/> }
         if is_buried { <Lump/> } else { <g transform="rotate({i * 137})"><Bug/></g> }
       </g>
     }
@@ -32,6 +33,11 @@ view Lump() {
     <ellipse class="mound" cx="-0.7" cy="-1.7" rx="10.5" ry="9.5"/>
     <ellipse class="crown" cx="-1.7" cy="-4" rx="8" ry="6.3"/>
   </g>
+}
+
+// A burst around the lump, which is wide enough to show even if the bird stands on that.
+view Knock() {
+  <path class="knock" d="M0 -36 L8 -20 L25 -25 L20 -8 L36 0 L20 8 L25 25 L8 20 L0 36 L-8 20 L-25 25 L-20 8 L-36 0 L-20 -8 L-25 -25 L-8 -20Z"/>
 }
 
 pub view Bug() {

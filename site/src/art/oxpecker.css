@@ -19,8 +19,6 @@ path { stroke-linecap: round; stroke-linejoin: round }
   animation: scurry 0.4s infinite alternate;
 }
 
-.knock { fill: var(--paper); stroke: var(--ink); stroke-width: 2; animation: flash 0.25s infinite }
-
 .flap { fill: var(--paper); stroke: var(--ink); stroke-width: 2 }
 .flap.spent { fill: var(--ink); opacity: 0.3 }
 
@@ -42,8 +40,7 @@ path { stroke-linecap: round; stroke-linejoin: round }
 @keyframes scurry { from { transform: rotate(-22deg) } to { transform: rotate(22deg) } }
 @keyframes bob { to { transform: translateY(-3px) rotate(4deg) } }
 @keyframes peck { from { transform: rotate(14deg) } to { transform: rotate(50deg) } }
-@keyframes hammer { from, 20%, to { transform: rotate(62deg) } 70% { transform: rotate(-18deg) } }
-@keyframes flash { 30% { opacity: 1 } 45%, 99% { opacity: 0 } }
+@keyframes hammer { from, to { transform: rotate(55deg) } 65% { transform: rotate(-20deg) } }
 
 @keyframes beat {
   from { transform: rotate(95deg) scale(1.35) }

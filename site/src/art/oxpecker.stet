@@ -32,7 +32,6 @@ pub view Oxpecker(position: Vector, bearing: Bearing, activity: Activity, is_mud
     <g transform="rotate({bearing.lean.to_degrees().to_fixed(0)}) scale({bearing.facing} 1)">
       <path class="leg hind" d="M-5 -14 L-7 0 m-5 1 l5 -1 l6 1"/>
       <path class="leg fore" d="M4 -14 L5 0 m-5 1 l5 -1 l7 1"/>
-      if activity == :rapping { <Knock/> }
       <Plumage/>
     </g>
     if activity == :dazed { <text class="stars" y="-52">"✦ ✦ ✦"</text> }
@@ -52,14 +51,6 @@ view Plumage() {
     <circle class="pupil" cx="22" cy="-42" r="1.8"/>
     <path class="wing" d="M9 -31 Q2 -41 -14 -33 L-33 -17 Q-4 -14 9 -31Z"/>
   </g>
-}
-
-// A flash where its bill meets the crust.
-view Knock() {
-  <path
-    class="knock"
-    d="M44 2 l5 9 l12 -6 l-5 11 l11 5 l-12 3 l3 12 l-10 -7 l-7 10 l-2 -12 l-12 1 l8 -9 l-7 -9 l12 1Z"
-  />
 }
 
 // A row of pips over a flying bird, with a bright one for each flap that it has left.
