@@ -19,8 +19,8 @@
 .crown { fill: #e3cfa8 }
 .fat .lump { scale: 1.25 }
 .rapped .lump { animation: shake 0.0625s infinite alternate }
-.knock { fill: var(--paper); stroke: var(--ink); stroke-width: 2; animation: burst 0.25s infinite }
+.knock { fill: var(--paper); stroke: var(--ink); stroke-width: 2; animation: knock 0.25s infinite }
 
 @keyframes wriggle { from { transform: rotate(-16deg) } to { transform: rotate(16deg) scale(1.2) } }
 @keyframes shake { from { transform: translateX(-3px) rotate(-9deg) } to { transform: translateX(3px) rotate(9deg) } }
-@keyframes burst { to { transform: scale(0.7) } }
+@keyframes knock { to { transform: scale(0.7) } }
