@@ -9,6 +9,9 @@ import ./scatter { dawn_mud, scatter }
 import ./ticks { Tick }
 import ./vector { Vector, at, polar }
 
+// How it gets a crust struck.
+type Habit = pacing | rapping
+
 // The part that's one nearer to the body.
 table parent_of(part: Part) -> Part {
   :tail_tuft     => :tail_middle
@@ -47,7 +50,7 @@ fn waypoint(game: Game, from: Patch, goal: Patch) -> Vector {
 
 fn nearest_arrows(way: Vector) -> Vector { polar((way.angle() * 4.0 / pi).round() * pi / 4.0, 1.0) }
 
-fn choose_controls(game: Game, quarry: Tick) -> Controls {
+fn choose_controls(game: Game, quarry: Tick, habit: Habit) -> Controls {
   patch = game.bird.patch() else return Controls {}
   if game.temper.mood.threat() is some(aim) and aim.shakes(patch.spot()) {
     if game.temper.mood is :striking(_) or game.temper.progress() > 0.85 {
@@ -61,8 +64,13 @@ fn choose_controls(game: Game, quarry: Tick) -> Controls {
     return Controls {}
   }
 
-  // It never stops at the middle of a crust, but paces to and fro over it.
-  goal = if game.mud.buries(quarry) { center_of(quarry.patch.spot()) } else { quarry.patch }
+  is_buried = game.mud.buries(quarry)
+  if is_buried and habit == :rapping and game.pose.place(quarry.patch).distance_to(bird) < 25.0 {
+    return Controls {}
+  }
+
+  // One that paces never stops at the middle of a crust, but goes to and fro over it.
+  goal = if is_buried and habit == :pacing { center_of(quarry.patch.spot()) } else { quarry.patch }
   Controls { steer: nearest_arrows(waypoint(game, patch, goal) - bird) }
 }
 
@@ -80,13 +88,13 @@ fn choose_quarry(game: Game, leaning: Vector) -> Size {
   }) else panic("the hide is clean")
 }
 
-fn play_day(buffalo: Buffalo, seed: Int, leaning: Vector) -> Game {
+fn play_day(buffalo: Buffalo, seed: Int, leaning: Vector, habit: Habit) -> Game {
   var game = Game(buffalo, scatter(buffalo.tick_count, seed), dawn_mud(buffalo.crust_count, seed))
   var quarry = choose_quarry(game, leaning)
   while not game.is_over() {
     tick = game.ticks.all[quarry]
     if not tick.is_biting() or is_waiting(game, tick) { quarry = choose_quarry(game, leaning) }
-    controls = choose_controls(game, game.ticks.all[quarry])
+    controls = choose_controls(game, game.ticks.all[quarry], habit)
     for _ in 0..5 { _ = game.advance(controls, 20) }
   }
 
@@ -95,9 +103,9 @@ fn play_day(buffalo: Buffalo, seed: Int, leaning: Vector) -> Game {
 
 // This player often takes a poor route, and on Thunder most of its routes are, so it may try many.
 // That shows that the day can be won, and not that it's easy.
-fn can_be_cleaned(buffalo: Buffalo, seed: Int) -> Bool {
+fn can_be_cleaned(buffalo: Buffalo, seed: Int, habit: Habit) -> Bool {
   for route in 0..(if buffalo == :thunder { 64 } else { 16 }) {
-    game = play_day(buffalo, seed, polar(F64(route) * 2.4, 0.4))
+    game = play_day(buffalo, seed, polar(F64(route) * 2.4, 0.4), habit)
     if game.elapsed < 90_000 and game.ticks.all.all(tick => not tick.is_biting()) { return true }
   }
 
@@ -107,14 +115,32 @@ fn can_be_cleaned(buffalo: Buffalo, seed: Int) -> Bool {
 test "each buffalo can be cleaned before sunset, however its ticks are scattered" (seed: Int) {
   set_time_limit(120s)
   for buffalo in Buffalo.all {
-    expect (buffalo, can_be_cleaned(buffalo, seed)) == (buffalo, true)
+    expect (buffalo, can_be_cleaned(buffalo, seed, :pacing)) == (buffalo, true)
   }
 }
 
 test "a day whose first route ends just as the sun sets is won by another" {
-  expect can_be_cleaned(:thunder, 329_180)
+  expect can_be_cleaned(:thunder, 329_180, :pacing)
 }
 
 test "the day that took the most routes, of 3000 on Thunder, can be won" {
-  expect can_be_cleaned(:thunder, 1873)
+  expect can_be_cleaned(:thunder, 1873, :pacing)
+}
+
+test "each buffalo can be cleaned by a player who waits by lumps, and never paces" (seed: Int) {
+  set_time_limit(120s)
+  for buffalo in Buffalo.all {
+    expect (buffalo, can_be_cleaned(buffalo, seed, :rapping)) == (buffalo, true)
+  }
+}
+
+// Of a hundred days, how many its first route wins.
+fn days_won(buffalo: Buffalo, habit: Habit) -> Int {
+  List
+    .filled_by(100, seed => play_day(buffalo, seed, polar(0.0, 0.4), habit))
+    .count(game => game.ticks.tally().is_clean())
+}
+
+test "on Thistle, waiting by lumps wins at least as many days as pacing" {
+  expect days_won(:thistle, :rapping) >= days_won(:thistle, :pacing) > 50
 }
