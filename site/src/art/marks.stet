@@ -37,7 +37,10 @@ view Lump() {
 
 // A burst around the lump, which is wide enough to show even if the bird stands on that.
 view Knock() {
-  <path class="knock" d="M0 -36 L8 -20 L25 -25 L20 -8 L36 0 L20 8 L25 25 L8 20 L0 36 L-8 20 L-25 25 L-20 8 L-36 0 L-20 -8 L-25 -25 L-8 -20Z"/>
+  <path
+    class="knock"
+    d="M0 -36 L8 -20 L25 -25 L20 -8 L36 0 L20 8 L25 25 L8 20 L0 36 L-8 20 L-25 25 L-20 8 L-36 0 L-20 -8 L-25 -25 L-8 -20Z"
+  />
 }
 
 pub view Bug() {

@@ -4,8 +4,8 @@ import ./anatomy { Patch }
 import ./bird { Bird, Controls, Deed }
 import ./herd { Buffalo }
 import ./laws {
-  coat_at, distance_to_tick, holds_only_hide, is_in_the_way, is_nearest, is_spotless, is_tugged,
-  is_within, itches_fairly, long_rapped, muddies_fairly, raps_fairly, snatches_fairly,
+  coat_at, distance_to_tick, holds_only_hide, is_in_the_way, is_nearest, is_rapped, is_spotless,
+  is_tugged, is_within, itches_fairly, long_rapped, muddies_fairly, raps_fairly, snatches_fairly,
   throws_fairly, tickle_of_beak, tickle_of_feet, tugs_fairly, turn_of, worth,
 }
 import ./moves { Aim, Spot }
@@ -176,6 +176,27 @@ pub fn Game.advance(edit self, controls: Controls, ms: Slice) -> List<Event> {
   // A bird that's left alone by a lump raps at it.
   claim old @is_over() or raps_fairly(old self, self, turn.bird, controls, ms)
 
+  // Rapping collects no tick. Unless a blow lands, it earns nothing, and the mud only sets on time.
+  claim if @rap is not none { identical(@ticks, old @ticks) }
+  claim if not old @is_over() and @rap is not none and blow_between(old @temper, @temper) is none {
+    @score() == old @score()
+      and every spot: Spot { @mud.coat(spot) == coat_at(@elapsed, old @mud, spot) }
+  }
+
+  // The bird never raps while it has a tick to tug, or while it moves or grips.
+  claim if not old @is_over() and @rap is not none {
+    @tug is none
+      and not controls.grip
+      and (old @bird.stance is not :clinging(_) or identical(turn.bird.stance, old @bird.stance))
+      and turn.bird.stance is :clinging(_)
+      and every tick in old @ticks.all { not is_within(34.0, old self, turn.bird, tick, :open) }
+  }
+
+  // A rap never draws a blow to some other spot, whose itch the buffalo could have borne.
+  claim if old @temper.mood == :calm and @temper.mood is :winding_up(aim) {
+    @rap?.spot == aim.spot or @temper.itch(aim.spot) >= @temper.buffalo.patience
+  }
+
   // Mud changes only by a crack, a roll or setting on time.
   claim old @is_over() or muddies_fairly(old self, self)
 
@@ -191,6 +212,10 @@ pub fn Game.advance(edit self, controls: Controls, ms: Slice) -> List<Event> {
   @move_bird(controls, ms, edit events)
   prove every i: Size {
     is_tugged(self, @bird, controls.grip, i) == is_tugged(old self, turn.bird, controls.grip, i)
+  }
+
+  prove every i: Size {
+    is_rapped(self, @bird, controls, i) == is_rapped(old self, turn.bird, controls, i)
   }
 
   @hunt(controls, ms, edit events)
@@ -237,6 +262,7 @@ fn Game.hunt(edit self, controls: Controls, ms: Slice, edit events: List<Event>)
   claim snatches_fairly(old self, self, @bird)
   claim tugs_fairly(old self, self, @bird, controls.grip, ms, none)
   claim raps_fairly(old self, self, @bird, controls, ms)
+  claim if @rap is not none { identical(@ticks, old @ticks) }
   claim every spot: Spot {
     @temper.itch(spot)
       == old @temper.itch(spot)
