@@ -4,7 +4,8 @@ You're an oxpecker, and a buffalo's hide is the only ground. You have 90 seconds
 ticks. Every step tickles, and it answers with a tail swipe, a shrug, a head toss or a roll in the
 mud. You need those blows, since crusts of mud lock some ticks away. Sunset shows a map of what you
 cleaned. There are three buffaloes, each touchier than the last, and the browser keeps your best
-score on each. Old Dozy has 26 ticks, Thistle has 42, and Thunder has 54, which is meant to be tight.
+score on each. Old Dozy has 26 ticks, Thistle has 42, and Thunder has 54, which is meant to be
+tight.
 
 It's a web page of HTML and SVG, written in Stet. Stet's pages are experimental, and this one has
 been tried only in Chromium.
@@ -12,6 +13,14 @@ been tried only in Chromium.
     stet run --watch    # serves it at http://127.0.0.1:8080, and needs Node 22.15 or later
     stet test           # some of the tests need Chromium
     stet prove
+
+## An open question
+
+Should a rap outrank a worse itch? The ticket for rapping has the buffalo wind up for the rapped
+spot after one second, and SPEC.md has it always aim at its most irritated spot. When another spot
+itches more, it can't do both. For now SPEC.md wins, and the rapped spot has to catch up first. If
+no itch is past the buffalo's patience, that takes at most 0.9 seconds more on Old Dozy and 0.4 on
+Thistle.
 
 ## How to play
 
@@ -65,7 +74,8 @@ the buffalo strikes there. Pacing on the crust works too.
   played out like any other, so a crack that comes with the last tick counts.
 - When the bird stops within a beak's reach of a buried tick, the advice says to rap, or to keep at
   it, or to let go if the bird grips. Only a wind-up's warning comes before that.
-- Mud on the hide changes nothing about steps, tickles, aim, wind-ups, Grip, launches or muddy wings.
+- Mud on the hide changes nothing about steps, tickles, aim, wind-ups, Grip, launches or muddy
+  wings.
 
 ## Rapping
 
@@ -79,11 +89,12 @@ the buffalo strikes there. Pacing on the crust works too.
   to catch up first, and it wins a tie.
 - The second is counted whatever the buffalo is doing, and a move that's under way goes on as it is.
   The count starts again whenever the bird stops rapping, or raps at another spot. A pause keeps it.
-- A rapping bird hammers with its bill, its lump shakes, and there's a soft knock unless the sound
-  is off.
-- A finger or mouse that's pressed on a lump, or slid onto one, stays with that lump, though the hide
-  bobs or a narrow window scrolls. So the bird goes there and raps. It steers as usual again once the
-  crust is gone, or it has moved more than 10 pixels to somewhere else.
+- A rapping bird hammers with its bill, its lump shakes in a pale burst, and there's a soft knock
+  unless the sound is off.
+- A finger or mouse that's pressed on a lump, or slid onto one, stays with that lump, though the
+  hide bobs or a narrow window scrolls. So the bird goes to the lump's edge and raps. The finger
+  steers as usual again once the crust is gone, or it has moved more than 10 pixels to somewhere
+  else.
 
 ## Out of sight
 
@@ -110,7 +121,9 @@ only way in which the page can change one. Each rule says where its proof stops.
 
 - **The buffalo aims at its most irritated spot.** No spot itches more than the target at the moment
   that the wind-up begins. It then keeps that aim, so that it can be dodged. Once it has rested, it
-  winds up just when an itch has reached its patience.
+  winds up just when an itch has reached its patience, or a rap has lasted a second on a spot that
+  itches as much as any. In that case it aims at the rapped spot. Which of the moves that reach a
+  spot it picks is only tested.
 - **Its move can reach that spot,** whether that's its first try or the roll that follows a failed
   shrug of the back. This is proved against the posed buffalo: the tuft or a horn lands on the spot,
   or the blow flings that skin, or a roll puts a third of it under the mud. For the legs, that's a
@@ -126,9 +139,9 @@ only way in which the page can change one. Each rule says where its proof stops.
 - **A blow launches just the bird that's in its way,** and never one that grips. In the way means
   clinging to the target, or to the tail in a swipe, the head or an ear in a toss, or anywhere in a
   roll. Where a launch lands is only tested.
-- **Steps, landings and tugging tickle,** and nothing else does. A step or a tug adds the
-  milliseconds that it takes, and a landing adds 320. The ears and the tail count double. Only a
-  blow that's aimed at a spot relieves it, and that leaves no itch there.
+- **Steps, landings, tugging and rapping tickle,** and nothing else does. A step, a tug or a rap
+  adds the milliseconds that it takes, and a landing adds 320. The ears and the tail count double.
+  Only a blow that's aimed at a spot relieves it, and that leaves no itch there.
 - **Each tick can be collected only once.** No tick appears, moves or comes back.
 - **A tick has to be earned.** Only a launched bird snatches, within 46 units. Only one that clings
   and doesn't grip tugs, at the nearest unburied tick within 34 units, and that comes out after an
@@ -136,8 +149,14 @@ only way in which the page can change one. Each rule says where its proof stops.
   tug.
 - **No tick is collected while its spot is crusted.** A tug that's unfinished when the mud sets is
   lost, even if a blow frees the tick in the same instant.
-- **Any blow that's aimed at a crusted spot leaves it uncrusted.** That the bird can get to each spot
-  to provoke one is only tested.
+- **The bird never raps while it has a tick to tug, or while it moves or grips.** A clinging bird
+  that's left alone with nothing to tug does rap, at the nearest buried tick within 34 units. Like a
+  tug, that can begin in the instant that it lands. The count goes on only from a rap at the same
+  spot in the instant before. That a pause keeps it is only tested.
+- **Rapping itself never collects a tick, changes the mud or earns a point.** While the bird raps,
+  no tick changes. Nor does the score or the mud, except as a blow lands or wet mud sets on time.
+- **Any blow that's aimed at a crusted spot leaves it uncrusted.** That the bird can get to each
+  spot to provoke one is only tested.
 - **Mud changes only by a crack, a roll or setting on time,** and each of those does just what the
   section on mud says. Which spots are crusted at dawn, and that the page stops the game's clock in
   a pause, are only tested.
@@ -152,14 +171,15 @@ count as staying put is only tested too. The proofs say nothing about a call tha
 overflow, or a day's scatter that finds no room on a spot, is checked for at run time.
 
 Everything else is only tested: flight, falls and muddy wings, the scattering of the ticks, the
-controls, pausing, how mud is drawn, the sparks, advice and signs, the figures, the map and the saved
-scores. So a gripping bird is proved to stay on, but that a held key still grips after a pause is
-only tested, with C and the left Shift. The map's labels are measured in Chromium, against every
-place where a tick could bite.
+controls, a finger's hold on a lump, pausing, how mud and rapping are drawn, when a knock comes, the
+sparks, advice and signs, the figures, the map and the saved scores. So a gripping bird is proved to
+stay on, but that a held key still grips after a pause is only tested, with C and the left Shift.
+The map's labels are measured in Chromium, against every place where a tick could bite.
 
-That a day can be won is tested too. A scripted player with only the arrows and Grip, who paces on
-crusts to have them struck, cleans all three buffaloes on 200 generated days. It may try 16 routes,
-or 64 on Thunder, where about seven in ten run out of time. Another test cleans Old Dozy through the
+That a day can be won is tested too. A scripted player with only the arrows and Grip cleans all
+three buffaloes on 200 generated days, both by pacing on crusts and by waiting by lumps. It may try
+16 routes, or 64 on Thunder, where about seven in ten run out of time. On Thistle, its first route
+wins at least as many of 100 days by waiting as by pacing. Another test cleans Old Dozy through the
 page. Nothing checks how hard people find it, or how the sounds sound.
 
 ## The code
