@@ -116,65 +116,74 @@ without zooming. The card scrolls if it has to.
 
 ## The rules that it keeps
 
-These are proved of a `Game`, for every slice of time and every input to `Game.advance`. That's the
-only way in which the page can change one. Each rule says where its proof stops.
+These are proved for every instant of play, whatever the player presses. They're claims about
+`Game.advance`, which is the only way in which the page can change a game. Times are the game's own.
+Distances are in the picture's units, and the bird is about 90 long.
 
-- **The buffalo aims at its most irritated spot.** No spot itches more than the target at the moment
-  that the wind-up begins. It then keeps that aim, so that it can be dodged. Once it has rested, it
-  winds up just when an itch has reached its patience, or a rap has lasted a second on a spot that
-  itches as much as any. In that case it aims at the rapped spot. Which of the moves that reach a
-  spot it picks is only tested.
-- **Its move can reach that spot,** whether that's its first try or the roll that follows a failed
-  shrug of the back. This is proved against the posed buffalo: the tuft or a horn lands on the spot,
-  or the blow flings that skin, or a roll puts a third of it under the mud. For the legs, that's a
-  third of the near shin. The proof measures one point in the stride, and others are tested.
-- **It always winds up first,** for at least 0.8 seconds of the game's time. The blow then lands
-  within 2.4 seconds of the wind-up's start, unless the day ends. That the wind-up can be seen, even
-  on a page that stalls, is only tested.
-- **A clinging bird stays on the same patch of skin,** unless it steps or hops, or a blow launches
-  it. Its position is always that patch's. How far a step goes, and that the page draws the bird at
-  its position, are only tested.
+- **The buffalo aims at its most irritated spot.** No spot itches more than the target as the
+  wind-up begins. It then keeps that aim, so that it can be dodged.
+- **It winds up when it's provoked, and only then.** Once it has rested, two things provoke it. One
+  is an itch that has reached its patience. The other is a rap that has lasted a second, on a spot
+  that itches as much as any, and then it aims at the rapped spot.
+- **Its move can reach that spot.** The tuft or a horn lands on the spot, or the blow flings that
+  skin, or a roll puts a third of it under the mud. For the legs, that's a third of the near shin.
+  This is proved at one point in the buffalo's stride, and tested at others. Which move it picks is
+  only tested: the back gets a shrug, or a roll if the last move was a shrug of the back.
+- **It always winds up first,** for at least 0.8 seconds. The blow lands within 2.4 seconds of the
+  wind-up's start, unless the day ends.
+- **A clinging bird stays on the same patch of skin,** and moves with it, unless it steps or hops,
+  or a blow launches it.
 - **The hide is the only ground.** No step or landing leaves the bird clinging to a point outside
-  the buffalo's outlines. That it begins the day on one is only tested.
-- **A blow launches just the bird that's in its way,** and never one that grips. In the way means
+  the buffalo's outlines. That it begins the day on the hide is only tested.
+- **A blow launches a bird that's in its way and doesn't grip,** and no other. In the way means
   clinging to the target, or to the tail in a swipe, the head or an ear in a toss, or anywhere in a
-  roll. Where a launch lands is only tested.
-- **Steps, landings, tugging and rapping tickle,** and nothing else does. A step, a tug or a rap
-  adds the milliseconds that it takes, and a landing adds 320. The ears and the tail count double.
-  Only a blow that's aimed at a spot relieves it, and that leaves no itch there.
+  roll.
+- **Steps, landings, tugging and rapping tickle,** and nothing else does. Stepping, tugging and
+  rapping each add to an itch at the same rate, and a landing adds as much as 0.32 seconds of them.
+  The ears and the tail count double. Only a blow that's aimed at a spot relieves it, and that
+  leaves no itch there.
 - **Each tick can be collected only once.** No tick appears, moves or comes back.
-- **A tick has to be earned.** Only a launched bird snatches, within 46 units. Only one that clings
-  and doesn't grip tugs, at the nearest unburied tick within 34 units, and that comes out after an
-  unbroken tug of its kind's length. If such a bird has an unburied tick in reach, it does snatch or
-  tug.
+- **A tick has to be snatched or tugged out.** A launched bird snatches an unburied tick whenever
+  one is within 46 units. A bird that clings and doesn't grip tugs at the nearest unburied tick
+  within 34 units, which comes out after a long enough unbroken tug. No other bird does either.
 - **No tick is collected while its spot is crusted.** A tug that's unfinished when the mud sets is
   lost, even if a blow frees the tick in the same instant.
 - **The bird never raps while it has a tick to tug, or while it moves or grips.** A clinging bird
-  that's left alone with nothing to tug does rap, at the nearest buried tick within 34 units. Like a
-  tug, that can begin in the instant that it lands. The count goes on only from a rap at the same
-  spot in the instant before. That a pause keeps it is only tested.
+  that's left alone with nothing to tug does rap, at the nearest buried tick within 34 units, even
+  in the instant that it lands. A rap's second starts again after any break, or at another spot.
 - **Rapping itself never collects a tick, changes the mud or earns a point.** While the bird raps,
   no tick changes. Nor does the score or the mud, except as a blow lands or wet mud sets on time.
 - **Any blow that's aimed at a crusted spot leaves it uncrusted.** That the bird can get to each
   spot to provoke one is only tested.
-- **Mud changes only by a crack, a roll or setting on time,** and each of those does just what the
-  section on mud says. Which spots are crusted at dawn, and that the page stops the game's clock in
-  a pause, are only tested.
-- **The score is what the collected ticks are worth, and 50 for each different spot cracked,** with
-  the bonus only on a clean hide. The day is over just when 90 seconds have passed or no tick is
-  left, and nothing changes after that, not even the mud.
+- **Mud changes only by a crack, a roll or setting on time,** and each of those changes the spots
+  that the section on mud names.
+- **The score is what the collected ticks are worth, and 50 for each different spot cracked.** A
+  clean hide adds 10 for each second that's left, counting a part of one as a whole.
+- **The day ends when 90 seconds have passed or no tick is left,** and no sooner. Nothing changes
+  after that, not even the mud.
 
-The proofs share some things with the code, and those are only tested: which spot a patch belongs
-to, whether a point is inside an outline, which pose goes with each moment of a move, where a pose
-puts a patch, each buffalo's patience and rest, and how long each kind of tick takes. Which controls
-count as staying put is only tested too. The proofs say nothing about a call that panics. An
-overflow, or a day's scatter that finds no room on a spot, is checked for at run time.
+The proofs take some things from the code on trust, and those are only tested:
 
-Everything else is only tested: flight, falls and muddy wings, the scattering of the ticks, the
-controls, a finger's hold on a lump, pausing, how mud and rapping are drawn, when a knock comes, the
-sparks, advice and signs, the figures, the map and the saved scores. So a gripping bird is proved to
-stay on, but that a held key still grips after a pause is only tested, with C and the left Shift.
-The map's labels are measured in Chromium, against every place where a tick could bite.
+- which spot a patch of skin belongs to, and whether a point is inside an outline
+- which pose goes with each moment of a move, and where a pose puts a patch
+- each buffalo's patience and rest, and how long each kind of tick takes to tug out
+- which controls count as staying put
+
+They say nothing about a call that panics. An overflow, or a day's scatter that finds no room on a
+spot, is checked for at run time.
+
+Everything else is only tested too:
+
+- **The controls and pausing.** That includes a finger's hold on a lump, and that a pause stops the
+  clock and keeps a rap's count. So it's proved that no blow launches a gripping bird, but only
+  tested that a held key still grips after a pause, with C and the left Shift.
+- **How the bird gets about:** how far a step goes, flight, where a launch lands, falls and muddy
+  wings.
+- **How a day begins:** where the ticks are, and which spots are crusted.
+- **All that's shown, sounded or saved.** That includes that the bird is drawn where it is, that a
+  wind-up can be seen even on a page that stalls, the advice, the signs, the figures, the map and
+  the best scores. The map's labels are measured in Chromium, against every place where a tick could
+  bite.
 
 That a day can be won is tested too. A scripted player with only the arrows and Grip cleans all
 three buffaloes on 200 generated days, both by pacing on crusts and by waiting by lumps. It may try
