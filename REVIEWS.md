@@ -66,3 +66,60 @@ was used, and nobody listened to the sound.
   past the buffalo's patience. On Thistle it was 12 and 39 of 245, by at most 0.38 seconds.
 - **P doesn't pause on a Russian layout,** where that key types "з". The keys for play go by their
   place on the keyboard, and Escape still pauses.
+
+## 2027-01-09, a second review, at ddc4237
+
+Four more bugs, all where the page meets the browser. None was found in the rules of play or the
+score. The code hasn't changed since the review above, so its findings are still open.
+
+### What was tried
+
+The built page was driven in headless Chromium. Touch and the display settings were emulated, and
+tones were counted and not heard. No real phone was used.
+
+- Pinching on the title, the menu, the map and the sunset card, and Back and Forward during a day.
+- Windows from 426x240 to 3840x950, large text, high contrast and reduced motion.
+- Double clicks on Pause and the menu's buttons, a mouse that's let go over a button or outside the
+  window, Caps Lock, every screen by the keyboard alone, and 15 minutes of game time on the title.
+- On the rules alone, 2,074 unsteered launches, of which all but 3 landed where README.md says, and
+  those on the next spot. Also a hop from each spot at each tenth of a second of a roll, and 800
+  returns from a fall with a roll at different moments, of which none fell again.
+
+### Bugs, worst first
+
+1. **On a phone, a pinch before play leaves the day zoomed in, with no way out.** At 390x800, at
+   sunset, spread two fingers on the list under the map, to about 1.3 times. Scroll down, and tap
+   Another day. The whole game should be in view, or a pinch should bring it back, as it does on the
+   card. But the day begins zoomed in, with the clock, the advice, Mute and Pause off the screen.
+   Pinching, dragging and double-tapping the picture don't move the view. So the player can't pause
+   or read a warning, and the clock runs. A pinch on the title or in the pause menu does the same.
+2. **Back and then Forward doesn't pause, and leaves keys stuck down.** Come to the game from
+   another page, and begin a day. Hold the left arrow, go Back, let go, and go Forward. README.md
+   says that leaving the window pauses and lets go, as opening another tab does. But play goes on at
+   once with no menu, and the bird runs onto the tail with no key down. With C in place of the
+   arrow, the bird grips and can't be steered, even after a pause, until C is pressed again. With no
+   key held, it still doesn't pause. No daylight is lost while the page is away.
+3. **In a dark high-contrast theme, the map's names and counts can't be read.** At 1280x720, with
+   `forced-colors: active` and a dark scheme, end a day. The names should be readable, as the rest
+   of the card's text is. But the card turns black, and the fifteen labels and their lines stay
+   nearly black, at a contrast of about 1.4 to 1. The key's three shades become three empty boxes.
+4. **Turning the sound on in one tab leaves another silent, though it shows the sound as on.** Mute,
+   begin a day, and pause. Unmute in a second tab, go back to the first, resume and hop. Its button
+   now shows the sound as on, so the hop should chirp. No tone is played. Pressing M twice mends it.
+
+### For the owner to decide
+
+- **A finger can't mute during a pause, and trying may resume the game.** At 1280x720 and 800x360,
+  Mute shows dimmed beside the menu. Pressing it closes the menu and starts the clock, and the sound
+  stays on. At 390x800 the menu covers it. Only M works there. Should the menu have a Mute button?
+- **In a small window, the advice hides the bird.** At 390x664, "Launched!" covers it for 0.46
+  seconds of a shrug's 1.4-second flight, just as the player is told to steer. At 800x280, "Muddy
+  wings" covers it for at least 1.6 seconds of a roll. At 800x360 it covers part of the
+  bird. The opening advice covers most of it at 568x270, and all of it at 390x664 with the browser's
+  text at 24 pixels. A launched bird wasn't hidden at 390x800 or 1280x720.
+- **Tapping Hop past the day's end throws the map away.** At 390x800, Choose a buffalo appears just
+  where Hop and Grip were, 1.4 seconds after they go. One more tap there goes to the title, and the
+  map can't be got back. Held sideways, it's under Grip.
+- **The map is tiny in a small, wide window.** Its letters are 10 pixels at 667x331, 7 at 568x320
+  and 4.5 at 500x450, where the whole map is 127 pixels wide. The list keeps its size, so the names
+  and counts can be read, but matching them to the map takes zooming.
