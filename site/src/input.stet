@@ -1,12 +1,8 @@
 // The keys, the pointer and the two buttons on the screen, and the Controls that they add up to.
 import ./rules/bird { Controls }
+import ./rules/game { Game }
+import ./rules/pointer { Pointer }
 import ./rules/vector { Vector, at }
-
-// A pointer that's this near the bird has arrived.
-const arrival_distance = 10.0
-
-// A finger that's meant to be still may wander by this many pixels.
-const wobble = 10.0
 
 type Command = left | right | up | down | hop | grip
 
@@ -21,9 +17,6 @@ table command_for(code: Str) -> Command? {
   else                                  => none
 }
 
-// `lump` is the buried tick that the pointer was on when it was last put or moved, at `placed_at`.
-data Pointer { id: Int, pixel: Vector, placed_at: Vector, lump: Size? }
-
 var held_keys = Set<Text>()
 var wants_to_hop = false
 
@@ -34,8 +27,7 @@ var grip_keys_down = Set<Text>()
 var pointers = List<Pointer>()
 var ids_on_grip_button = Set<Int>()
 
-pub live pointer_pixel = @pointers.last()?.pixel
-pub live pointer_lump = @pointers.last()?.lump
+pub live newest_pointer = @pointers.last()
 pub live is_gripping = @ids_on_grip_button.size > 0 or is_held(:grip)
 
 fn is_held(command: Command) -> Bool { @held_keys.any(code => command_for(code) == command) }
@@ -62,21 +54,15 @@ pub fn cancel_repeat(event: KeyEvent) {
   if event.repeat and event.key is "Enter" | "Escape" { event.prevent_default() }
 }
 
-pub fn press_pointer(event: PointerEvent, lump: Size?) {
+pub fn press_pointer(event: PointerEvent, point: Vector, game: Game) {
   if event.button != 0 { return }
   release_pointer(event)
-  pixel = at(event.x, event.y)
-  @pointers.push(Pointer { id: event.id, pixel, placed_at: pixel, lump })
+  @pointers.push(Pointer(event.id, at(event.x, event.y), point, game))
 }
 
-pub fn move_pointer(event: PointerEvent, lump: Size?) {
+pub fn move_pointer(event: PointerEvent, point: Vector, game: Game) {
   i = @pointers.find_where(pointer => pointer.id == event.id) else return
-  pixel = at(event.x, event.y)
-  @pointers[i].pixel = pixel
-  if pixel.distance_to(@pointers[i].placed_at) > wobble {
-    @pointers[i].placed_at = pixel
-    @pointers[i].lump = lump
-  }
+  @pointers[i].move_to(at(event.x, event.y), point, game)
 }
 
 pub fn release_pointer(event: PointerEvent) { @pointers.retain(pointer => pointer.id != event.id) }
@@ -101,18 +87,16 @@ pub fn take_up_grip_keys() { @held_keys = @grip_keys_down }
 // A key that's let go in another window is never reported, so leaving this one calls this.
 pub fn forget_grip_keys() { @grip_keys_down = Set<Text>() }
 
-// Uses up any press of Hop. `to_pointer` is the way from the bird to the pointer, if that's down.
-pub fn take_controls(to_pointer: Vector?) -> Controls {
-  controls = Controls { steer: steering(to_pointer), hop: @wants_to_hop, grip: @is_gripping }
+// Uses up any press of Hop. `by_pointer` is the way that the newest pointer steers, if any.
+pub fn take_controls(by_pointer: Vector?) -> Controls {
+  controls = Controls { steer: steering(by_pointer), hop: @wants_to_hop, grip: @is_gripping }
   @wants_to_hop = false
   controls
 }
 
-fn steering(to_pointer: Vector?) -> Vector? {
+fn steering(by_pointer: Vector?) -> Vector? {
   keys = at(axis(:left, :right), axis(:up, :down))
-  if keys.length() > 0.0 { return keys.limited_to(1.0) }
-  way = try to_pointer
-  if way.length() > arrival_distance { way.limited_to(1.0) } else { none }
+  if keys.length() > 0.0 { keys.limited_to(1.0) } else { by_pointer }
 }
 
 fn axis(backward: Command, forward: Command) -> F64 {

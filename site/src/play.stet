@@ -9,7 +9,6 @@ import ./rules/game { Game, day_length }
 import ./rules/herd { Buffalo }
 import ./rules/scatter { dawn_mud, scatter }
 import ./rules/temper { longest_slice }
-import ./rules/ticks { Tick }
 import ./rules/vector { Vector, at, ease, mix }
 import ./sound
 
@@ -17,9 +16,6 @@ import ./sound
 const longest_frame = 100
 
 const dusk_length = 1400
-
-// A pointer is on a lump if it's this near the middle, which is half the gap between two ticks.
-const lump_radius = 23.0
 
 // On the title screen, a day goes by with nobody at the controls. Dusk is the moment between the
 // end of play and the map, in which the sun finishes setting.
@@ -136,7 +132,7 @@ fn end_day(ms: Int) {
 fn advance_game(ms: Int) {
   walked = @game.walked
   for done in 0..ms by longest_slice {
-    @controls = if @phase == :playing { input.take_controls(way_to_pointer()) } else { Controls {} }
+    @controls = if @phase == :playing { input.take_controls(pointer_steer()) } else { Controls {} }
     for event in @game.advance(@controls, min(ms - done, longest_slice)) {
       if @phase != :playing { continue }
       @sparks.mark(event, @game)
@@ -148,25 +144,13 @@ fn advance_game(ms: Int) {
   @journey += @game.walked - walked
 }
 
-fn is_lump(tick: Tick) -> Bool { tick.is_biting() and @game.mud.buries(tick) }
-
-pub fn lump_under(event: PointerEvent) -> Size? {
-  point = @frame.point_under(at(event.x, event.y), @window_size)
-  @game.ticks.all.find_where(
-    tick => is_lump(tick) and @game.pose.place(tick.patch).distance_to(point) < lump_radius
-  )
+pub fn point_under(event: PointerEvent) -> Vector {
+  @frame.point_under(at(event.x, event.y), @window_size)
 }
 
-// The hide bobs under a still finger, and in a narrow window it slides by. Either would keep the
-// bird stepping, so a pointer that's put on a lump stays with that, and leaves the bird to rap.
-fn way_to_pointer() -> Vector? {
-  if input.pointer_lump is some(lump) and is_lump(@game.ticks.all[lump]) {
-    // It stops at the lump's edge, where it doesn't hide that.
-    way = @game.pose.place(@game.ticks.all[lump].patch) - @game.bird_position()
-    return if way.length() < lump_radius or @game.rap?.tick == lump { none } else { way }
-  }
-
-  @frame.point_under(try input.pointer_pixel, @window_size) - @game.bird_position()
+fn pointer_steer() -> Vector? {
+  pointer = try input.newest_pointer
+  pointer.steer(@frame.point_under(pointer.pixel, @window_size), @game)
 }
 
 fn follow_bird(seconds: F64) {

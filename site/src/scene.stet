@@ -20,8 +20,8 @@ pub view Scene() {
     viewBox="{pair(play.frame.corner)} {pair(play.frame.size)}"
     role="img"
     aria-label="An oxpecker on a buffalo"
-    on.pointerdown={input.press_pointer(event, play.lump_under(event))}
-    on.pointermove={input.move_pointer(event, play.lump_under(event))}
+    on.pointerdown={input.press_pointer(event, play.point_under(event), play.game)}
+    on.pointermove={input.move_pointer(event, play.point_under(event), play.game)}
     on.pointerup={input.release_pointer(event)}
     on.pointercancel={input.release_pointer(event)}
   >
