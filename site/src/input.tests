@@ -1,8 +1,9 @@
 import test_tabs { BrowserTab, becomes_true, css, wait }
 import ./helpers {
   advice, bird_on_body, bird_position, hold_key, is_bird, nearest_lump, numbers_in, position_of,
-  start_day, transform_of,
+  spots_drawn, start_day, transform_of,
 }
+import ./rules/moves { Spot }
 import ./rules/vector { Vector }
 
 with test_tabs
@@ -290,4 +291,94 @@ test "a lump that slides under a still finger doesn't stop the bird" {
   tab.finger_down(css(".scene"), start.x - 60.0, start.y)
   wait(3500ms)
   expect bird_position(tab).x > start.x + 60.0
+}
+
+// The selector of the body's tick that's nearest to a point. It matches nothing once that's picked.
+fn tick_nearest(tab: BrowserTab, point: Vector) -> Text {
+  ticks = ".part-body > .tick"
+  nearest = List
+      .filled_by(tab.count(css(ticks)), i => "{ticks}:nth-child({i + 1} of .tick)")
+      .min_by(tick => position_of(tab, tick).distance_to(point))
+    else panic("there's no tick")
+  "{ticks}[transform='{tab.attribute(css(nearest), "transform") else ""}']"
+}
+
+fn start_day_with_crust(spot: Spot) -> BrowserTab {
+  tab = start_day()
+  while spots_drawn(tab, "crusted") != [spot] {
+    tab.press("p")
+    tab.click("Start over")
+  }
+
+  tab.resize(390, 800)
+  tab.set_frame_rate(10)
+  wait(2s)
+  tab
+}
+
+test "a still finger or mouse on a bare tick brings the bird, which picks it and then stands still" {
+  set_time_limit(4m)
+  (width, height, is_finger) = each((390, 800, true), (1280, 720, false))
+  tab = start_day_in(width, height)
+  tick = tick_nearest(tab, at(70, -350))
+  (start, first_corner) = (place_of(tab, tick), corner(tab))
+  expect tab.count(css("{tick}:not(.buried)")) == 1 and start.x > bird_position(tab).x + 150.0
+  if is_finger {
+    tab.finger_down(css(".scene"), start.x, start.y)
+  } else {
+    tab.point_at(css(".scene"), start.x, start.y)
+    tab.pointer_down()
+  }
+
+  expect becomes_true(4s, () => tab.count(css(tick)) == 0)
+  expect (corner(tab).x > first_corner.x + 100.0) == is_finger
+  wait(100ms)
+  stop = bird_on_body(tab)
+  expect bird_position(tab).distance_to(start) < 34.0
+  wait(2s)
+  expect bird_on_body(tab).distance_to(stop) < 0.3
+
+  aside = start + corner(tab) - first_corner + at(0, -77)
+  if is_finger {
+    tab.finger_move(css(".scene"), aside.x, aside.y)
+  } else {
+    tab.point_at(css(".scene"), aside.x, aside.y)
+  }
+
+  wait(500ms)
+  expect bird_position(tab).distance_to(aside) < stop.distance_to(aside) - 30.0
+}
+
+// Holds a finger on a lump of this spot, until the blow that cracks it has launched the bird.
+fn launched_from_lump(spot: Spot) -> (BrowserTab, Text, Vector) {
+  tab = start_day_with_crust(spot)
+  tick = tick_nearest(tab, position_of(tab, nearest_lump(tab)))
+  start = place_of(tab, tick)
+  on_glass = start - corner(tab)
+  tab.finger_down(css(".scene"), start.x, start.y)
+  expect becomes_true(8s, () => tab.texts(css(".points")).has("+50")) and is_bird(tab, "soaring")
+  (tab, tick, on_glass)
+}
+
+test "a finger that's kept on a lump through the crack leaves the launch alone, and gets its tick" {
+  set_time_limit(4m)
+  spot = each(Spot.ribs, Spot.rump)
+  (tab, tick, _) = launched_from_lump(spot)
+  takeoff = bird_position(tab)
+  expect becomes_true(3s, () => not is_bird(tab, "soaring")) and not is_bird(tab, "dazed")
+  landing = bird_position(tab)
+  expect if spot == :ribs { (landing.x - takeoff.x).abs() < 10.0 } else { landing.x > 400.0 }
+  expect becomes_true(8s, () => tab.count(css(tick)) == 0)
+}
+
+test "a finger that's moved off its lump during a launch steers that at once" {
+  set_time_limit(120s)
+  (tab, _, on_glass) = launched_from_lump(:ribs)
+  takeoff = bird_position(tab)
+  wait(300ms)
+  expect (bird_position(tab).x - takeoff.x).abs() < 0.3
+  below = corner(tab) + on_glass + at(0, 115)
+  tab.finger_move(css(".scene"), below.x, below.y)
+  wait(300ms)
+  expect below.x > takeoff.x + 100.0 and bird_position(tab).x > takeoff.x + 5.0
 }
