@@ -14,7 +14,12 @@ const lump_radius = 23.0
 const wobble = 10.0
 
 // `lump` is the buried tick that the pointer was on when it was last put or moved, at `placed_at`.
-pub type Pointer { pub readonly id: Int, pub readonly pixel: Vector, placed_at: Vector, lump: Size? }
+pub type Pointer {
+  pub readonly id: Int,
+  pub readonly pixel: Vector,
+  placed_at: Vector,
+  lump: Size?,
+}
 
 pub fn Pointer.new(id: Int, pixel: Vector, point: Vector, game: Game) -> Pointer {
   Pointer { id, pixel, placed_at: pixel, lump: lump_at(point, game) }
