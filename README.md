@@ -91,10 +91,18 @@ the buffalo strikes there. Pacing on the crust works too.
   The count starts again whenever the bird stops rapping, or raps at another spot. A pause keeps it.
 - A rapping bird hammers with its bill, its lump shakes in a pale burst, and there's a soft knock
   unless the sound is off.
-- A finger or mouse that's pressed on a lump, or slid onto one, stays with that lump, though the
-  hide bobs or a narrow window scrolls. So the bird goes to the lump's edge and raps. The finger
-  steers as usual again once the crust is gone, or it has moved more than 10 pixels to somewhere
-  else.
+
+## Fingers and the mouse
+
+All of this goes for the mouse too, while its button is down.
+
+- A finger on empty hide or sky steers the bird toward whatever is under it at that moment.
+- A finger that's pressed on a tick, or slid onto one, stays with that tick, buried or not, through
+  any crack, roll or setting of mud, and though a narrow window scrolls. The bird goes to the tick's
+  edge and stops, to tug or rap. Once the tick is picked, the finger steers nothing.
+- If it was staying with a tick as a launch began, it doesn't steer that flight, and takes the bird
+  back to the tick after the landing.
+- All of that ends when the finger is lifted, or moves more than 10 pixels to somewhere else.
 
 ## Out of sight
 

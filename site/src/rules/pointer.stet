@@ -1,56 +1,72 @@
 // A finger or a mouse that's down on the picture, and which way it steers the bird. Each function
-// takes the `point` of the picture that's under it, which changes as the view scrolls.
+// takes the `point` of the picture that's under it.
+//
+// The hide bobs under a still finger, and in a narrow window it slides by. So a pointer that's put
+// on a tick stays with that tick, wherever the picture takes it.
 import ./game { Game }
-import ./ticks { Tick }
 import ./vector { Vector }
 
 // A pointer that's this near the bird has arrived.
 const arrival_distance = 10.0
 
-// A pointer is on a lump if it's this near the middle, which is half the gap between two ticks.
-const lump_radius = 23.0
+// A pointer is on a tick if it's this near the middle, which is half the gap between two ticks.
+const tick_radius = 23.0
 
 // A finger that's meant to be still may wander by this many pixels.
 const wobble = 10.0
 
-// `lump` is the buried tick that the pointer was on when it was last put or moved, at `placed_at`.
+// The tick that a pointer stays with, and how many launches there had been when it came to that.
+pub data Hold { tick: Size, launches: Int }
+
 pub type Pointer {
   pub readonly id: Int,
   pub readonly pixel: Vector,
+  pub readonly hold: Hold?,
+  // Where it was last put or moved to, by more than a wobble.
   placed_at: Vector,
-  lump: Size?,
 }
 
 pub fn Pointer.new(id: Int, pixel: Vector, point: Vector, game: Game) -> Pointer {
-  Pointer { id, pixel, placed_at: pixel, lump: lump_at(point, game) }
+  Pointer { id, pixel, hold: hold_at(point, game), placed_at: pixel }
 }
 
 pub fn Pointer.move_to(edit self, pixel: Vector, point: Vector, game: Game) {
   @pixel = pixel
   if pixel.distance_to(@placed_at) > wobble {
     @placed_at = pixel
-    @lump = lump_at(point, game)
+    found = hold_at(point, game)
+    if found?.tick != @hold?.tick { @hold = found }
   }
 }
 
-// The hide bobs under a still finger, and in a narrow window it slides by. Either would keep the
-// bird stepping, so a pointer that's put on a lump stays with that, and leaves the bird to rap.
 pub fn Pointer.steer(self, point: Vector, game: Game) -> Vector? {
-  if @lump is some(lump) and is_lump(game.ticks.all[lump], game) {
-    // It stops at the lump's edge, where it doesn't hide that.
-    way = game.pose.place(game.ticks.all[lump].patch) - game.bird_position()
-    if way.length() < lump_radius or game.rap?.tick == lump { return none }
-    return way.limited_to(1.0)
-  }
-
+  if @hold is some(hold) { return hold.steer(game) }
   way = point - game.bird_position()
   if way.length() > arrival_distance { way.limited_to(1.0) } else { none }
 }
 
-fn is_lump(tick: Tick, game: Game) -> Bool { tick.is_biting() and game.mud.buries(tick) }
+fn Hold.steer(self, game: Game) -> Vector? {
+  tick = game.ticks.all[@tick]
+  if not tick.is_biting() { return none }
 
-fn lump_at(point: Vector, game: Game) -> Size? {
-  game.ticks.all.find_where(
-    tick => is_lump(tick, game) and game.pose.place(tick.patch).distance_to(point) < lump_radius
-  )
+  // A launch that's left alone lands on the hide, where one that's steered for a tick may not.
+  if game.bird.is_launched() and game.launches > @launches { return none }
+
+  // It stops at the tick's edge, where it doesn't hide that.
+  way = game.pose.place(tick.patch) - game.bird_position()
+  if way.length() < tick_radius or game.rap?.tick == @tick { none } else { way.limited_to(1.0) }
+}
+
+// A roll squeezes the ticks together, so a point may be on several. This takes the nearest.
+fn hold_at(point: Vector, game: Game) -> Hold? {
+  var nearest: Hold? = none, shortest = tick_radius
+  for i, tick in game.ticks.all {
+    distance = game.pose.place(tick.patch).distance_to(point)
+    if tick.is_biting() and distance < shortest {
+      nearest = Hold { tick: i, launches: game.launches }
+      shortest = distance
+    }
+  }
+
+  nearest
 }

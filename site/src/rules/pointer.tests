@@ -1,8 +1,12 @@
+import ./anatomy { Patch, center_of }
 import ./bird { Controls }
 import ./camera { Camera }
 import ./herd { Buffalo }
+import ./moves { Spot }
+import ./mud { Mud }
 import ./scatter { dawn_mud, scatter }
 import ./temper { Slice }
+import ./ticks { Kind, Tick, Ticks }
 import ./vector { at, polar }
 
 table Screen | size: Vector {
@@ -87,4 +91,82 @@ test "a bird that's sent to ticks by a still finger goes to each, stops there, a
   }
 
   expect stage.game.falls == 0
+}
+
+// Old Dozy on a phone, with these ticks on the body, and one far away so that the day goes on.
+fn phone_with(ticks: [(F64, F64, Kind)], crusts: [Spot] = []) -> Stage {
+  near = ticks.map(((x, y, kind)) => Tick { patch: Patch { part: :body, point: at(x, y) }, kind })
+  far = Tick { patch: center_of(:far_ear), kind: :small }
+  stage_for(Game(:dozy, Ticks(near + [far]), Mud(crusts)), :phone)
+}
+
+// Plays until something is so, which has to be within this many milliseconds.
+fn Stage.play_until(edit self, finger: Pointer, ms: Int, is_so: fn(Game) -> Bool) {
+  for _ in 0..ms / 20 {
+    if is_so(@game) { return }
+    @advance(@steer(finger), 20)
+  }
+
+  expect is_so(@game)
+}
+
+fn Stage.play(edit self, finger: Pointer, ms: Int) {
+  end = @game.elapsed + ms
+  @play_until(finger, ms, game => game.elapsed >= end)
+}
+
+test "a fat tick of the flank is tugged out, and the finger then steers nothing until it's moved" {
+  var stage = phone_with([(-200.0, -330.0, :fat)])
+  stage.screen = each(Screen.phone, Screen.desktop)
+  pixel = stage.pixel_of(0)
+  expect stage.game.ticks.all[0].patch.spot() == :flank
+  var finger = stage.press(pixel)
+  stage.play_until(finger, 3000, game => game.score() == 30)
+  expect (stage.pixel_of(0).distance_to(pixel) > 30.0) == (stage.screen == :phone)
+  stance = stage.game.bird.stance
+  stage.play(finger, 2000)
+  expect stage.game.bird.stance == stance
+  stage.move(edit finger, pixel + at(0, 10))
+  expect stage.steer(finger) is none
+  stage.move(edit finger, pixel + at(0, 40))
+  expect stage.steer(finger) is some(way) and way.y > 0.5
+}
+
+test "a finger that stays with a tick takes the bird back to it after a swipe to the head" {
+  // The blow comes for the rump while the bird is on its way to the ribs.
+  var stage = phone_with([(-270.0, -412.0, :small), (35.0, -305.0, :small)], crusts: [:rump])
+  stage.play_until(stage.press(stage.pixel_of(0)), 6000, game => game.temper.mood is :striking(_))
+  finger = stage.press(stage.pixel_of(1))
+  stage.play_until(finger, 200, game => game.bird.is_launched())
+  var alone = copy stage
+  while alone.game.bird.is_launched() {
+    alone.advance(none, 20)
+    stage.play(finger, 20)
+  }
+
+  expect stage.game.bird == alone.game.bird and stage.game.bird_position().x > 400.0
+  stage.play_until(finger, 6000, game => game.ticks.all[1].fate == :pecked)
+}
+
+test "in a launch, a finger steers for a tick that's new to it, and not for one that it follows" {
+  ticks = [(35.0, -305.0, Kind.small), (-200.0, -330.0, Kind.small), (150.0, -300.0, Kind.small)]
+  var stage = phone_with(ticks, crusts: [:ribs])
+  stage.play_until(stage.press(stage.pixel_of(0)), 6000, game => game.temper.mood is :striking(_))
+  var finger = stage.press(stage.pixel_of(1) + at(-8, 0))
+  stage.play(finger, 400)
+  stage.move(edit finger, stage.pixel_of(1) + at(8, 0))
+  expect stage.game.bird.is_launched() and stage.steer(finger) is none
+  expect stage.steer(stage.press(stage.pixel_of(1))) is some(way) and way.x < 0.0
+  stage.move(edit finger, stage.pixel_of(2))
+  expect stage.steer(finger) is some(way) and way.x > 0.0
+}
+
+test "a finger stays with its tick through a roll and the setting of the mud" {
+  var stage = phone_with([(-40.0, -185.0, :fat)], crusts: [:belly])
+  finger = stage.press(stage.pixel_of(0))
+  stage.play_until(finger, 6000, game => game.temper.mood is :winding_up(_))
+  while stage.game.elapsed < 30_000 { _ = stage.game.advance(Controls { grip: true }, 20) }
+  expect stage.game.mud.sets_at > 20_000 and stage.game.mud.coat(:belly) == :crusted
+  for _ in 0..50 { stage.advance(at(0, -1), 20) }
+  stage.play_until(finger, 2000, game => game.rap?.tick == 0)
 }
