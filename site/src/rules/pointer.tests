@@ -170,3 +170,11 @@ test "a finger stays with its tick through a roll and the setting of the mud" {
   for _ in 0..50 { stage.advance(at(0, -1), 20) }
   stage.play_until(finger, 2000, game => game.rap?.tick == 0)
 }
+
+test "a still finger on the tail's tick gets it" {
+  var stage = stage_for(dawn(:dozy, each(0..10)), :phone)
+  tick = Int(Spot.tail)
+  expect stage.game.ticks.all[tick].patch.part == :tail_tuft
+  finger = stage.press(stage.pixel_of(tick))
+  stage.play_until(finger, 10_000, game => not game.ticks.all[tick].is_biting())
+}
