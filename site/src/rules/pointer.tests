@@ -178,3 +178,29 @@ test "a still finger on the tail's tick gets it" {
   finger = stage.press(stage.pixel_of(tick))
   stage.play_until(finger, 10_000, game => not game.ticks.all[tick].is_biting())
 }
+
+// Each spot has one of the first fifteen ticks. The bird grips as each blow lands.
+test "a still finger brings the bird to its tick from any other, with little walking to spare" (
+  seed: Int,
+  frame: Slice,
+  spots: List<Spot>,
+) {
+  set_time_limit(120s)
+  var stage = stage_for(dawn(:dozy, seed), :phone)
+  for spot in spots {
+    tick = Int(spot)
+    if not stage.game.ticks.all[tick].is_biting() { continue }
+    finger = stage.press(stage.pixel_of(tick))
+
+    // A bird goes 105 units a second, and the way around is never 600 longer.
+    var time_left = (stage.gap_to(tick) + 600.0) / 105.0
+    while stage.steer(finger) is some(steer) and not stage.game.is_over() {
+      grip = stage.game.temper.mood is :striking(_) | :recovering(_) or stage.game.bird.is_muddy()
+      _ = stage.game.advance(Controls { steer, grip }, frame)
+      if not grip { time_left -= F64(frame) / 1000.0 }
+      expect time_left > 0.0
+    }
+
+    expect stage.game.is_over() or stage.gap_to(tick) < 34.5
+  }
+}
