@@ -99,7 +99,8 @@ All of this goes for the mouse too, while its button is down.
 - A finger on empty hide or sky steers the bird toward whatever is under it at that moment.
 - A finger that's pressed on a tick, or slid onto one, stays with that tick, buried or not, through
   any crack, roll or setting of mud, and though a narrow window scrolls. The bird goes to the tick's
-  edge and stops, to tug or rap. Once the tick is picked, the finger steers nothing.
+  edge and stops, to tug or rap. To get on or off a leg, the tail or the head, it goes by the
+  joints. Once the tick is picked, the finger steers nothing.
 - If it was staying with a tick as a launch began, it doesn't steer that flight, and takes the bird
   back to the tick after the landing.
 - All of that ends when the finger is lifted, or moves more than 10 pixels to somewhere else.

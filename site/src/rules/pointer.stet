@@ -4,6 +4,7 @@
 // The hide bobs under a still finger, and in a narrow window it slides by. So a pointer that's put
 // on a tick stays with that tick, wherever the picture takes it.
 import ./game { Game }
+import ./route { waypoint }
 import ./vector { Vector }
 
 // A pointer that's this near the bird has arrived.
@@ -53,8 +54,10 @@ fn Hold.steer(self, game: Game) -> Vector? {
   if game.bird.is_launched() and game.launches > @launches { return none }
 
   // It stops at the tick's edge, where it doesn't hide that.
-  way = game.pose.place(tick.patch) - game.bird_position()
-  if way.length() < tick_radius or game.rap?.tick == @tick { none } else { way.limited_to(1.0) }
+  (bird, goal) = (game.bird_position(), game.pose.place(tick.patch))
+  if bird.distance_to(goal) < tick_radius or game.rap?.tick == @tick { return none }
+  next = if game.bird.patch() is some(from) { waypoint(game.pose, from, tick.patch) } else { goal }
+  (next - bird).limited_to(1.0)
 }
 
 // A roll squeezes the ticks together, so a point may be on several. This takes the nearest.

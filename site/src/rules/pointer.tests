@@ -80,7 +80,7 @@ test "a bird that's sent to ticks by a still finger goes to each, stops there, a
       steer = stage.steer(finger)
       if stage.game.bird.is_launched() or not stage.game.ticks.all[tick].is_biting() {
         expect steer is none
-      } else if stage.gap_to(tick) >= 34.5 {
+      } else if stage.gap_to(tick) >= 34.0 and stage.game.rap?.tick != tick {
         expect steer is not none
       } else if stage.gap_to(tick) < 20.0 {
         expect steer is none
@@ -176,7 +176,9 @@ test "a still finger on the tail's tick gets it" {
   tick = Int(Spot.tail)
   expect stage.game.ticks.all[tick].patch.part == :tail_tuft
   finger = stage.press(stage.pixel_of(tick))
-  stage.play_until(finger, 10_000, game => not game.ticks.all[tick].is_biting())
+
+  // A swipe may send the bird to the head on its first try.
+  stage.play_until(finger, 30_000, game => not game.ticks.all[tick].is_biting())
 }
 
 // Each spot has one of the first fifteen ticks. The bird grips as each blow lands.
@@ -201,6 +203,6 @@ test "a still finger brings the bird to its tick from any other, with little wal
       expect time_left > 0.0
     }
 
-    expect stage.game.is_over() or stage.gap_to(tick) < 34.5
+    expect stage.game.is_over() or stage.gap_to(tick) < 34.0 or stage.game.rap?.tick == tick
   }
 }
