@@ -382,3 +382,23 @@ test "a finger that's moved off its lump during a launch steers that at once" {
   wait(300ms)
   expect below.x > takeoff.x + 100.0 and bird_position(tab).x > takeoff.x + 5.0
 }
+
+test "a finger that's slid a pixel at a time to rest on a lump keeps it, even after a slip" {
+  set_time_limit(4m)
+  (from, to) = each((45, 5), (42, 2))
+  tab = start_day_in(390, 800)
+  lump = nearest_lump(tab)
+  middle = place_of(tab, lump) - corner(tab)
+  above = corner(tab) + middle - at(0.0, F64(from) / 0.52)
+  tab.finger_down(css(".scene"), above.x, above.y)
+
+  // Each of these is eight moves.
+  for slid in 8..=from - to by 8 {
+    tab.finger_move(css(".scene"), above.x, above.y + F64(slid) / 0.52)
+  }
+
+  wait(1200ms)
+  slip = corner(tab) + middle - at(0.0, F64(to - 2) / 0.52)
+  tab.finger_move(css(".scene"), slip.x, slip.y)
+  expect becomes_true(3s, () => tab.count(css("{lump}.rapped")) == 1)
+}

@@ -206,3 +206,32 @@ test "a still finger brings the bird to its tick from any other, with little wal
     expect stage.game.is_over() or stage.gap_to(tick) < 34.0 or stage.game.rap?.tick == tick
   }
 }
+
+// Slides a finger straight down past the first tick, a pixel at a time, between these heights above
+// its middle.
+fn Stage.slide_down(self, from: Int, to: Int) -> Pointer {
+  var finger = @press(@pixel_of(0) - at(0.0, F64(from)))
+  for height in reverse to..from { @move(edit finger, @pixel_of(0) - at(0.0, F64(height))) }
+  finger
+}
+
+fn phone_with_lump() -> Stage { phone_with([(100.0, -300.0, :small)], crusts: [:ribs]) }
+
+test "a finger that's slid to rest 5 pixels above a lump's middle brings the bird to rap there" {
+  var stage = phone_with_lump()
+  stage.play_until(stage.slide_down(each(40..=50), 5), 4000, game => game.rap?.tick == 0)
+}
+
+test "a finger that's slid to a lump's middle keeps it through a slip of 2 pixels" {
+  var stage = phone_with_lump()
+  var finger = stage.slide_down(each(40..=50), 0)
+  stage.play(finger, 1200)
+  stage.move(edit finger, finger.pixel + at(0, 2))
+  stage.play_until(finger, 3000, game => game.rap?.tick == 0)
+}
+
+test "a finger that's slid right across a lump steers as usual" {
+  stage = phone_with_lump()
+  finger = stage.slide_down(each(40..=50), -40)
+  expect finger.hold is none and stage.steer(finger) == stage.steer(stage.press(finger.pixel))
+}
