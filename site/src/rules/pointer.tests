@@ -235,3 +235,54 @@ test "a finger that's slid right across a lump steers as usual" {
   finger = stage.slide_down(each(40..=50), -40)
   expect finger.hold is none and stage.steer(finger) == stage.steer(stage.press(finger.pixel))
 }
+
+// The unpicked tick that a pixel is on, or the nearest if there are several.
+fn Stage.tick_on(self, pixel: Vector) -> Size? {
+  gaps = @game.ticks.all.map(tick => @game.pose.place(tick.patch).distance_to(@point_under(pixel)))
+  List
+    .filled_by(gaps.size, i => i)
+    .filter(i => gaps[i] < 23.0 and @game.ticks.all[i].is_biting())
+    .min_by(i => gaps[i])
+}
+
+// A straight slide that ends near a tick, with a frame after each move. Lengths are in pixels.
+type Length = Int where 11 <= it <= 200
+type Stride = Int where 1 <= it <= 30
+type Miss = Int where 0 <= it <= 20
+data Slide { tick: u8, miss: Miss, angle: u8, length: Length, stride: Stride }
+
+test "a finger keeps the tick that its slide ends on, whatever then goes by as it trembles" (
+  buffalo: Buffalo,
+  seed: Int,
+  screen: Screen,
+  frame: Slice,
+  slide: Slide,
+) {
+  set_time_limit(120s)
+  var stage = stage_for(dawn(buffalo, seed), screen)
+  tick = Int(slide.tick) % stage.game.ticks.all.size
+  end = stage.pixel_of(tick) + polar(F64(slide.angle) * 2.0, F64(slide.miss))
+  var finger = stage.press(end + polar(F64(slide.angle), F64(slide.length)))
+  for left in reverse 0..slide.length {
+    if left % slide.stride != 0 { continue }
+    stage.advance(stage.steer(finger), frame)
+    stage.move(edit finger, end + polar(F64(slide.angle), F64(left)))
+  }
+
+  held = finger.hold?.tick
+  if stage.tick_on(end) is some(under) { expect held == under }
+
+  // It may keep a tick that it has only just left, but no other.
+  if held is some(kept) and slide.stride > 5 { expect stage.tick_on(end) == kept }
+
+  stage.play(finger, 320)
+  for i in 0..100 {
+    stage.move(edit finger, end + polar(F64(i), if held is none { 4.9 } else { 9.9 }))
+    expect finger.hold?.tick == held
+    stage.advance(stage.steer(finger), 20)
+  }
+
+  away = end + polar(F64(slide.angle), 16.0)
+  stage.move(edit finger, away)
+  expect finger.hold?.tick == stage.tick_on(away)
+}
