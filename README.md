@@ -105,6 +105,18 @@ All of this goes for the mouse too, while its button is down.
   back to the tick after the landing.
 - All of that ends when the finger is lifted, or moves more than 10 pixels to somewhere else.
 
+This is the exact rule for catching and losing a tick:
+
+- A finger is on a tick if it's within 23 of the picture's units of the middle, which is 12 pixels
+  at 390x800 and 17 at 1280x720. If it's on several, the nearest counts.
+- A finger that's just been pressed is at rest. One that's at rest neither catches a tick nor loses
+  one, whatever passes under it.
+- It begins to slide when it's more than 5 pixels from where it came to rest, or more than 10 if
+  it's staying with a tick. It comes to rest again, right where it is, once 0.3 seconds have gone by
+  without its getting more than 5 pixels further.
+- At every move of a slide, however small, it takes the tick that it's on. If it's on none, it lets
+  go of its tick once it's more than 10 pixels from where it was last on that.
+
 ## Out of sight
 
 During play, the left and right sides of the window each count the unpicked ticks, buried or not,

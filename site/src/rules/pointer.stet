@@ -13,8 +13,13 @@ const arrival_distance = 10.0
 // A pointer is on a tick if it's this near the middle, which is half the gap between two ticks.
 const tick_radius = 23.0
 
-// A finger that's meant to be still may wander by this many pixels.
-const wobble = 10.0
+// A finger that's meant to be still may tremble by this many pixels, and one that's staying with a
+// tick may slip further.
+const tremble = 5.0
+const slip = 10.0
+
+// A slide is over once it has gone no further than a tremble in this many milliseconds.
+const settling_time = 300
 
 // The tick that a pointer stays with, and how many launches there had been when it came to that.
 pub data Hold { tick: Size, launches: Int }
@@ -23,21 +28,46 @@ pub type Pointer {
   pub readonly id: Int,
   pub readonly pixel: Vector,
   pub readonly hold: Hold?,
-  // Where it was last put or moved to, by more than a wobble.
-  placed_at: Vector,
+  // Where it was last seen on the tick that it stays with.
+  last_on_tick: Vector,
+  // Where it's at rest. In a slide, it's where that last got more than a tremble further.
+  anchor: Vector,
+  // In a slide, the time of play at which it got to the anchor.
+  slid_at: Int? = none,
 }
 
 pub fn Pointer.new(id: Int, pixel: Vector, point: Vector, game: Game) -> Pointer {
-  Pointer { id, pixel, hold: hold_at(point, game), placed_at: pixel }
+  Pointer { id, pixel, hold: hold_at(point, game), last_on_tick: pixel, anchor: pixel }
 }
 
+// Only a slide can catch or lose a tick, so none that passes under a resting finger does either.
 pub fn Pointer.move_to(edit self, pixel: Vector, point: Vector, game: Game) {
-  @pixel = pixel
-  if pixel.distance_to(@placed_at) > wobble {
-    @placed_at = pixel
-    found = hold_at(point, game)
-    if found?.tick != @hold?.tick { @hold = found }
+  // A browser also reports a move when the picture moves under a pointer.
+  if pixel == @pixel { return }
+
+  @track_slide(pixel, game.elapsed)
+  found = hold_at(point, game)
+  if @slid_at is not none and found?.tick != @hold?.tick {
+    // Its tick may scroll away while the finger is still slowing down.
+    if found is not none or pixel.distance_to(@last_on_tick) > slip { @hold = found }
   }
+
+  if found?.tick == @hold?.tick { @last_on_tick = pixel }
+}
+
+fn Pointer.track_slide(edit self, pixel: Vector, now: Int) {
+  if @slid_at is some(time) and now - time > settling_time {
+    @anchor = @pixel
+    @slid_at = none
+  }
+
+  slack = if @slid_at is none and @hold is not none { slip } else { tremble }
+  if pixel.distance_to(@anchor) > slack {
+    @anchor = pixel
+    @slid_at = now
+  }
+
+  @pixel = pixel
 }
 
 pub fn Pointer.steer(self, point: Vector, game: Game) -> Vector? {

@@ -103,7 +103,7 @@ fn phone_with(ticks: [(F64, F64, Kind)], crusts: [Spot] = []) -> Stage {
 // Plays until something is so, which has to be within this many milliseconds.
 fn Stage.play_until(edit self, finger: Pointer, ms: Int, is_so: fn(Game) -> Bool) {
   for _ in 0..ms / 20 {
-    if is_so(@game) { return }
+    if is_so(@game) { break }
     @advance(@steer(finger), 20)
   }
 
@@ -273,7 +273,9 @@ test "a finger keeps the tick that its slide ends on, whatever then goes by as i
   if stage.tick_on(end) is some(under) { expect held == under }
 
   // It may keep a tick that it has only just left, but no other.
-  if held is some(kept) and slide.stride > 5 { expect stage.tick_on(end) == kept }
+  if held is some(kept) and slide.stride > 10 and slide.length % slide.stride == 0 {
+    expect stage.tick_on(end) == kept
+  }
 
   stage.play(finger, 320)
   for i in 0..100 {
@@ -282,7 +284,46 @@ test "a finger keeps the tick that its slide ends on, whatever then goes by as i
     stage.advance(stage.steer(finger), 20)
   }
 
-  away = end + polar(F64(slide.angle), 16.0)
+  // This is more than 10 pixels from anywhere that it has been on its tick.
+  away = end + polar(F64(slide.angle), 21.0)
   stage.move(edit finger, away)
   expect finger.hold?.tick == stage.tick_on(away)
+}
+
+test "a short slide from just off a lump catches it, but no tremble does" {
+  stage = phone_with_lump()
+  expect stage.slide_down(13, 7).hold?.tick == 0 and stage.slide_down(13, 9).hold is none
+}
+
+test "a finger that's pressed on a lump's edge and nudged to its middle keeps it through a slip" {
+  var stage = phone_with_lump()
+  var finger = stage.slide_down(9, 0)
+  stage.play(finger, 1200)
+  stage.move(edit finger, finger.pixel + at(0, 2))
+  expect stage.tick_on(finger.pixel) is none and finger.hold?.tick == 0
+}
+
+test "a tick that passes under a finger on empty hide doesn't catch it, even as it trembles" {
+  var stage = phone_with_lump()
+  pixel = stage.pixel_of(0) - at(40, 0)
+  var finger = stage.press(pixel), frames_on_lump = 0
+  for i in 0..150 {
+    stage.move(edit finger, pixel + polar(F64(i), 4.9))
+    stage.advance(stage.steer(finger), 20)
+    if stage.tick_on(finger.pixel) == 0 { frames_on_lump += 1 }
+    expect finger.hold is none
+  }
+
+  expect frames_on_lump > 10
+}
+
+test "once its tick has scrolled away, a finger keeps it 10 pixels off, and loses it at 11" {
+  var stage = phone_with_lump()
+  var finger = stage.slide_down(each(0, 45), 0)
+  rest = finger.pixel
+  stage.play(finger, 1200)
+  for slid in 1..=11 {
+    stage.move(edit finger, rest + at(0.0, F64(slid) - 0.001))
+    expect (slid, finger.hold is none) == (slid, slid == 11)
+  }
 }
