@@ -1,0 +1,129 @@
+"""Drives the built site in headless Chromium, for what a page test can't do: a pinch whose zoom
+lasts, and a page that's kept for Back and Forward."""
+import contextlib
+import fcntl
+import functools
+import http.server
+import json
+import os
+import shutil
+import signal
+import subprocess
+import sys
+import tempfile
+import threading
+import time
+
+KEYS = {"c": ("KeyC", 67), "ArrowLeft": ("ArrowLeft", 37), "ArrowRight": ("ArrowRight", 39)}
+
+
+class Site(http.server.SimpleHTTPRequestHandler):
+    def log_message(self, *_):
+        pass
+
+
+class Tab:
+    def __init__(self, commands, replies, address):
+        self.commands, self.replies, self.address = commands, replies, address
+        self.unread, self.last_id, self.session = b"", 0, None
+        target = self.call("Target.createTarget", url="about:blank")["targetId"]
+        self.session = self.call("Target.attachToTarget", targetId=target, flatten=True)["sessionId"]
+
+    def call(self, method, **params):
+        self.last_id += 1
+        command = {"id": self.last_id, "method": method, "params": params}
+        if self.session:
+            command["sessionId"] = self.session
+        os.write(self.commands, json.dumps(command).encode() + b"\0")
+        while True:
+            while b"\0" not in self.unread:
+                more = os.read(self.replies, 1 << 16)
+                assert more, "Chromium has gone"
+                self.unread += more
+            text, self.unread = self.unread.split(b"\0", 1)
+            reply = json.loads(text)
+            if reply.get("id") == self.last_id:
+                if "error" in reply:
+                    raise ConnectionError(f"{method}: {reply['error']}")
+                return reply["result"]
+
+    def ask(self, expression):
+        reply = self.call("Runtime.evaluate", expression=expression, returnByValue=True,
+                          awaitPromise=True)
+        assert "exceptionDetails" not in reply, reply
+        return reply["result"].get("value")
+
+    def wait_until(self, expression, seconds=20):
+        deadline = time.monotonic() + seconds
+        while True:
+            # There's briefly no page to ask, as one gives way to the next.
+            with contextlib.suppress(ConnectionError):
+                if self.ask(f"Boolean({expression})"):
+                    return
+            assert time.monotonic() < deadline, f"this never came true: {expression}"
+            time.sleep(0.05)
+
+    def wait_for(self, selector):
+        self.wait_until(f"document.querySelector({selector!r})")
+
+    def has(self, selector):
+        return self.ask(f"document.querySelector({selector!r}) != null")
+
+    def wait_frames(self, count):
+        for _ in range(count):
+            self.ask("new Promise(requestAnimationFrame)")
+
+    def resize(self, width, height, is_phone=False):
+        self.call("Emulation.setDeviceMetricsOverride", width=width, height=height,
+                  deviceScaleFactor=1, mobile=is_phone)
+
+    def visit(self, path):
+        self.call("Page.navigate", url=self.address + path)
+        self.wait_until(f"location.pathname == {path!r} && document.readyState == 'complete'")
+
+    def click(self, selector):
+        self.wait_for(selector)
+        self.ask(f"document.querySelector({selector!r}).click()")
+
+    def key(self, key, is_down):
+        code, number = KEYS[key]
+        self.call("Input.dispatchKeyEvent", type="rawKeyDown" if is_down else "keyUp", key=key,
+                  code=code, windowsVirtualKeyCode=number)
+
+
+@contextlib.contextmanager
+def open_tab():
+    """Serves the site on a free port, and gives a blank tab. Both end within five minutes."""
+    chromium = (os.environ.get("CHROME_PATH") or os.environ.get("CHROME")
+                or shutil.which("chromium") or shutil.which("chromium-browser"))
+    if not chromium:
+        with open(os.environ["SKIP_FILE"], "w") as reason:
+            reason.write("There's no Chromium.")
+        sys.exit(0)
+
+    signal.signal(signal.SIGALRM, lambda *_: sys.exit("This took too long."))
+    signal.alarm(300)
+    site = functools.partial(Site, directory=os.environ["SITE"])
+    server = http.server.ThreadingHTTPServer(("127.0.0.1", 0), site)
+    threading.Thread(target=server.serve_forever, daemon=True).start()
+
+    # Chromium reads commands from descriptor 3, and replies on 4.
+    (its_commands, commands), (replies, its_replies) = os.pipe(), os.pipe()
+    ends = [fcntl.fcntl(end, fcntl.F_DUPFD_CLOEXEC, 10) for end in (its_commands, its_replies)]
+    flags = ["--headless", "--mute-audio", "--remote-debugging-pipe",
+             "--disable-background-networking"]
+    if os.geteuid() == 0:
+        flags.append("--no-sandbox")  # Root can't have Chromium's sandbox.
+
+    with tempfile.TemporaryDirectory(ignore_cleanup_errors=True) as profile:
+        browser = subprocess.Popen(
+            [chromium, *flags, f"--user-data-dir={profile}"],
+            preexec_fn=lambda: (os.dup2(ends[0], 3), os.dup2(ends[1], 4)),
+            close_fds=False, stdout=subprocess.DEVNULL, stderr=subprocess.DEVNULL)
+        for end in [its_commands, its_replies, *ends]:
+            os.close(end)
+        try:
+            yield Tab(commands, replies, f"http://127.0.0.1:{server.server_port}")
+        finally:
+            browser.terminate()
+            browser.wait()
