@@ -1,10 +1,12 @@
 #!/usr/bin/env python3
 """Going Back and then Forward pauses the day, and lets go of whatever was held."""
+import itertools
 import time
 
 from chromium import open_tab
 
 GRIPPING, SCRAMBLING = ".oxpecker.gripping", ".oxpecker.scrambling"
+SKY = (200, 150)
 
 
 def begin_day(tab):
@@ -41,12 +43,16 @@ def expect_free_bird(tab):
     tab.key("ArrowRight", False)
 
 
-def leave_with_key(tab, key, activity):
+def leave_with(tab, hold, activity, is_from_menu):
     begin_day(tab)
-    tab.key(key, True)
+    hold(True)
     tab.wait_for(activity)
+    if is_from_menu:
+        tab.click("[aria-label=Pause]")
+        tab.wait_for("dialog[open]")
+
     go_back(tab)
-    tab.key(key, False)
+    hold(False)
     go_forward(tab)
     left = daylight(tab)
     time.sleep(1.1)
@@ -56,5 +62,18 @@ def leave_with_key(tab, key, activity):
 
 with open_tab() as tab:
     tab.resize(1280, 720)
-    leave_with_key(tab, "c", GRIPPING)
-    leave_with_key(tab, "ArrowLeft", SCRAMBLING)
+    begin_day(tab)
+    grip = tab.middle_of("[aria-label=Grip]")
+    holds = [
+        ("nothing", lambda is_down: None, ".oxpecker"),
+        ("C", lambda is_down: tab.key("c", is_down), GRIPPING),
+        ("Shift", lambda is_down: tab.key("Shift", is_down), GRIPPING),
+        ("an arrow", lambda is_down: tab.key("ArrowLeft", is_down), SCRAMBLING),
+        ("the mouse on the picture", lambda is_down: tab.mouse(SKY, is_down), SCRAMBLING),
+        ("the mouse on Grip", lambda is_down: tab.mouse(grip, is_down), GRIPPING),
+        ("a finger on the picture", lambda is_down: tab.finger(SKY, is_down), SCRAMBLING),
+        ("a finger on Grip", lambda is_down: tab.finger(grip, is_down), GRIPPING),
+    ]
+    for (name, hold, activity), is_from_menu in itertools.product(holds, [False, True]):
+        print(f"Holding {name}, in {'the menu' if is_from_menu else 'play'}", flush=True)
+        leave_with(tab, hold, activity, is_from_menu)

@@ -14,7 +14,8 @@ import tempfile
 import threading
 import time
 
-KEYS = {"c": ("KeyC", 67), "ArrowLeft": ("ArrowLeft", 37), "ArrowRight": ("ArrowRight", 39)}
+KEYS = {"c": ("KeyC", 67), "Shift": ("ShiftLeft", 16), "ArrowLeft": ("ArrowLeft", 37),
+        "ArrowRight": ("ArrowRight", 39)}
 
 
 class Site(http.server.SimpleHTTPRequestHandler):
@@ -89,6 +90,22 @@ class Tab:
         code, number = KEYS[key]
         self.call("Input.dispatchKeyEvent", type="rawKeyDown" if is_down else "keyUp", key=key,
                   code=code, windowsVirtualKeyCode=number)
+
+    def mouse(self, point, is_down):
+        self.call("Input.dispatchMouseEvent", type="mousePressed" if is_down else "mouseReleased",
+                  x=point[0], y=point[1], button="left", clickCount=1)
+
+    def touch(self, stage, *points):
+        """The stage is Start, Move or End, and the points are those of all the fingers down."""
+        self.call("Input.dispatchTouchEvent", type=f"touch{stage}",
+                  touchPoints=[{"id": i, "x": x, "y": y} for i, (x, y) in enumerate(points)])
+
+    def finger(self, point, is_down):
+        self.touch("Start", point) if is_down else self.touch("End")
+
+    def middle_of(self, selector):
+        box = self.ask(f"document.querySelector({selector!r}).getBoundingClientRect().toJSON()")
+        return box["x"] + box["width"] / 2, box["y"] + box["height"] / 2
 
 
 @contextlib.contextmanager
