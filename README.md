@@ -52,7 +52,8 @@ Thistle.
   grips from the first moment until that key is let go. It doesn't matter when the key went down.
   A day that's begun from the title or the sunset begins with no key held.
 - A pause lets go of steering, Hop and every finger, and no key moves the bird, the buffalo or the
-  clock until it's over. Leaving the window pauses, and lets go of the keys for Grip too.
+  clock until it's over. Leaving the window or the page, even by Back, pauses, and lets go of the
+  keys for Grip too.
 
 ## Mud
 

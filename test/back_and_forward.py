@@ -7,6 +7,7 @@ from chromium import open_tab
 
 GRIPPING, SCRAMBLING = ".oxpecker.gripping", ".oxpecker.scrambling"
 SKY = (200, 150)
+DAYLIGHT = "document.querySelector('#daylight').textContent"
 
 
 def begin_day(tab):
@@ -14,7 +15,7 @@ def begin_day(tab):
     tab.visit("/")
     tab.click(".choices button")
     tab.wait_for("#daylight")
-    tab.ask("window.isKept = true")
+    tab.ask(f"addEventListener('pagehide', () => window.daylightOnLeaving = {DAYLIGHT})")
 
 
 def go_back(tab):
@@ -25,13 +26,9 @@ def go_back(tab):
 def go_forward(tab):
     tab.ask("history.forward()")
     tab.wait_for(".scene")
-    assert tab.ask("window.isKept"), "the page was loaded afresh, so this tests nothing"
+    assert tab.ask("window.daylightOnLeaving"), "the page was loaded afresh, so this tests nothing"
     tab.wait_frames(3)
     assert tab.has("dialog[open]"), "the menu isn't open"
-
-
-def daylight(tab):
-    return int(tab.ask("document.querySelector('#daylight').textContent").split()[0])
 
 
 def expect_free_bird(tab):
@@ -54,9 +51,8 @@ def leave_with(tab, hold, activity, is_from_menu):
     go_back(tab)
     hold(False)
     go_forward(tab)
-    left = daylight(tab)
     time.sleep(1.1)
-    assert daylight(tab) == left
+    assert tab.ask(DAYLIGHT) == tab.ask("window.daylightOnLeaving"), "the clock ran on"
     expect_free_bird(tab)
 
 

@@ -95,9 +95,10 @@ task follow_window {
   }
 }
 
+// A page that's kept for Back and Forward gets no blur, and one that's hidden may not either.
 task pause_when_away {
   loop {
-    await Window.wait_for(["blur"])
+    await Window.wait_for(["blur", "pagehide", "visibilitychange"])
     pause()
     input.forget_grip_keys()
   }
