@@ -285,3 +285,60 @@ test "a pause keeps the count of a rap" {
   wait(50ms)
   expect tab.count(css(".sights")) == 1
 }
+
+fn start_day_on_phone() -> BrowserTab {
+  tab = start_day()
+  tab.resize(390, 800)
+  wait(1s)
+  tab
+}
+
+// Where a first finger is held while a second one taps.
+type Perch = grip | picture
+
+fn hold_finger_on(tab: BrowserTab, perch: Perch) {
+  match perch {
+    :grip => tab.finger_down("Grip", 30.0, 30.0)
+    :picture => tab.finger_down(css(".scene"), 100.0, -600.0)
+  }
+}
+
+fn tap_with(tab: BrowserTab, finger: Int, button: Str) {
+  tab.finger_down(css(".tools [aria-label={button}]"), 20.0, 20.0, finger: finger)
+  tab.finger_up(finger: finger)
+}
+
+test "a second finger can tap Pause, and the menu stays open as the first one lifts" {
+  set_time_limit(120s)
+  tab = start_day_on_phone()
+  for perch in Perch.all {
+    hold_finger_on(tab, perch)
+    wait(100ms)
+    expect is_bird(tab, if perch == :grip { "gripping" } else { "scrambling" })
+    tap_with(tab, 2, "Pause")
+    expect is_paused(tab)
+    tab.finger_up()
+    wait(500ms)
+    expect is_paused(tab)
+    tab.tap("Keep going")
+    wait(100ms)
+    expect not is_paused(tab) and not is_bird(tab, "gripping") and not is_bird(tab, "scrambling")
+  }
+}
+
+test "a second finger can tap Mute while the first goes on steering, and each press acts once" {
+  set_time_limit(120s)
+  tab = start_day_on_phone()
+  tab.press("m")
+  hold_finger_on(tab, :picture)
+  tap_with(tab, 2, "Mute")
+  wait(200ms)
+  expect is_muted(tab) and is_bird(tab, "scrambling")
+  tab.finger_up()
+  tab.tap("Mute")
+  expect not is_muted(tab)
+  tab.click("Mute")
+  expect is_muted(tab)
+  tab.press_in("Mute", "enter")
+  expect not is_muted(tab)
+}
