@@ -293,13 +293,14 @@ fn start_day_on_phone() -> BrowserTab {
   tab
 }
 
-// Where a first finger is held while a second one taps.
-type Perch = grip | picture
+// Where a finger is held while another one taps.
+type Perch = grip | picture | hop
 
-fn hold_finger_on(tab: BrowserTab, perch: Perch) {
+fn hold_finger_on(tab: BrowserTab, perch: Perch, finger: Int = 1) {
   match perch {
-    :grip => tab.finger_down("Grip", 30.0, 30.0)
-    :picture => tab.finger_down(css(".scene"), 100.0, -600.0)
+    :grip => tab.finger_down("Grip", 30.0, 30.0, finger: finger)
+    :picture => tab.finger_down(css(".scene"), 100.0, -600.0, finger: finger)
+    :hop => tab.finger_down("Hop", 30.0, 30.0, finger: finger)
   }
 }
 
@@ -311,7 +312,7 @@ fn tap_with(tab: BrowserTab, finger: Int, button: Str) {
 test "a second finger can tap Pause, and the menu stays open as the first one lifts" {
   set_time_limit(120s)
   tab = start_day_on_phone()
-  for perch in Perch.all {
+  for perch in [Perch.grip, Perch.picture] {
     hold_finger_on(tab, perch)
     wait(100ms)
     expect is_bird(tab, if perch == :grip { "gripping" } else { "scrambling" })
@@ -341,4 +342,48 @@ test "a second finger can tap Mute while the first goes on steering, and each pr
   expect is_muted(tab)
   tab.press_in("Mute", "enter")
   expect not is_muted(tab)
+}
+
+// On a phone the menu opens under the finger, and in a wide window its backdrop does.
+test "a tap on any button at the top acts once, whichever other fingers are down" {
+  set_time_limit(4m)
+  tab = start_day()
+  (width, height) = each((390, 800), (1280, 720))
+  tab.resize(width, height)
+  wait(1s)
+  expect tab.count(css(".tools button")) == 2
+  for others in [List<Perch>(), [:grip], [:picture], [:hop], [:picture, :grip, :picture]] {
+    for i, perch in others { hold_finger_on(tab, perch, finger: i + 2) }
+    for should_be_muted in [false, true] {
+      tap_with(tab, 1, "Mute")
+      expect (others, is_muted(tab)) == (others, should_be_muted)
+    }
+
+    tap_with(tab, 1, "Pause")
+    for i in 0..others.size { tab.finger_up(finger: i + 2) }
+    wait(500ms)
+    expect (others, is_paused(tab)) == (others, true)
+    tab.tap("Start over")
+    wait(100ms)
+    expect is_bird(tab, "perching") or is_bird(tab, "tugging")
+  }
+}
+
+test "a finger that slides off a button at the top, onto one, or is interrupted, doesn't press it" {
+  set_time_limit(120s)
+  tab = start_day_on_phone()
+  for button in ["Mute", "Pause"] {
+    tab.finger_down(button, 20.0, 20.0)
+    tab.finger_move(button, 20.0, 120.0)
+    tab.finger_up()
+    tab.finger_down(button, 20.0, 20.0)
+    tab.cancel_touch()
+    for perch in [Perch.grip, Perch.picture] {
+      hold_finger_on(tab, perch)
+      tab.finger_move(button, 20.0, 20.0)
+      tab.finger_up()
+    }
+
+    expect is_muted(tab) and not is_paused(tab)
+  }
 }
