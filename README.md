@@ -45,6 +45,7 @@ Thistle.
 - A fall to the earth costs 3.5 seconds. Being rolled into the mud slows you and stops you from
   fluttering, until 3 seconds after you're out.
 - If several fingers are on the picture, the newest one steers.
+- Pause and Mute act once for each tap, as that finger lifts, whatever other fingers are down.
 - The last tick ends the day early, with 10 points for each second that's left.
 - In the pause menu, P resumes just as Escape does, and M leaves the game paused. They all work with
   Shift held, and a key that's held down acts once.

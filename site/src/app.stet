@@ -6,6 +6,7 @@ import ./hud { Hud }
 import ./input
 import ./pause { PauseMenu }
 import ./play
+import ./rules/vector { at }
 import ./scene { Scene }
 import ./sound
 import ./sunset { Sunset }
@@ -50,26 +51,41 @@ view Page() {
 
 view Tools() {
   <div class="tools">
-    <button
-      class="icon"
+    <Tool
       aria-label="Mute"
       aria-pressed={sound.is_muted}
       data-tip="Mute"
       data-tip-keys="M"
-      on.click={sound.toggle()}
+      on.press={sound.toggle()}
     >
       <Icon name={if sound.is_muted { icons.volume_x } else { icons.volume_2 }}/>
-    </button>
+    </Tool>
     if play.phase is :playing | :paused {
-      <button
-        class="icon"
-        aria-label="Pause"
-        data-tip="Pause and help"
-        data-tip-keys="P"
-        on.click={play.pause()}
-      >
+      <Tool aria-label="Pause" data-tip="Pause and help" data-tip-keys="P" on.press={play.pause()}>
         <Icon name={icons.pause}/>
-      </button>
+      </Tool>
     }
   </div>
+}
+
+// A browser sends no click for a tap while another finger is down. So this acts as any touch ends,
+// and prevents that touch's click, which would press it again or land on the menu that it opened.
+view Tool(children: view(), on.press, ...button) {
+  var was_lifted_here = false
+
+  <button
+    class="icon"
+    on.pointerdown={@was_lifted_here = false}
+    on.pointerup={@was_lifted_here = (event.touch or event.pen) and is_by_button(event)}
+    on.touchend.prevent={if @was_lifted_here { on.press() }}
+    on.click={on.press()}
+    ...
+  >
+    children()
+  </button>
+}
+
+// A browser gives a button the taps that only just miss it, so those count too.
+fn is_by_button(event: PointerEvent) -> Bool {
+  at(event.x, event.y).distance_to(at(event.width, event.height) / 2.0) < event.width
 }
