@@ -1,5 +1,5 @@
 """Drives the built site in headless Chromium, for what a page test can't do: a pinch whose zoom
-lasts, and a page that's kept for Back and Forward."""
+lasts, and a page that's kept for Back and Forward. Points are pixels on the glass, at any zoom."""
 import contextlib
 import fcntl
 import functools
@@ -97,15 +97,37 @@ class Tab:
 
     def touch(self, stage, *points):
         """The stage is Start, Move or End, and the points are those of all the fingers down."""
-        self.call("Input.dispatchTouchEvent", type=f"touch{stage}",
-                  touchPoints=[{"id": i, "x": x, "y": y} for i, (x, y) in enumerate(points)])
+        zoom = self.zoom()
+        fingers = [{"id": i, "x": x / zoom, "y": y / zoom} for i, (x, y) in enumerate(points)]
+        self.call("Input.dispatchTouchEvent", type=f"touch{stage}", touchPoints=fingers)
 
     def finger(self, point, is_down):
         self.touch("Start", point) if is_down else self.touch("End")
 
+    def spread(self, middle, start, end):
+        """Moves two fingers sideways, from `start` to `end` pixels on each side of the middle."""
+        x, y = middle
+        for step in range(13):
+            gap = start + (end - start) * step / 12
+            self.touch("Move" if step else "Start", (x - gap, y), (x + gap, y))
+            self.wait_frames(2)
+        self.touch("End")
+        self.wait_frames(3)
+
+    def zoom(self):
+        return self.ask("visualViewport.scale")
+
+    def box_of(self, selector):
+        """An element's left, top, right and bottom, on the glass."""
+        return self.ask(f"""{{
+            const box = document.querySelector({selector!r}).getBoundingClientRect()
+            const {{offsetLeft: x, offsetTop: y, scale}} = visualViewport;
+            [box.left - x, box.top - y, box.right - x, box.bottom - y].map(n => n * scale)
+        }}""")
+
     def middle_of(self, selector):
-        box = self.ask(f"document.querySelector({selector!r}).getBoundingClientRect().toJSON()")
-        return box["x"] + box["width"] / 2, box["y"] + box["height"] / 2
+        left, top, right, bottom = self.box_of(selector)
+        return (left + right) / 2, (top + bottom) / 2
 
 
 @contextlib.contextmanager
