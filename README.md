@@ -119,6 +119,13 @@ This is the exact rule for catching and losing a tick:
 - At every move of a slide, however small, it takes the tick that it's on. If it's on none, it lets
   go of its tick once it's more than 10 pixels from where it was last on that.
 
+## Zoom
+
+Play always begins and resumes with the whole game in view, and two fingers never zoom during play.
+The title, the menu, the sunset card and the map can be enlarged by a pinch. The browser keeps that
+zoom, so the game is drawn smaller to fit it, and looks and steers as usual. The next menu or card
+is still enlarged, until a pinch anywhere on it zooms back out.
+
 ## Out of sight
 
 During play, the left and right sides of the window each count the unpicked ticks, buried or not,

@@ -19,7 +19,12 @@ main {
   outline: none;
   -webkit-tap-highlight-color: transparent;
   color: var(--ink);
+  transform-origin: 0 0;
 }
+
+/* No pinch zooms during play. On any other screen, one can zoom back out wherever it lands. */
+main.in-play { touch-action: none }
+main.zoomed:not(.in-play) * { touch-action: auto }
 
 .scene {
   display: block;

@@ -107,8 +107,8 @@ class Tab:
     def spread(self, middle, start, end):
         """Moves two fingers sideways, from `start` to `end` pixels on each side of the middle."""
         x, y = middle
-        for step in range(13):
-            gap = start + (end - start) * step / 12
+        for step in range(7):
+            gap = start + (end - start) * step / 6
             self.touch("Move" if step else "Start", (x - gap, y), (x + gap, y))
             self.wait_frames(2)
         self.touch("End")

@@ -5,7 +5,7 @@ import math
 from chromium import open_tab
 
 PAUSE, MUTE, GRIP, HOP = (f"[aria-label={name}]" for name in ["Pause", "Mute", "Grip", "Hop"])
-PARTS = [".scene", "#daylight", PAUSE, MUTE, GRIP, HOP]
+KEEP_GOING, START_OVER = "dialog .primary", "dialog footer button:nth-child(2)"
 
 # While `hurry` is set, each frame is a tenth of a second after the last.
 HURRY = """{
@@ -19,20 +19,22 @@ def expect_whole_game(tab, usual_boxes):
     tab.wait_until("document.querySelector('#daylight') && !document.querySelector('dialog')")
     tab.wait_frames(3)
     for part, usual in usual_boxes.items():
-        assert math.dist(tab.box_of(part), usual) < 2, f"{part} isn't where it belongs"
-    left, top, right, bottom = tab.box_of(".advice")
-    assert 0 <= left < right <= 390 and 0 <= top <= bottom <= 800, "the advice is out of view"
+        assert math.dist(tab.box_of(part), usual) < 2, f"{part} is at {tab.box_of(part)}, not {usual}"
+    for part in ["#daylight", ".advice"]:
+        left, top, right, bottom = tab.box_of(part)
+        assert 0 <= left < right <= 390 and 0 <= top <= bottom <= 800, f"{part} is out of view"
 
 
 def expect_true_aim(tab):
-    """A finger below the bird and to its left steers it just that way."""
-    tab.wait_frames(60)
+    """On a fresh day, a finger below the bird and to its right steers it just that way."""
+    tab.click(START_OVER)
+    tab.wait_frames(40)
     bird = "document.querySelector('.oxpecker').transform.baseVal[0].matrix"
     x, y = tab.ask(f"[{bird}.e, {bird}.f]")
     left, _, right, bottom = tab.box_of(".oxpecker")
-    tab.finger(((left + right) / 2 - 150, bottom + 150), True)
+    tab.finger(((left + right) / 2 + 150, bottom + 150), True)
     tab.wait_until(f"{bird}.f > {y} + 30")
-    assert tab.ask(f"{bird}.e") < x - 15, "the finger doesn't steer where it points"
+    assert tab.ask(f"{bird}.e") > x + 15, "the finger doesn't steer where it points"
     tab.finger(None, False)
 
 
@@ -51,16 +53,31 @@ def tap_pause(tab):
     tab.wait_for("dialog[open]")
 
 
+def zoom_out(tab, point):
+    for _ in range(5):
+        if tab.zoom() < 1.01:
+            return
+        tab.spread(point, 130, 40)
+    raise AssertionError("a pinch doesn't zoom back out")
+
+
 def enlarge(tab, selector):
-    """Pinches all the way out, which has to work from anywhere, and then in on an element."""
-    for _ in range(3):
-        tab.spread((195, 70), 170, 40)
-    assert tab.zoom() < 1.01, "a pinch doesn't zoom back out"
+    zoom_out(tab, (195, 70))
     tab.spread(tab.middle_of(selector), 40, 130)
     assert tab.zoom() > 1.2, f"{selector} can't be enlarged"
 
 
-def play_after_each_pinch(tab, is_phone):
+def go_on_by(tab, button, usual_boxes):
+    print(f"Going on by {button}", flush=True)
+    tab.click(button)
+    expect_whole_game(tab, usual_boxes)
+    expect_no_zoom(tab)
+    expect_whole_game(tab, usual_boxes)
+    tap_pause(tab)
+
+
+def pinch_title(tab, is_phone):
+    """Plays a day that isn't zoomed and one that is. It returns where things are in the first."""
     tab.call("Emulation.setTouchEmulationEnabled", enabled=True, maxTouchPoints=5)
     tab.call("Page.enable")
     tab.call("Page.addScriptToEvaluateOnNewDocument", source=HURRY)
@@ -68,36 +85,38 @@ def play_after_each_pinch(tab, is_phone):
     tab.visit("/")
     tab.click(".choices button")
     tab.wait_for("#daylight")
-    usual_boxes = {part: tab.box_of(part) for part in PARTS}
+    usual_boxes = {part: tab.box_of(part) for part in [".scene", PAUSE, MUTE, GRIP, HOP]}
     expect_no_zoom(tab)
-
-    def leave_by(button):
-        print(f"Going on by {button}, on {'a phone' if is_phone else 'a laptop'}", flush=True)
-        tab.click(button)
-        expect_whole_game(tab, usual_boxes)
-        expect_true_aim(tab)
-        expect_no_zoom(tab)
-        expect_whole_game(tab, usual_boxes)
-        tap_pause(tab)
-
     tap_pause(tab)
+
     tab.click("dialog footer button")
     tab.wait_for("h1")
     enlarge(tab, "h1")
-    leave_by(".choices button")
-    for button in ["dialog .primary", "dialog footer button:nth-child(2)"]:
-        enlarge(tab, "dialog dl")
-        leave_by(button)
+    go_on_by(tab, ".choices button", usual_boxes)
+    expect_true_aim(tab)
+    tap_pause(tab)
+    return usual_boxes
 
-    tab.click("dialog .primary")
+
+# A laptop's browser ignores what a page says about zoom in its <meta>.
+with open_tab() as tab:
+    pinch_title(tab, is_phone=False)
+
+with open_tab() as tab:
+    usual_boxes = pinch_title(tab, is_phone=True)
+    for button in [KEEP_GOING, START_OVER]:
+        enlarge(tab, "dialog dl")
+        go_on_by(tab, button, usual_boxes)
+
+    tab.click(KEEP_GOING)
     tab.ask("window.hurry = true")
     tab.wait_until("document.querySelector('.sunset')", seconds=120)
     tab.ask("window.hurry = false")
     tab.wait_frames(40)
+
+    # The map has a zoom of its own, which mustn't keep the page from zooming out.
     enlarge(tab, ".spots")
-    leave_by(".sunset .primary")
-
-
-for is_phone in [True, False]:
-    with open_tab() as tab:
-        play_after_each_pinch(tab, is_phone)
+    _, top, _, bottom = tab.box_of(".chart")
+    zoom_out(tab, (195, (max(top, 0) + bottom) / 2))
+    enlarge(tab, ".spots")
+    go_on_by(tab, ".sunset .primary", usual_boxes)

@@ -11,6 +11,7 @@ import ./scene { Scene }
 import ./sound
 import ./sunset { Sunset }
 import ./title { Title }
+import ./viewport { View }
 
 type Shortcut = pause | mute
 
@@ -35,7 +36,17 @@ fn press_key(event: KeyEvent) {
 }
 
 view Page() {
-  <main class="light" on.keydown={press_key(event)} on.keyup={input.release_key(event)}>
+  live is_in_play = play.phase is :playing | :dusk(_)
+  live fit = if @is_in_play { viewport.view } else { View {} }
+
+  <main
+    class="light"
+    class.in-play={@is_in_play}
+    class.zoomed={viewport.is_zoomed}
+    style.transform="translate({@fit.corner.x}px, {@fit.corner.y}px) scale({1.0 / @fit.zoom})"
+    on.keydown={press_key(event)}
+    on.keyup={input.release_key(event)}
+  >
     <Scene/>
     match play.phase {
       :title => <Title/>

@@ -3,6 +3,7 @@ import ./rules/bird { Controls }
 import ./rules/game { Game }
 import ./rules/pointer { Pointer }
 import ./rules/vector { Vector, at }
+import ./viewport
 
 type Command = left | right | up | down | hop | grip
 
@@ -54,15 +55,18 @@ pub fn cancel_repeat(event: KeyEvent) {
   if event.repeat and event.key is "Enter" | "Escape" { event.prevent_default() }
 }
 
+// Play is shrunk by as much as the page is zoomed in, so this undoes that.
+pub fn pixel_of(event: PointerEvent) -> Vector { at(event.x, event.y) * viewport.view.zoom }
+
 pub fn press_pointer(event: PointerEvent, point: Vector, game: Game) {
   if event.button != 0 { return }
   release_pointer(event)
-  @pointers.push(Pointer(event.id, at(event.x, event.y), point, game))
+  @pointers.push(Pointer(event.id, pixel_of(event), point, game))
 }
 
 pub fn move_pointer(event: PointerEvent, point: Vector, game: Game) {
   i = @pointers.find_where(pointer => pointer.id == event.id) else return
-  @pointers[i].move_to(at(event.x, event.y), point, game)
+  @pointers[i].move_to(pixel_of(event), point, game)
 }
 
 pub fn release_pointer(event: PointerEvent) { @pointers.retain(pointer => pointer.id != event.id) }

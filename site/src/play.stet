@@ -146,7 +146,7 @@ fn advance_game(ms: Int) {
 }
 
 pub fn point_under(event: PointerEvent) -> Vector {
-  @frame.point_under(at(event.x, event.y), @window_size)
+  @frame.point_under(input.pixel_of(event), @window_size)
 }
 
 fn pointer_steer() -> Vector? {
