@@ -11,16 +11,8 @@ It's a web page of HTML and SVG, written in Stet. Stet's pages are experimental,
 been tried only in Chromium.
 
     stet run --watch    # serves it at http://127.0.0.1:8080, and needs Node 22.15 or later
-    stet test           # some of the tests need Chromium
+    stet test           # some of the tests need Chromium, and --scripts needs Python 3 too
     stet prove
-
-## An open question
-
-Should a rap outrank a worse itch? The ticket for rapping has the buffalo wind up for the rapped
-spot after one second, and SPEC.md has it always aim at its most irritated spot. When another spot
-itches more, it can't do both. For now SPEC.md wins, and the rapped spot has to catch up first. If
-no itch is past the buffalo's patience, that takes at most 0.9 seconds more on Old Dozy and 0.4 on
-Thistle.
 
 ## How to play
 
@@ -192,6 +184,15 @@ Distances are in the picture's units, and the bird is about 90 long.
 - **The day ends when 90 seconds have passed or no tick is left,** and no sooner. Nothing changes
   after that, not even the mud.
 
+These are proved of each finger, or the mouse, as claims about `Pointer`:
+
+- **A finger that's pressed on a tick, or moves on one in a slide, takes a tick that it's on.** It
+  never takes one that it isn't on.
+- **A resting finger neither catches a tick nor loses one,** until it's more than 5 pixels from
+  where it came to rest, or 10 if it has a tick.
+- **A finger steers nothing once its tick is picked,** nor in a launch that began after it came to
+  that tick.
+
 The proofs take some things from the code on trust, and those are only tested:
 
 - which spot a patch of skin belongs to, and whether a point is inside an outline
@@ -204,9 +205,14 @@ spot, is checked for at run time.
 
 Everything else is only tested too:
 
-- **The controls and pausing.** That includes a finger's hold on a lump, and that a pause stops the
-  clock and keeps a rap's count. So it's proved that no blow launches a gripping bird, but only
-  tested that a held key still grips after a pause, with C and the left Shift.
+- **The controls and pausing.** That includes that a pause stops the clock and keeps a rap's count.
+  So it's proved that no blow launches a gripping bird, but only tested that a held key still grips
+  after a pause, with C and the left Shift.
+- **The rest of what a finger does:** which point is under it, how long a slide lasts, when it lets
+  go, and that it brings the bird to its tick. That a bird never falls while a still finger is on a
+  tick is tested on generated days, on all three buffaloes.
+- **Zoom, Back and Forward, and taps with other fingers down.** These are tested in Chromium with
+  emulated touch, and not on a real phone.
 - **How the bird gets about:** how far a step goes, flight, where a launch lands, falls and muddy
   wings.
 - **How a day begins:** where the ticks are, and which spots are crusted.
@@ -226,12 +232,16 @@ page. Nothing checks how hard people find it, or how the sounds sound.
 - `site/src/rules/` has the game, with no vars or views. Start at `game.stet`. The bird's place is a
   `Patch`, which is a part of the buffalo and a point on that part, and a `Pose` says where that is.
   `laws.stet` spells out what the claims mean, and `reach.stet` measures what each move reaches.
-  No play depends on those two, so keep them apart from the code that they judge.
+  No play depends on those two, so keep them apart from the code that they judge. `pointer.stet`
+  has a finger's rules, and `route.stet` the way to its tick.
 - `site/src/art/` draws. It uses the same outlines and transforms that the bird stands on. The
   shapes of mud are worked out from those at build time, in `daub.stet`.
-- `site/src/play.stet` runs the frames, `input.stet` reads the player, and the rest are the screens.
+- `site/src/play.stet` runs the frames, `input.stet` reads the player, `viewport.stet` follows the
+  browser's zoom, and the rest are the screens.
+- `test/` has scripts that drive Chromium itself, for a pinch and for Back and Forward.
 
 It uses Stet's look, icons, dialog, tooltips, shortcuts and zoomable. The keys for play don't go
 through shortcuts, which reports presses and not what's held. The warnings aren't toasts, since each
 has to last exactly as long as its wind-up. The day's figures and the map's key are short lists and
-not tables, with nothing to sort or filter, so there's no data_table.
+not tables, with nothing to sort or filter, so there's no data_table. Fingers on the picture don't go
+through gestures, which joins them into one drag or pinch, where here each one steers by itself.

@@ -1,5 +1,5 @@
-// How far the browser has zoomed the page in. A page can't undo a pinch in every browser, so play is
-// shrunk to fit the part of the window that's still in view.
+// How far the browser has zoomed the page in. A page can't undo a pinch in every browser, so play
+// is shrunk to fit the part of the window that's still in view.
 import browser
 import ./rules/vector { Vector, at }
 

@@ -78,6 +78,11 @@ pub type Game {
       blow_between(old @temper, @temper) is not none
     }
   }
+  // Each launch is counted, which is how a finger knows one that began while it stayed with a tick.
+  claim every pub method {
+    @launches >= old @launches
+      and if @bird.is_launched() and not old @bird.is_launched() { @launches > old @launches }
+  }
 
 pub fn Game.new(buffalo: Buffalo, take ticks: Ticks, take mud: Mud) -> Game {
   claim result.temper.mood == :calm and result.temper.buffalo == buffalo and result.elapsed == 0
@@ -372,6 +377,8 @@ fn Game.move_buffalo(edit self, controls: Controls, ms: Slice, edit events: List
   claim throws_fairly(old self, self, old @bird, controls.grip)
   claim @elapsed == old @elapsed + ms and identical(@pose.posture, posture_of(@temper))
   claim identical(@ticks, old @ticks) and @tug == old @tug and @rap == old @rap
+  claim @launches >= old @launches
+  claim if @bird.is_launched() and not old @bird.is_launched() { @launches > old @launches }
 
   was_calm = @temper.mood == :calm
   rapped = if @rap is some(rap) and rap.elapsed >= unbearable_rap { some(rap.spot) } else { none }

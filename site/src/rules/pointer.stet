@@ -5,6 +5,7 @@
 // on a tick stays with that tick, wherever the picture takes it.
 import ./game { Game }
 import ./route { waypoint }
+import ./ticks { Tick }
 import ./vector { Vector }
 
 // A pointer that's this near the bird has arrived.
@@ -37,11 +38,31 @@ pub type Pointer {
 }
 
 pub fn Pointer.new(id: Int, pixel: Vector, point: Vector, game: Game) -> Pointer {
+  claim is_taken_at(result.hold, point, game)
+  claim result.is_at_rest(game) and identical(result.rest(), pixel)
+
   Pointer { id, pixel, hold: hold_at(point, game), last_on_tick: pixel, anchor: pixel }
 }
 
 // Only a slide can catch or lose a tick, so none that passes under a resting finger does either.
 pub fn Pointer.move_to(edit self, pixel: Vector, point: Vector, game: Game) {
+  spec has_slid = not old @is_at_rest(game)
+    or pixel.distance_to(old @rest()) > if old @hold is none { 5.0 } else { 10.0 }
+
+  claim if not has_slid { @hold == old @hold and @is_at_rest(game) }
+  claim if not has_slid { identical(@rest(), old @rest()) }
+  claim if has_slid
+      and pixel != old @pixel
+      and game.ticks.all.any(tick => is_on(tick, point, game)) {
+    @hold is some(hold) and is_on(game.ticks.all[hold.tick], point, game)
+  }
+
+  claim if @hold?.tick == old @hold?.tick {
+    @hold == old @hold
+  } else {
+    is_taken_at(@hold, point, game)
+  }
+
   // A browser also reports a move when the picture moves under a pointer.
   if pixel == @pixel { return }
 
@@ -71,6 +92,12 @@ fn Pointer.track_slide(edit self, pixel: Vector, now: Int) {
 }
 
 pub fn Pointer.steer(self, point: Vector, game: Game) -> Vector? {
+  // It never steers for a tick that's gone, nor in a launch that began since it came to its tick.
+  claim if @hold is some(hold) and not game.ticks.all[hold.tick].is_biting() { result is none }
+  claim if @hold is some(hold) and game.bird.is_launched() and game.launches > hold.launches {
+    result is none
+  }
+
   if @hold is some(hold) { return hold.steer(game) }
   way = point - game.bird_position()
   if way.length() > arrival_distance { way.limited_to(1.0) } else { none }
@@ -92,8 +119,16 @@ fn Hold.steer(self, game: Game) -> Vector? {
 
 // A roll squeezes the ticks together, so a point may be on several. This takes the nearest.
 fn hold_at(point: Vector, game: Game) -> Hold? {
+  claim is_taken_at(result, point, game)
+
   var nearest: Hold? = none, shortest = tick_radius
   for i, tick in game.ticks.all {
+    invariant if nearest is none {
+      shortest == tick_radius and every j in 0..i { not is_on(game.ticks.all[j], point, game) }
+    } else {
+      shortest < tick_radius and is_taken_at(nearest, point, game)
+    }
+
     distance = game.pose.place(tick.patch).distance_to(point)
     if tick.is_biting() and distance < shortest {
       nearest = Hold { tick: i, launches: game.launches }
@@ -102,4 +137,28 @@ fn hold_at(point: Vector, game: Game) -> Hold? {
   }
 
   nearest
+}
+
+spec fn is_on(tick: Tick, point: Vector, game: Game) -> Bool {
+  tick.is_biting() and game.pose.place(tick.patch).distance_to(point) < 23.0
+}
+
+// There's a hold just when the point is on a tick, and it's on such a tick from this moment.
+spec fn is_taken_at(hold: Hold?, point: Vector, game: Game) -> Bool {
+  if hold is some(taken) {
+    taken.tick < game.ticks.all.size
+      and is_on(game.ticks.all[taken.tick], point, game)
+      and taken.launches == game.launches
+  } else {
+    every tick in game.ticks.all { not is_on(tick, point, game) }
+  }
+}
+
+spec fn Pointer.is_at_rest(self, game: Game) -> Bool {
+  if @slid_at is some(time) { game.elapsed - time > 300 }
+}
+
+// Where a pointer that's at rest came to rest.
+spec fn Pointer.rest(self) -> Vector {
+  if @slid_at is none { @anchor } else { @pixel }
 }
