@@ -227,6 +227,21 @@ three buffaloes on 200 generated days, both by pacing on crusts and by waiting b
 wins at least as many of 100 days by waiting as by pacing. Another test cleans Old Dozy through the
 page. Nothing checks how hard people find it, or how the sounds sound.
 
+## Known limits
+
+These are known, and haven't been fixed.
+
+- In a small window, such as 390x664, the advice can hide a launched bird.
+- Taps on Hop or Grip past the day's end can hit a button of the sunset card, and lose the map.
+- A finger can't mute during a pause, and trying resumes play in a wide window. The menu's buttons
+  need other fingers lifted.
+- While a tooltip shows, Escape only closes that. P doesn't pause on a Russian layout.
+- The advice for a rap on the back promises a crack even when a roll is coming.
+- A still finger may need Grip to get the bird to the tail or the far ear.
+- The map's labels and key can't be read in a dark high-contrast theme. Its letters are under 11
+  pixels in small, wide windows, such as 667x331.
+- Unmuting in one tab can leave another silent.
+
 ## The code
 
 - `site/src/rules/` has the game, with no vars or views. Start at `game.stet`. The bird's place is a
