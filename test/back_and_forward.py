@@ -10,11 +10,9 @@ SKY = (200, 150)
 DAYLIGHT = "document.querySelector('#daylight').textContent"
 
 
-def begin_day(tab):
+def come_from_another_page(tab):
     tab.visit("/licenses.txt")
-    tab.visit("/")
-    tab.click(".choices button")
-    tab.wait_for("#daylight")
+    tab.begin_day()
     tab.ask(f"addEventListener('pagehide', () => window.daylightOnLeaving = {DAYLIGHT})")
 
 
@@ -41,7 +39,7 @@ def expect_free_bird(tab):
 
 
 def leave_with(tab, hold, activity, is_from_menu):
-    begin_day(tab)
+    come_from_another_page(tab)
     hold(True)
     tab.wait_for(activity)
     if is_from_menu:
@@ -58,12 +56,12 @@ def leave_with(tab, hold, activity, is_from_menu):
 
 with open_tab() as tab:
     tab.resize(1280, 720)
-    begin_day(tab)
+    come_from_another_page(tab)
     grip = tab.middle_of("[aria-label=Grip]")
     holds = [
         ("nothing", lambda is_down: None, ".oxpecker"),
-        ("C", lambda is_down: tab.key("c", is_down), GRIPPING),
-        ("Shift", lambda is_down: tab.key("Shift", is_down), GRIPPING),
+        ("C", lambda is_down: tab.key("KeyC", is_down), GRIPPING),
+        ("Shift", lambda is_down: tab.key("ShiftLeft", is_down), GRIPPING),
         ("an arrow", lambda is_down: tab.key("ArrowLeft", is_down), SCRAMBLING),
         ("the mouse on the picture", lambda is_down: tab.mouse(SKY, is_down), SCRAMBLING),
         ("the mouse on Grip", lambda is_down: tab.mouse(grip, is_down), GRIPPING),

@@ -1,5 +1,5 @@
-"""Drives the built site in headless Chromium, for what a page test can't do: a pinch whose zoom
-lasts, and a page that's kept for Back and Forward. Points are pixels on the glass, at any zoom."""
+"""Drives the built site in headless Chromium, for what a page test can't do, such as a pinch whose
+zoom lasts. Points are pixels on the glass, at any zoom."""
 import contextlib
 import fcntl
 import functools
@@ -14,8 +14,17 @@ import tempfile
 import threading
 import time
 
-KEYS = {"c": ("KeyC", 67), "Shift": ("ShiftLeft", 16), "ArrowLeft": ("ArrowLeft", 37),
+# Each key's name and number, by its place on the keyboard.
+KEYS = {"KeyC": ("c", 67), "KeyP": ("p", 80), "ShiftLeft": ("Shift", 16),
+        "ShiftRight": ("Shift", 16), "ArrowLeft": ("ArrowLeft", 37),
         "ArrowRight": ("ArrowRight", 39)}
+
+# While `hurry` is set, each frame is a tenth of a second after the last.
+HURRY = """{
+    const request = requestAnimationFrame
+    let ahead = 0
+    window.requestAnimationFrame = f => request(now => f(now + (ahead += window.hurry ? 100 : 0)))
+}"""
 
 
 class Site(http.server.SimpleHTTPRequestHandler):
@@ -78,6 +87,11 @@ class Tab:
         self.call("Emulation.setDeviceMetricsOverride", width=width, height=height,
                   deviceScaleFactor=1, mobile=is_phone)
 
+    def allow_hurry(self):
+        """Lets `window.hurry` speed up the pages that are visited from now on."""
+        self.call("Page.enable")
+        self.call("Page.addScriptToEvaluateOnNewDocument", source=HURRY)
+
     def visit(self, path):
         self.call("Page.navigate", url=self.address + path)
         self.wait_until(f"location.pathname == {path!r} && document.readyState == 'complete'")
@@ -86,14 +100,19 @@ class Tab:
         self.wait_for(selector)
         self.ask(f"document.querySelector({selector!r}).click()")
 
-    def key(self, key, is_down):
-        code, number = KEYS[key]
+    def begin_day(self):
+        self.visit("/")
+        self.click(".choices button")
+        self.wait_for("#daylight")
+
+    def key(self, code, is_down):
+        key, number = KEYS[code]
         self.call("Input.dispatchKeyEvent", type="rawKeyDown" if is_down else "keyUp", key=key,
                   code=code, windowsVirtualKeyCode=number)
 
-    def mouse(self, point, is_down):
+    def mouse(self, point, is_down, button="left"):
         self.call("Input.dispatchMouseEvent", type="mousePressed" if is_down else "mouseReleased",
-                  x=point[0], y=point[1], button="left", clickCount=1)
+                  x=point[0], y=point[1], button=button, clickCount=1)
 
     def touch(self, stage, *points):
         """The stage is Start, Move or End, and the points are those of all the fingers down."""

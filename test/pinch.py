@@ -7,13 +7,6 @@ from chromium import open_tab
 PAUSE, MUTE, GRIP, HOP = (f"[aria-label={name}]" for name in ["Pause", "Mute", "Grip", "Hop"])
 KEEP_GOING, START_OVER = "dialog .primary", "dialog footer button:nth-child(2)"
 
-# While `hurry` is set, each frame is a tenth of a second after the last.
-HURRY = """{
-    const request = requestAnimationFrame
-    let ahead = 0
-    window.requestAnimationFrame = f => request(now => f(now + (ahead += window.hurry ? 100 : 0)))
-}"""
-
 
 def expect_whole_game(tab, usual_boxes):
     tab.wait_until("document.querySelector('#daylight') && !document.querySelector('dialog')")
@@ -79,12 +72,9 @@ def go_on_by(tab, button, usual_boxes):
 def pinch_title(tab, is_phone):
     """Plays a day that isn't zoomed and one that is. It returns where things are in the first."""
     tab.call("Emulation.setTouchEmulationEnabled", enabled=True, maxTouchPoints=5)
-    tab.call("Page.enable")
-    tab.call("Page.addScriptToEvaluateOnNewDocument", source=HURRY)
+    tab.allow_hurry()
     tab.resize(390, 800, is_phone)
-    tab.visit("/")
-    tab.click(".choices button")
-    tab.wait_for("#daylight")
+    tab.begin_day()
     usual_boxes = {part: tab.box_of(part) for part in [".scene", PAUSE, MUTE, GRIP, HOP]}
     expect_no_zoom(tab)
     tap_pause(tab)

@@ -99,3 +99,39 @@ test "a lump on the belly calls for a roll, and the back's second crack shows fl
     tab.key_up("c")
   }
 }
+
+test "the opening advice lasts nine seconds, and the clock is marked late for the last ten" {
+  set_time_limit(120s)
+  tab = start_day()
+  tab.resize(1280, 720)
+  tab.set_frame_rate(10)
+  tab.key_down("c")
+  wait(8500ms)
+  expect figure(tab, "daylight") == "82 s" and advice(tab).first() == "Scramble to a tick"
+  wait(2s)
+  expect figure(tab, "daylight") == "80 s" and advice(tab).is_empty()
+  wait(69s)
+  expect figure(tab, "daylight") == "11 s" and tab.count(css(".late")) == 0
+  wait(1s)
+  expect figure(tab, "daylight") == "10 s" and tab.count(css(".late #daylight")) == 1
+}
+
+test "a bird that hops after a roll on the back is told of its muddy wings, and has no flaps" {
+  set_time_limit(120s)
+  tab = start_day()
+  tab.resize(1280, 720)
+
+  // The back gets a shrug first, and then a roll.
+  provoke_at(tab, :back)
+  hold_key(tab, "c", 3s)
+  provoke_at(tab, :back)
+  expect advice(tab)[0] == "Mud roll for the back!"
+  tab.key_down("c")
+  expect becomes_true(3s, () => tab.count(css(".wallow")) == 1)
+  expect becomes_true(8s, () => tab.count(css(".wallow")) == 0)
+  tab.key_up("c")
+  tab.press("space")
+  wait(100ms)
+  expect advice(tab) == ["Muddy wings", "You're slow, and can't flutter until it dries."]
+  expect tab.count(css(".flap")) == 3 and tab.count(css(".flap.spent")) == 3
+}

@@ -402,3 +402,37 @@ test "a finger that's slid a pixel at a time to rest on a lump keeps it, even af
   tab.finger_move(css(".scene"), slip.x, slip.y)
   expect becomes_true(3s, () => tab.count(css("{lump}.rapped")) == 1)
 }
+
+test "the keys outrank the mouse, unless they cancel" {
+  set_time_limit(120s)
+  tab = start_day_in(1280, 720)
+  tab.point_at(css(".scene"), 800.0, -650.0)
+  tab.pointer_down()
+  expect distance_rightward(tab, 300ms) > 20.0 and is_bird(tab, "scrambling")
+  tab.key_down("left")
+  expect distance_rightward(tab, 300ms) < -20.0
+  tab.key_down("right")
+  expect distance_rightward(tab, 300ms) > 20.0
+}
+
+// Waits, and returns how far to the right the bird has gone meanwhile.
+fn distance_rightward(tab: BrowserTab, time: Duration) -> F64 {
+  start = bird_on_body(tab)
+  wait(time)
+  bird_on_body(tab).x - start.x
+}
+
+test "a finger keeps its lump while a second one steers, and brings the bird there afterward" {
+  set_time_limit(120s)
+  tab = start_day_in(390, 800)
+  lump = nearest_lump(tab)
+  start = place_of(tab, lump)
+  tab.finger_down(css(".scene"), start.x, start.y, finger: 1)
+  wait(300ms)
+
+  // The earth is below and behind the bird, so the second finger leads it away from the lump.
+  tab.finger_down(css(".scene"), -400.0, 40.0, finger: 2)
+  expect distance_rightward(tab, 800ms) < -20.0
+  tab.finger_up(finger: 2)
+  expect becomes_true(4s, () => tab.count(css("{lump}.rapped")) == 1) and is_bird(tab, "rapping")
+}
