@@ -234,8 +234,7 @@ test "nothing covers a figure, a hint or a button during play, in a window of an
 
 test "nothing covers the day's result, in a window of any shape" {
   set_time_limit(4m)
-  tab = start_day()
-  tab.set_frame_rate(10)
+  tab = start_day(frame_rate: 10)
   wait(93s)
   expect_apart_in_any_window(tab, ".sunset :is(h1, #summary, figure, dl, footer), .tools button")
 }

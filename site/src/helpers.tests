@@ -1,17 +1,41 @@
-// Reads the picture back, from its attributes alone.
-import test_tabs { BrowserTab, css, open_tab, wait }
+// What the page tests share: beginning a day, reading the page back, and playing it.
+import test_tabs { BrowserTab, css, open_blank_tab, wait }
 import ./rules/anatomy { center_of }
+import ./rules/herd { Buffalo }
 import ./rules/moves { Spot }
 import ./rules/vector { Transform, Vector, at }
 
+// A window's width and height, in pixels.
+pub const phone = (390, 800)
+pub const desktop = (1280, 720)
+
+// Begins a day, and lets no time pass. With a `crust`, it starts over until that's the only one.
 // It mutes the page, since sound would move the test to Chromium, which is much slower.
-pub fn start_day() -> BrowserTab {
-  tab = open_tab("/")
-  tab.set_frame_rate(20)
+pub fn start_day(
+  buffalo: Buffalo = :dozy,
+  window: (Int, Int)? = none,
+  frame_rate: Int = 20,
+  crust: Spot? = none,
+  has_touch_screen: Bool = false,
+) -> BrowserTab {
+  tab = open_blank_tab()
+  if has_touch_screen { tab.add_touch_screen() }
+  tab.visit("/")
+  if window is some((width, height)) { tab.resize(width, height) }
+  tab.set_frame_rate(frame_rate)
   tab.click("Mute")
+  tab.click(buffalo.title)
   tab.click("Hop on")
+  while crust is some(spot) and spots_drawn(tab, "crusted") != [spot] {
+    tab.press("p")
+    tab.click("Start over")
+  }
+
   tab
 }
+
+// The view closes in from the title's, and until then the picture moves under a pointer.
+pub fn let_view_settle() { wait(2s) }
 
 pub fn numbers_in(tab: BrowserTab, selector: Str, attribute: Str) -> List<F64> {
   text = tab.attribute(css(selector), attribute) else panic("{selector} has no {attribute}")

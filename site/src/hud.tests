@@ -1,7 +1,7 @@
 import test_tabs { becomes_true, css, wait }
 import ./helpers {
-  advice, figure, grip_by_a_lump, hold_key, is_bird, position_of, provoke, provoke_at, scramble_to,
-  spots_drawn, start_day,
+  advice, desktop, figure, grip_by_a_lump, hold_key, is_bird, position_of, provoke, provoke_at,
+  scramble_to, spots_drawn, start_day,
 }
 
 with test_tabs
@@ -46,8 +46,7 @@ test "a swoop that's held too long ends in the dust, and the bird comes back" {
 
 test "on a phone that's 320 pixels wide, the advice doesn't hide the clock" {
   set_time_limit(120s)
-  tab = start_day()
-  tab.resize(320, 568)
+  tab = start_day(window: (320, 568))
   expect not tab.bounding_box(css("#daylight")).overlaps(tab.bounding_box(css(".advice p")))
 }
 
@@ -82,8 +81,7 @@ test "a stop by a lump brings advice, and following it cracks the crust, with fl
 
 test "a lump on the belly calls for a roll, and the back's second crack shows flakes but no points" {
   set_time_limit(120s)
-  tab = start_day()
-  tab.set_frame_rate(10)
+  tab = start_day(frame_rate: 10)
   for points in [["+50"], List<Text>()] {
     provoke_at(tab, :belly)
     hold_key(tab, "c", 24s)
@@ -102,9 +100,7 @@ test "a lump on the belly calls for a roll, and the back's second crack shows fl
 
 test "the opening advice lasts nine seconds, and the clock is marked late for the last ten" {
   set_time_limit(120s)
-  tab = start_day()
-  tab.resize(1280, 720)
-  tab.set_frame_rate(10)
+  tab = start_day(window: desktop, frame_rate: 10)
   tab.key_down("c")
   wait(8500ms)
   expect figure(tab, "daylight") == "82 s" and advice(tab).first() == "Scramble to a tick"
@@ -118,8 +114,7 @@ test "the opening advice lasts nine seconds, and the clock is marked late for th
 
 test "a bird that hops after a roll on the back is told of its muddy wings, and has no flaps" {
   set_time_limit(120s)
-  tab = start_day()
-  tab.resize(1280, 720)
+  tab = start_day(window: desktop)
 
   // The back gets a shrug first, and then a roll.
   provoke_at(tab, :back)

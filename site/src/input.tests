@@ -1,7 +1,7 @@
 import test_tabs { BrowserTab, becomes_true, css, wait }
 import ./helpers {
-  advice, bird_on_body, bird_position, hold_key, is_bird, nearest_lump, numbers_in, position_of,
-  spots_drawn, start_day, transform_of,
+  advice, bird_on_body, bird_position, desktop, hold_key, is_bird, let_view_settle, nearest_lump,
+  numbers_in, phone, position_of, spots_drawn, start_day, transform_of,
 }
 import ./rules/moves { Spot }
 import ./rules/vector { Vector }
@@ -59,8 +59,7 @@ test "Space hops, each further press spends a flap, and holding it spends none" 
 
 test "the bird scrambles to a pointer that's held down, and ignores one that isn't" {
   set_time_limit(120s)
-  tab = start_day()
-  tab.resize(1000, 800)
+  tab = start_day(window: (1000, 800))
   wait(1500ms)
   tab.point_at(css(".scene"), -60.0, -370.0)
   wait(500ms)
@@ -134,8 +133,7 @@ test "a key that's pressed with Ctrl or Alt is left to the browser" {
 
 test "the bird follows a pointer that's dragged" {
   set_time_limit(120s)
-  tab = start_day()
-  tab.resize(1000, 800)
+  tab = start_day(window: (1000, 800))
   wait(1500ms)
   tab.point_at(css(".scene"), -60.0, -370.0)
   tab.pointer_down()
@@ -214,14 +212,6 @@ test "the bird grips for as long as any finger is on Grip, wherever the mouse go
   }
 }
 
-fn start_day_in(width: Int, height: Int) -> BrowserTab {
-  tab = start_day()
-  tab.resize(width, height)
-  tab.set_frame_rate(10)
-  wait(2s)
-  tab
-}
-
 fn place_of(tab: BrowserTab, lump: Str) -> Vector {
   transform_of(tab, ".scene .part-body").apply(position_of(tab, lump))
 }
@@ -238,13 +228,14 @@ type Hand = still | trembling | following
 
 test "a finger that's held on a lump brings the bird, which raps without a break until the crack" {
   set_time_limit(4m)
-  (width, height, hand) = each(
-    (1280, 720, Hand.still),
-    (390, 800, Hand.still),
-    (390, 800, Hand.trembling),
-    (390, 800, Hand.following),
+  (window, hand) = each(
+    (desktop, Hand.still),
+    (phone, Hand.still),
+    (phone, Hand.trembling),
+    (phone, Hand.following),
   )
-  tab = start_day_in(width, height)
+  tab = start_day(window: window, frame_rate: 10)
+  let_view_settle()
   lump = nearest_lump(tab)
   start = place_of(tab, lump)
   on_glass = start - corner(tab)
@@ -273,7 +264,8 @@ test "a finger that's held on a lump brings the bird, which raps without a break
 
 test "a finger that slides off a lump steers as usual, and one that slides onto it stays with it" {
   set_time_limit(120s)
-  tab = start_day_in(390, 800)
+  tab = start_day(window: phone, frame_rate: 10)
+  let_view_settle()
   lump = nearest_lump(tab)
   start = place_of(tab, lump)
   tab.finger_down(css(".scene"), start.x - 60.0, start.y)
@@ -286,7 +278,8 @@ test "a finger that slides off a lump steers as usual, and one that slides onto 
 
 test "a lump that slides under a still finger doesn't stop the bird" {
   set_time_limit(120s)
-  tab = start_day_in(390, 800)
+  tab = start_day(window: phone, frame_rate: 10)
+  let_view_settle()
   start = place_of(tab, nearest_lump(tab))
   tab.finger_down(css(".scene"), start.x - 60.0, start.y)
   wait(3500ms)
@@ -303,23 +296,11 @@ fn tick_nearest(tab: BrowserTab, point: Vector) -> Text {
   "{ticks}[transform='{tab.attribute(css(nearest), "transform") else ""}']"
 }
 
-fn start_day_with_crust(spot: Spot) -> BrowserTab {
-  tab = start_day()
-  while spots_drawn(tab, "crusted") != [spot] {
-    tab.press("p")
-    tab.click("Start over")
-  }
-
-  tab.resize(390, 800)
-  tab.set_frame_rate(10)
-  wait(2s)
-  tab
-}
-
 test "a still finger or mouse on a bare tick brings the bird, which picks it and then stands still" {
   set_time_limit(4m)
-  (width, height, is_finger) = each((390, 800, true), (1280, 720, false))
-  tab = start_day_in(width, height)
+  (window, is_finger) = each((phone, true), (desktop, false))
+  tab = start_day(window: window, frame_rate: 10)
+  let_view_settle()
   tick = tick_nearest(tab, at(70, -350))
   (start, first_corner) = (place_of(tab, tick), corner(tab))
   expect tab.count(css("{tick}:not(.buried)")) == 1 and start.x > bird_position(tab).x + 150.0
@@ -351,7 +332,8 @@ test "a still finger or mouse on a bare tick brings the bird, which picks it and
 
 // Holds a finger on a lump of this spot, until the blow that cracks it has launched the bird.
 fn launched_from_lump(spot: Spot) -> (BrowserTab, Text, Vector) {
-  tab = start_day_with_crust(spot)
+  tab = start_day(window: phone, frame_rate: 10, crust: spot)
+  let_view_settle()
   tick = tick_nearest(tab, position_of(tab, nearest_lump(tab)))
   start = place_of(tab, tick)
   on_glass = start - corner(tab)
@@ -386,7 +368,8 @@ test "a finger that's moved off its lump during a launch steers that at once" {
 test "a finger that's slid a pixel at a time to rest on a lump keeps it, even after a slip" {
   set_time_limit(4m)
   (from, to) = each((45, 5), (42, 2))
-  tab = start_day_in(390, 800)
+  tab = start_day(window: phone, frame_rate: 10)
+  let_view_settle()
   lump = nearest_lump(tab)
   middle = place_of(tab, lump) - corner(tab)
   above = corner(tab) + middle - at(0.0, F64(from) / 0.52)
@@ -405,7 +388,8 @@ test "a finger that's slid a pixel at a time to rest on a lump keeps it, even af
 
 test "the keys outrank the mouse, unless they cancel" {
   set_time_limit(120s)
-  tab = start_day_in(1280, 720)
+  tab = start_day(window: desktop, frame_rate: 10)
+  let_view_settle()
   tab.point_at(css(".scene"), 800.0, -650.0)
   tab.pointer_down()
   expect distance_rightward(tab, 300ms) > 20.0 and is_bird(tab, "scrambling")
@@ -424,7 +408,8 @@ fn distance_rightward(tab: BrowserTab, time: Duration) -> F64 {
 
 test "a finger keeps its lump while a second one steers, and brings the bird there afterward" {
   set_time_limit(120s)
-  tab = start_day_in(390, 800)
+  tab = start_day(window: phone, frame_rate: 10)
+  let_view_settle()
   lump = nearest_lump(tab)
   start = place_of(tab, lump)
   tab.finger_down(css(".scene"), start.x, start.y, finger: 1)

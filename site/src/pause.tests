@@ -1,7 +1,7 @@
 import test_tabs { BrowserTab, becomes_true, css, role, wait }
 import ./helpers {
-  bird_on_body, bird_position, figure, grip_by_a_lump, hold_key, is_bird, provoke, start_day,
-  transform_of,
+  bird_on_body, bird_position, desktop, figure, grip_by_a_lump, hold_key, is_bird, phone, provoke,
+  start_day, transform_of,
 }
 import ./rules/vector { Transform, Vector }
 
@@ -286,13 +286,6 @@ test "a pause keeps the count of a rap" {
   expect tab.count(css(".sights")) == 1
 }
 
-fn start_day_on_phone() -> BrowserTab {
-  tab = start_day()
-  tab.resize(390, 800)
-  wait(1s)
-  tab
-}
-
 // Where a finger is held while another one taps.
 type Perch = grip | picture | hop
 
@@ -311,7 +304,8 @@ fn tap_with(tab: BrowserTab, finger: Int, button: Str) {
 
 test "a second finger can tap Pause, and the menu stays open as the first one lifts" {
   set_time_limit(120s)
-  tab = start_day_on_phone()
+  tab = start_day(window: phone)
+  wait(1s)
   for perch in [Perch.grip, Perch.picture] {
     hold_finger_on(tab, perch)
     wait(100ms)
@@ -329,7 +323,8 @@ test "a second finger can tap Pause, and the menu stays open as the first one li
 
 test "a second finger can tap Mute while the first goes on steering, and each press acts once" {
   set_time_limit(120s)
-  tab = start_day_on_phone()
+  tab = start_day(window: phone)
+  wait(1s)
   tab.press("m")
   hold_finger_on(tab, :picture)
   tap_with(tab, 2, "Mute")
@@ -347,9 +342,7 @@ test "a second finger can tap Mute while the first goes on steering, and each pr
 // On a phone the menu opens under the finger, and in a wide window its backdrop does.
 test "a tap on any button at the top acts once, whichever other fingers are down" {
   set_time_limit(4m)
-  tab = start_day()
-  (width, height) = each((390, 800), (1280, 720))
-  tab.resize(width, height)
+  tab = start_day(window: each(phone, desktop))
   wait(1s)
   expect tab.count(css(".tools button")) == 2
   for others in [List<Perch>(), [:grip], [:picture], [:hop], [:picture, :grip, :picture]] {
@@ -371,7 +364,8 @@ test "a tap on any button at the top acts once, whichever other fingers are down
 
 test "a finger that slides off a button at the top, onto one, or is interrupted, doesn't press it" {
   set_time_limit(120s)
-  tab = start_day_on_phone()
+  tab = start_day(window: phone)
+  wait(1s)
   for button in ["Mute", "Pause"] {
     tab.finger_down(button, 20.0, 20.0)
     tab.finger_move(button, 20.0, 120.0)

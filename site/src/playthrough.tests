@@ -83,8 +83,7 @@ fn chase(tab: BrowserTab, quarry: Quarry, edit has_ridden: Bool) {
 
 test "the last tick brings on the sunset, with a clean map and a bonus for the daylight left" {
   set_time_limit(4m)
-  tab = start_day()
-  tab.set_frame_rate(10)
+  tab = start_day(frame_rate: 10)
   var left = find_ticks(tab), has_ridden = false
   while tab.count(css("#ticks")) > 0 {
     left.retain(quarry => tab.count(css(quarry.selector)) > 0)

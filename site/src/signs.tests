@@ -1,23 +1,21 @@
 import test_tabs { BrowserTab, becomes_true, css, open_tab, wait }
 import ./helpers {
-  bird_position, grip_by_a_lump, hold_key, numbers_in, position_of, provoke_at, scramble_to,
-  transform_of,
+  bird_position, desktop, grip_by_a_lump, hold_key, numbers_in, phone, position_of, provoke_at,
+  scramble_to, start_day, transform_of,
 }
 import ./rules/anatomy { Part }
 import ./rules/vector { at }
 
 with test_tabs
 
-fn start_day_in(width: Int, height: Int) -> BrowserTab {
+// The bird grips meanwhile, so that it picks nothing and leaves the buffalo calm.
+fn grip_while_view_settles(tab: BrowserTab) { hold_key(tab, "c", 1500ms) }
+
+test "the title has no signs, even on a phone" {
   tab = open_tab("/")
-  tab.resize(width, height)
-  tab.set_frame_rate(20)
-  tab.click("Mute")
+  tab.resize(390, 800)
   tab.click("Thunder")
   expect tab.count(css(".signs")) == 0
-  tab.click("Hop on")
-  hold_key(tab, "c", 1500ms)
-  tab
 }
 
 // The window's left and right edges, in the picture's units.
@@ -60,7 +58,8 @@ fn travel(tab: BrowserTab, is_there: fn() -> Bool, key: fn() -> Str) {
 
 test "on a phone, each side counts the ticks beyond it, from the back, the far ear and the tail" {
   set_time_limit(4m)
-  tab = start_day_in(390, 800)
+  tab = start_day(buffalo: :thunder, window: phone)
+  grip_while_view_settles(tab)
   (left, right) = checked_counts(tab)
   expect left == 0 and right > 3 and tab.count(css(".lump")) > 0
 
@@ -87,7 +86,8 @@ test "on a phone, each side counts the ticks beyond it, from the back, the far e
 
 test "a side warns of a mark that's beyond it, until the blow lands" {
   set_time_limit(120s)
-  tab = start_day_in(390, 800)
+  tab = start_day(buffalo: :thunder, window: phone)
+  grip_while_view_settles(tab)
 
   // Thunder is too quick to outrun, unless the rump is tickled while it's busy with the haunch.
   provoke_at(tab, :haunch)
@@ -113,8 +113,8 @@ test "a side warns of a mark that's beyond it, until the blow lands" {
 }
 
 test "with the whole buffalo in view, neither side shows anything" {
-  (width, height) = each((1280, 720), (800, 360))
-  tab = start_day_in(width, height)
+  tab = start_day(buffalo: :thunder, window: each(desktop, (800, 360)))
+  grip_while_view_settles(tab)
   provoke_at(tab, :rump)
   tab.key_down("c")
   for _ in 0..30 {
@@ -125,7 +125,8 @@ test "with the whole buffalo in view, neither side shows anything" {
 
 test "a finger on a count steers the bird that way" {
   set_time_limit(120s)
-  tab = start_day_in(390, 800)
+  tab = start_day(buffalo: :thunder, window: phone)
+  grip_while_view_settles(tab)
   count = tab.bounding_box(css(".right .beyond"))
   start = bird_position(tab)
   [x, y, width, _] = numbers_in(tab, ".scene", "viewBox") else panic("that isn't a box")
@@ -137,7 +138,8 @@ test "a finger on a count steers the bird that way" {
 
 test "the signs' whole row is clear of the controls and of long advice, in any narrow window" {
   set_time_limit(120s)
-  tab = start_day_in(390, 800)
+  tab = start_day(buffalo: :thunder, window: phone)
+  grip_while_view_settles(tab)
   expect tab.is_visible("Scramble to a tick")
   expect_signs_clear(tab)
   grip_by_a_lump(tab)

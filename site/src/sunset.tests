@@ -1,4 +1,4 @@
-import test_tabs { BrowserTab, becomes_true, css, open_tab, role, wait }
+import test_tabs { BrowserTab, becomes_true, css, role, wait }
 import ./helpers {
   figure, hold_key, is_bird, position_of, provoke_at, scramble_to, spots_drawn, start_day,
 }
@@ -100,12 +100,8 @@ test "the map marks each missed tick on its own part, and a fall and an equal sc
 
 test "starting over, the best score and another day all keep to the chosen buffalo" {
   set_time_limit(120s)
-  tab = open_tab("/")
-  tab.set_frame_rate(20)
+  tab = start_day(buffalo: :thistle)
   tab.store(:local, "records", `{"best":{"dozy":500,"thunder":900}}`)
-  tab.click("Mute")
-  tab.click("Thistle")
-  tab.click("Hop on")
   tab.click("Pause")
   tab.click("Start over")
   expect figure(tab, "ticks") == "0 / 42"

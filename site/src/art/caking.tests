@@ -1,4 +1,4 @@
-import test_tabs { BrowserTab, becomes_true, css, open_tab, wait }
+import test_tabs { BrowserTab, becomes_true, css, wait }
 import ../helpers { hold_key, numbers_in, position_of, provoke, spots_drawn, start_day }
 import ../rules/anatomy { Patch }
 import ../rules/herd { Buffalo }
@@ -9,10 +9,7 @@ test "each day begins with crusts of its own, and just the ticks under them are 
   set_time_limit(120s)
   (buffalo, crusts, ticks) =
     each((Buffalo.dozy, 1, 26), (Buffalo.thistle, 2, 42), (Buffalo.thunder, 3, 54))
-  tab = open_tab("/")
-  tab.click("Mute")
-  tab.click(buffalo.title)
-  tab.click("Hop on")
+  tab = start_day(buffalo: buffalo)
   var dawns = Set<List<Spot>>()
   for _ in 0..4 {
     crusted = spots_drawn(tab, "crusted")

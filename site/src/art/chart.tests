@@ -1,20 +1,9 @@
-import test_tabs { BoundingBox, BrowserTab, css, open_blank_tab, wait }
-import ../helpers { hold_key, numbers_in, position_of }
+import test_tabs { BoundingBox, BrowserTab, css, wait }
+import ../helpers { desktop, hold_key, numbers_in, position_of, start_day }
 import ../rules/herd { Buffalo }
 import ../rules/vector { Transform, mix, scale, shift }
 
 with test_tabs
-
-fn start_day_on(buffalo: Buffalo, has_touch_screen: Bool = false) -> BrowserTab {
-  tab = open_blank_tab()
-  if has_touch_screen { tab.add_touch_screen() }
-  tab.visit("/")
-  tab.set_frame_rate(10)
-  tab.click("Mute")
-  tab.click(buffalo.title)
-  tab.click("Hop on")
-  tab
-}
 
 // A gripping bird picks nothing.
 fn sit_out_day(tab: BrowserTab) {
@@ -48,7 +37,7 @@ fn expect_nothing_hidden(tab: BrowserTab, tick_count: Int) {
 
 test "after a day on Thunder, no tick's mark covers a name or a count" {
   set_time_limit(4m)
-  tab = start_day_on(:thunder)
+  tab = start_day(buffalo: :thunder, frame_rate: 10)
   sit_out_day(tab)
   tab.resize(1280, 720)
   expect_nothing_hidden(tab, 54)
@@ -57,8 +46,7 @@ test "after a day on Thunder, no tick's mark covers a name or a count" {
 test "day after day on each buffalo, every tick has its mark, and none touches a label" {
   set_time_limit(8m)
   buffalo = each(Buffalo.all)
-  tab = start_day_on(buffalo)
-  tab.resize(1280, 720)
+  tab = start_day(buffalo: buffalo, window: desktop, frame_rate: 10)
   for _ in 0..3 {
     sit_out_day(tab)
     expect_nothing_hidden(tab, buffalo.tick_count)
@@ -106,7 +94,7 @@ fn widest_label(tab: BrowserTab, spot: Spot) -> BoundingBox {
 
 test "wherever on the hide the ticks bit, and however many were picked, no label could be covered" {
   set_time_limit(4m)
-  tab = start_day_on(:thunder)
+  tab = start_day(buffalo: :thunder, frame_rate: 10)
   sit_out_day(tab)
   for (width, height) in [(1280, 720), (390, 800), (800, 360)] {
     tab.resize(width, height)
@@ -131,7 +119,7 @@ fn labels_by(point: Vector, labels: [BoundingBox], to_window: Transform) -> List
 
 test "a line joins each label to its own spot, and passes no other label" {
   set_time_limit(4m)
-  tab = start_day_on(:dozy)
+  tab = start_day(frame_rate: 10)
   sit_out_day(tab)
   tab.resize(1280, 720)
   to_window = map_to_window(tab)
@@ -165,8 +153,7 @@ const names: List<Text> = [
 test "on a phone, either way up, every name and count can be read, and every button reached" {
   set_time_limit(4m)
   (width, height) = each((390, 800), (800, 360))
-  tab = start_day_on(:thunder)
-  tab.resize(width, height)
+  tab = start_day(buffalo: :thunder, window: (width, height), frame_rate: 10)
   for button in ["Another day", "Choose a buffalo"] {
     sit_out_day(tab)
     expect tab.texts(css(".sunset .name")) == names
@@ -192,7 +179,7 @@ test "on a phone, either way up, every name and count can be read, and every but
 
 test "in a window of any shape, the names and counts can be read, and nothing covers them" {
   set_time_limit(4m)
-  tab = start_day_on(:thunder, has_touch_screen: each(false, true))
+  tab = start_day(buffalo: :thunder, frame_rate: 10, has_touch_screen: each(false, true))
   sit_out_day(tab)
   for width in [320, 390, 568, 760, 800, 830, 1024, 1200, 1201, 1280, 1920] {
     for height in [320, 360, 545, 568, 720, 1080] {
@@ -219,7 +206,7 @@ test "in a window of any shape, the names and counts can be read, and nothing co
 
 test "the list on a phone has the map's own names and counts, under the letters that stand for them" {
   set_time_limit(4m)
-  tab = start_day_on(:thunder)
+  tab = start_day(buffalo: :thunder, frame_rate: 10)
   hold_key(tab, "down", 3s)
   sit_out_day(tab)
   labels = Spot.all.map(spot => tab.texts(css(".label-{spot.name} text")).join(" "))
