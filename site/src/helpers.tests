@@ -1,6 +1,7 @@
 // What the page tests share: beginning a day, reading the page back, and playing it.
 import test_tabs { BrowserTab, css, open_blank_tab, wait }
-import ./rules/anatomy { center_of }
+import ./rules/anatomy { Part, Patch, center_of }
+import ./rules/camera { Frame }
 import ./rules/herd { Buffalo }
 import ./rules/moves { Spot }
 import ./rules/vector { Transform, Vector, at }
@@ -54,6 +55,17 @@ pub fn transform_of(tab: BrowserTab, selector: Str) -> Transform {
   Transform { x_axis: at(a, b), y_axis: at(c, d), origin: at(e, f) }
 }
 
+// The piece of the picture that the window shows.
+pub fn view_of(tab: BrowserTab) -> Frame {
+  [x, y, width, height] = numbers_in(tab, ".scene", "viewBox") else panic("that isn't a box")
+  Frame { corner: at(x, y), size: at(width, height) }
+}
+
+// Where a patch of skin is drawn now.
+pub fn place_of(tab: BrowserTab, patch: Patch) -> Vector {
+  transform_of(tab, ".scene .part-{patch.part.name}").apply(patch.point)
+}
+
 // Where the bird is drawn on the body's skin.
 pub fn bird_on_body(tab: BrowserTab) -> Vector {
   transform_of(tab, ".scene .part-body").undo(bird_position(tab))
@@ -65,6 +77,38 @@ pub fn is_bird(tab: BrowserTab, activity: Str) -> Bool {
 
 pub fn spots_drawn(tab: BrowserTab, coat: Str) -> List<Spot> {
   Spot.all.filter(spot => tab.count(css(".{coat}.cake-{spot.name}")) > 0)
+}
+
+// The selector matches this tick alone, and matches nothing once that's picked.
+pub data DrawnTick { patch: Patch, selector: Text }
+
+// The unpicked ticks on these parts that have this class.
+pub fn ticks_drawn(
+  tab: BrowserTab,
+  parts: [Part] = Part.all,
+  class: Str = "tick",
+) -> List<DrawnTick> {
+  parts.flat_map(part => {
+    ticks = ".part-{part.name} > .{class}"
+    List.filled_by(tab.count(css(ticks)), i => {
+      nth = "{ticks}:nth-child({i + 1} of .{class})"
+      transform = tab.attribute(css(nth), "transform") else panic("{nth} has no transform")
+      DrawnTick {
+        patch: Patch { part, point: position_of(tab, nth) },
+        selector: ".part-{part.name} > .tick[transform='{transform}']",
+      }
+    })
+  })
+}
+
+// Of the body's ticks that have this class, the one that's nearest to a point on the body.
+pub fn nearest_tick(tab: BrowserTab, point: Vector, class: Str = "tick") -> DrawnTick {
+  ticks_drawn(tab, parts: [:body], class: class).min_by(tick => tick.patch.point.distance_to(point))
+    else panic("the body has no .{class}")
+}
+
+pub fn nearest_lump(tab: BrowserTab) -> DrawnTick {
+  nearest_tick(tab, bird_on_body(tab), class: "buried")
 }
 
 pub fn hold_key(tab: BrowserTab, key: Str, time: Duration) {
@@ -112,19 +156,10 @@ pub fn provoke_at(tab: BrowserTab, spot: Spot) {
   panic("the buffalo didn't aim there")
 }
 
-// The selector of the body's lump that's nearest to the bird.
-pub fn nearest_lump(tab: BrowserTab) -> Text {
-  lumps = ".part-body > .buried"
-  List
-      .filled_by(tab.count(css(lumps)), i => "{lumps}:nth-child({i + 1} of .buried)")
-      .min_by(lump => position_of(tab, lump).distance_to(bird_on_body(tab)))
-    else panic("there's no lump")
-}
-
 // The bird stops a little short, since more steps on the crust could provoke a blow by themselves.
 // It grips there, so it has yet to rap.
 pub fn grip_by_a_lump(tab: BrowserTab) {
-  lump = position_of(tab, nearest_lump(tab))
+  lump = nearest_lump(tab).patch.point
   scramble_to(tab, lump + (bird_on_body(tab) - lump).limited_to(20.0))
   tab.key_down("c")
 }

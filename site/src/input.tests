@@ -1,7 +1,7 @@
 import test_tabs { BrowserTab, becomes_true, css, wait }
 import ./helpers {
-  advice, bird_on_body, bird_position, desktop, hold_key, is_bird, let_view_settle, nearest_lump,
-  numbers_in, phone, position_of, spots_drawn, start_day, transform_of,
+  DrawnTick, advice, bird_on_body, bird_position, desktop, hold_key, is_bird, let_view_settle,
+  nearest_lump, nearest_tick, phone, place_of, start_day, view_of,
 }
 import ./rules/moves { Spot }
 import ./rules/vector { Vector }
@@ -212,16 +212,6 @@ test "the bird grips for as long as any finger is on Grip, wherever the mouse go
   }
 }
 
-fn place_of(tab: BrowserTab, lump: Str) -> Vector {
-  transform_of(tab, ".scene .part-body").apply(position_of(tab, lump))
-}
-
-// The window's top left corner, in the picture's units.
-fn corner(tab: BrowserTab) -> Vector {
-  box = numbers_in(tab, ".scene", "viewBox")
-  at(box[0], box[1])
-}
-
 // A finger stays where it is on the glass, or trembles there, or follows the lump as that slides
 // by.
 type Hand = still | trembling | following
@@ -237,16 +227,16 @@ test "a finger that's held on a lump brings the bird, which raps without a break
   tab = start_day(window: window, frame_rate: 10)
   let_view_settle()
   lump = nearest_lump(tab)
-  start = place_of(tab, lump)
-  on_glass = start - corner(tab)
+  start = place_of(tab, lump.patch)
+  on_glass = start - view_of(tab).corner
   tab.finger_down(css(".scene"), start.x, start.y)
 
   var raps = 0, has_advised = false
   for i in 0..70 {
     point = if hand == :following {
-      place_of(tab, lump)
+      place_of(tab, lump.patch)
     } else {
-      corner(tab) + on_glass + at(F64(i % 2) * 6.0, 0.0)
+      view_of(tab).corner + on_glass + at(F64(i % 2) * 6.0, 0.0)
     }
 
     if hand != :still { tab.finger_move(css(".scene"), point.x, point.y) }
@@ -255,7 +245,7 @@ test "a finger that's held on a lump brings the bird, which raps without a break
     if raps == 0 and not is_bird(tab, "rapping") { continue }
     raps += 1
     expect is_bird(tab, "rapping") and tab.count(css(".rapped")) == 1
-    expect tab.count(css("{lump}.rapped")) == 1
+    expect tab.count(css("{lump.selector}.rapped")) == 1
     has_advised = has_advised or advice(tab)[1] == "Keep at it until the buffalo cracks the crust."
   }
 
@@ -267,7 +257,7 @@ test "a finger that slides off a lump steers as usual, and one that slides onto 
   tab = start_day(window: phone, frame_rate: 10)
   let_view_settle()
   lump = nearest_lump(tab)
-  start = place_of(tab, lump)
+  start = place_of(tab, lump.patch)
   tab.finger_down(css(".scene"), start.x - 60.0, start.y)
   tab.finger_move(css(".scene"), start.x, start.y)
   expect becomes_true(4s, () => is_bird(tab, "rapping"))
@@ -280,20 +270,10 @@ test "a lump that slides under a still finger doesn't stop the bird" {
   set_time_limit(120s)
   tab = start_day(window: phone, frame_rate: 10)
   let_view_settle()
-  start = place_of(tab, nearest_lump(tab))
+  start = place_of(tab, nearest_lump(tab).patch)
   tab.finger_down(css(".scene"), start.x - 60.0, start.y)
   wait(3500ms)
   expect bird_position(tab).x > start.x + 60.0
-}
-
-// The selector of the body's tick that's nearest to a point. It matches nothing once that's picked.
-fn tick_nearest(tab: BrowserTab, point: Vector) -> Text {
-  ticks = ".part-body > .tick"
-  nearest = List
-      .filled_by(tab.count(css(ticks)), i => "{ticks}:nth-child({i + 1} of .tick)")
-      .min_by(tick => position_of(tab, tick).distance_to(point))
-    else panic("there's no tick")
-  "{ticks}[transform='{tab.attribute(css(nearest), "transform") else ""}']"
 }
 
 test "a still finger or mouse on a bare tick brings the bird, which picks it and then stands still" {
@@ -301,9 +281,10 @@ test "a still finger or mouse on a bare tick brings the bird, which picks it and
   (window, is_finger) = each((phone, true), (desktop, false))
   tab = start_day(window: window, frame_rate: 10)
   let_view_settle()
-  tick = tick_nearest(tab, at(70, -350))
-  (start, first_corner) = (place_of(tab, tick), corner(tab))
-  expect tab.count(css("{tick}:not(.buried)")) == 1 and start.x > bird_position(tab).x + 150.0
+  tick = nearest_tick(tab, at(70, -350))
+  (start, first_corner) = (place_of(tab, tick.patch), view_of(tab).corner)
+  expect tab.count(css("{tick.selector}:not(.buried)")) == 1
+    and start.x > bird_position(tab).x + 150.0
   if is_finger {
     tab.finger_down(css(".scene"), start.x, start.y)
   } else {
@@ -311,15 +292,15 @@ test "a still finger or mouse on a bare tick brings the bird, which picks it and
     tab.pointer_down()
   }
 
-  expect becomes_true(4s, () => tab.count(css(tick)) == 0)
-  expect (corner(tab).x > first_corner.x + 100.0) == is_finger
+  expect becomes_true(4s, () => tab.count(css(tick.selector)) == 0)
+  expect (view_of(tab).corner.x > first_corner.x + 100.0) == is_finger
   wait(100ms)
   stop = bird_on_body(tab)
   expect bird_position(tab).distance_to(start) < 34.0
   wait(2s)
   expect bird_on_body(tab).distance_to(stop) < 0.3
 
-  aside = start + corner(tab) - first_corner + at(0, -77)
+  aside = start + view_of(tab).corner - first_corner + at(0, -77)
   if is_finger {
     tab.finger_move(css(".scene"), aside.x, aside.y)
   } else {
@@ -331,12 +312,12 @@ test "a still finger or mouse on a bare tick brings the bird, which picks it and
 }
 
 // Holds a finger on a lump of this spot, until the blow that cracks it has launched the bird.
-fn launched_from_lump(spot: Spot) -> (BrowserTab, Text, Vector) {
+fn launched_from_lump(spot: Spot) -> (BrowserTab, DrawnTick, Vector) {
   tab = start_day(window: phone, frame_rate: 10, crust: spot)
   let_view_settle()
-  tick = tick_nearest(tab, position_of(tab, nearest_lump(tab)))
-  start = place_of(tab, tick)
-  on_glass = start - corner(tab)
+  tick = nearest_lump(tab)
+  start = place_of(tab, tick.patch)
+  on_glass = start - view_of(tab).corner
   tab.finger_down(css(".scene"), start.x, start.y)
   expect becomes_true(8s, () => tab.texts(css(".points")).has("+50")) and is_bird(tab, "soaring")
   (tab, tick, on_glass)
@@ -350,7 +331,7 @@ test "a finger that's kept on a lump through the crack leaves the launch alone, 
   expect becomes_true(3s, () => not is_bird(tab, "soaring")) and not is_bird(tab, "dazed")
   landing = bird_position(tab)
   expect if spot == :ribs { (landing.x - takeoff.x).abs() < 10.0 } else { landing.x > 400.0 }
-  expect becomes_true(8s, () => tab.count(css(tick)) == 0)
+  expect becomes_true(8s, () => tab.count(css(tick.selector)) == 0)
 }
 
 test "a finger that's moved off its lump during a launch steers that at once" {
@@ -359,7 +340,7 @@ test "a finger that's moved off its lump during a launch steers that at once" {
   takeoff = bird_position(tab)
   wait(300ms)
   expect (bird_position(tab).x - takeoff.x).abs() < 0.3
-  below = corner(tab) + on_glass + at(0, 115)
+  below = view_of(tab).corner + on_glass + at(0, 115)
   tab.finger_move(css(".scene"), below.x, below.y)
   wait(300ms)
   expect below.x > takeoff.x + 100.0 and bird_position(tab).x > takeoff.x + 5.0
@@ -371,19 +352,20 @@ test "a finger that's slid a pixel at a time to rest on a lump keeps it, even af
   tab = start_day(window: phone, frame_rate: 10)
   let_view_settle()
   lump = nearest_lump(tab)
-  middle = place_of(tab, lump) - corner(tab)
-  above = corner(tab) + middle - at(0.0, F64(from) / 0.52)
+  units_per_pixel = view_of(tab).size.x / F64(phone.0)
+  middle = place_of(tab, lump.patch) - view_of(tab).corner
+  above = view_of(tab).corner + middle - at(0.0, F64(from) * units_per_pixel)
   tab.finger_down(css(".scene"), above.x, above.y)
 
   // Each of these is eight moves.
   for slid in 8..=from - to by 8 {
-    tab.finger_move(css(".scene"), above.x, above.y + F64(slid) / 0.52)
+    tab.finger_move(css(".scene"), above.x, above.y + F64(slid) * units_per_pixel)
   }
 
   wait(1200ms)
-  slip = corner(tab) + middle - at(0.0, F64(to - 2) / 0.52)
+  slip = view_of(tab).corner + middle - at(0.0, F64(to - 2) * units_per_pixel)
   tab.finger_move(css(".scene"), slip.x, slip.y)
-  expect becomes_true(3s, () => tab.count(css("{lump}.rapped")) == 1)
+  expect becomes_true(3s, () => tab.count(css("{lump.selector}.rapped")) == 1)
 }
 
 test "the keys outrank the mouse, unless they cancel" {
@@ -411,7 +393,7 @@ test "a finger keeps its lump while a second one steers, and brings the bird the
   tab = start_day(window: phone, frame_rate: 10)
   let_view_settle()
   lump = nearest_lump(tab)
-  start = place_of(tab, lump)
+  start = place_of(tab, lump.patch)
   tab.finger_down(css(".scene"), start.x, start.y, finger: 1)
   wait(300ms)
 
@@ -419,5 +401,6 @@ test "a finger keeps its lump while a second one steers, and brings the bird the
   tab.finger_down(css(".scene"), -400.0, 40.0, finger: 2)
   expect distance_rightward(tab, 800ms) < -20.0
   tab.finger_up(finger: 2)
-  expect becomes_true(4s, () => tab.count(css("{lump}.rapped")) == 1) and is_bird(tab, "rapping")
+  expect becomes_true(4s, () => tab.count(css("{lump.selector}.rapped")) == 1)
+    and is_bird(tab, "rapping")
 }

@@ -1,32 +1,11 @@
 // A player who sees only the picture and has only the keys cleans a whole buffalo.
 import test_tabs { BrowserTab, css, wait }
 import ./helpers {
-  bird_position, figure, is_bird, numbers_in, position_of, start_day, transform_of,
+  DrawnTick, bird_position, figure, is_bird, numbers_in, place_of, start_day, ticks_drawn,
 }
-import ./rules/anatomy { Part }
 import ./rules/vector { Vector, at }
 
 with test_tabs
-
-data Quarry { part: Part, point: Vector, selector: Text }
-
-fn find_ticks(tab: BrowserTab) -> List<Quarry> {
-  var found = List<Quarry>()
-  for part in Part.all {
-    ticks = ".part-{part.name} > .tick"
-    for n in 1..=tab.count(css(ticks)) {
-      nth = "{ticks}:nth-child({n} of .tick)"
-      selector = "{ticks}[transform='{tab.attribute(css(nth), "transform") else ""}']"
-      found.push(Quarry { part, point: position_of(tab, nth), selector })
-    }
-  }
-
-  found
-}
-
-fn place_of(tab: BrowserTab, quarry: Quarry) -> Vector {
-  transform_of(tab, ".scene .part-{quarry.part.name}").apply(quarry.point)
-}
 
 // There's air between the legs and under the tail, so it goes by way of the body.
 fn waypoint(bird: Vector, goal: Vector) -> Vector {
@@ -60,11 +39,11 @@ fn is_blow_near(tab: BrowserTab) -> Bool {
 }
 
 // It grips through every blow but those that come before its first ride.
-fn chase(tab: BrowserTab, quarry: Quarry, edit has_ridden: Bool) {
+fn chase(tab: BrowserTab, quarry: DrawnTick, edit has_ridden: Bool) {
   while tab.count(css(quarry.selector)) > 0 and tab.count(css("#ticks")) > 0 {
     bird = bird_position(tab)
     is_busy = is_bird(tab, "tugging") or is_bird(tab, "soaring")
-    var keys = keys_for(waypoint(bird, place_of(tab, quarry)) - bird)
+    var keys = keys_for(waypoint(bird, place_of(tab, quarry.patch)) - bird)
 
     // It paces over a lump, until the buffalo strikes there.
     if keys.is_empty() and tab.count(css("{quarry.selector}.buried")) > 0 { keys = ["up"] }
@@ -84,11 +63,11 @@ fn chase(tab: BrowserTab, quarry: Quarry, edit has_ridden: Bool) {
 test "the last tick brings on the sunset, with a clean map and a bonus for the daylight left" {
   set_time_limit(4m)
   tab = start_day(frame_rate: 10)
-  var left = find_ticks(tab), has_ridden = false
+  var left = ticks_drawn(tab), has_ridden = false
   while tab.count(css("#ticks")) > 0 {
     left.retain(quarry => tab.count(css(quarry.selector)) > 0)
     bird = bird_position(tab)
-    nearest = left.min_by(quarry => place_of(tab, quarry).distance_to(bird)) else break
+    nearest = left.min_by(quarry => place_of(tab, quarry.patch).distance_to(bird)) else break
     chase(tab, nearest, edit has_ridden)
   }
 

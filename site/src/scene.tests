@@ -87,7 +87,7 @@ test "a bird that's let go by a lump is seen to rap, and that lump alone shakes"
   wait(100ms)
   expect is_bird(tab, "rapping") and tab.count(css(".knock")) == 1
   expect tab.count(css(".lump")) > 1 and tab.count(css(".rapped")) == 1
-  expect tab.count(css("{nearest_lump(tab)}.rapped .lump")) == 1
+  expect tab.count(css("{nearest_lump(tab).selector}.rapped .lump")) == 1
   tab.key_down("left")
   wait(100ms)
   expect is_bird(tab, "scrambling") and tab.count(css(".rapped, .knock")) == 0

@@ -1,9 +1,8 @@
 import test_tabs { BrowserTab, becomes_true, css, open_tab, wait }
 import ./helpers {
-  bird_position, desktop, grip_by_a_lump, hold_key, numbers_in, phone, position_of, provoke_at,
-  scramble_to, start_day, transform_of,
+  bird_position, desktop, grip_by_a_lump, hold_key, phone, place_of, provoke_at, scramble_to,
+  start_day, ticks_drawn, transform_of, view_of,
 }
-import ./rules/anatomy { Part }
 import ./rules/vector { at }
 
 with test_tabs
@@ -18,25 +17,11 @@ test "the title has no signs, even on a phone" {
   expect tab.count(css(".signs")) == 0
 }
 
-// The window's left and right edges, in the picture's units.
-fn edges(tab: BrowserTab) -> (F64, F64) {
-  box = numbers_in(tab, ".scene", "viewBox")
-  (box[0], box[0] + box[2])
-}
-
 // Compares the counts with where the ticks are drawn, and returns them.
 fn checked_counts(tab: BrowserTab) -> (Int, Int) {
-  (left, right) = edges(tab)
-  xs = Part.all.flat_map(part => {
-    ticks = ".part-{part.name} > .tick"
-    transform = transform_of(tab, ".scene .part-{part.name}")
-    List.filled_by(
-      tab.count(css(ticks)),
-      i => transform.apply(position_of(tab, "{ticks}:nth-child({i + 1} of .tick)")).x,
-    )
-  })
-
-  counts = (xs.count(x => x < left), xs.count(x => x > right))
+  view = view_of(tab)
+  xs = ticks_drawn(tab).map(tick => place_of(tab, tick.patch).x)
+  counts = (xs.count(x => x < view.corner.x), xs.count(x => x > view.corner.x + view.size.x))
   expect tab.texts(css("#ticks")) == ["{54 - xs.size} / 54"]
   for (side, count) in [("left", counts.0), ("right", counts.1)] {
     expect tab.texts(css(".{side} .beyond")) == if count == 0 { [] } else { ["{count}"] }
@@ -101,7 +86,7 @@ test "a side warns of a mark that's beyond it, until the blow lands" {
     if was_marked and not is_marked { break }
     was_marked = is_marked
     mark = transform_of(tab, ".scene .part-body").apply(at(-270, -412))
-    is_hidden = is_marked and mark.x < edges(tab).0
+    is_hidden = is_marked and mark.x < view_of(tab).corner.x
     expect tab.texts(css(".left .alarm")) == if is_hidden { ["rump"] } else { [] }
     expect tab.count(css(".right .alarm")) == 0
     if is_hidden { frames_warned += 1 }
@@ -129,8 +114,9 @@ test "a finger on a count steers the bird that way" {
   grip_while_view_settles(tab)
   count = tab.bounding_box(css(".right .beyond"))
   start = bird_position(tab)
-  [x, y, width, _] = numbers_in(tab, ".scene", "viewBox") else panic("that isn't a box")
-  point = at(x, y) + at(count.x + count.width / 2.0, count.y + count.height / 2.0) * (width / 390.0)
+  view = view_of(tab)
+  pixel = at(count.x + count.width / 2.0, count.y + count.height / 2.0)
+  point = view.corner + pixel * (view.size.x / F64(phone.0))
   tab.finger_down(css(".scene"), point.x, point.y)
   wait(700ms)
   expect bird_position(tab).x > start.x + 60.0

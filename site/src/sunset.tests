@@ -1,11 +1,10 @@
 import test_tabs { BrowserTab, becomes_true, css, role, wait }
 import ./helpers {
   figure, hold_key, is_bird, position_of, provoke_at, scramble_to, spots_drawn, start_day,
+  ticks_drawn,
 }
-import ./rules/anatomy { Part }
 import ./rules/moves { Spot }
 import ./rules/pose { standing }
-import ./rules/vector { Vector }
 
 with test_tabs
 
@@ -68,16 +67,6 @@ test "the map shows a picked tick where it was, and counts it toward its own spo
   expect tab.texts(css(".facts")) == ["26 ticks · best {points}", "42 ticks", "54 ticks · best 900"]
 }
 
-// Where each tick that's drawn now would be on a standing buffalo.
-fn biting_ticks(tab: BrowserTab) -> List<Vector> {
-  Part.all.flat_map(part => {
-    ticks = ".part-{part.name} > .tick"
-    List.filled_by(tab.count(css(ticks)), i => {
-      standing().transform(part).apply(position_of(tab, "{ticks}:nth-child({i + 1} of .tick)"))
-    })
-  })
-}
-
 test "the map marks each missed tick on its own part, and a fall and an equal score are told truly" {
   set_time_limit(120s)
   tab = start_day()
@@ -86,7 +75,7 @@ test "the map marks each missed tick on its own part, and a fall and an equal sc
   expect becomes_true(3s, () => is_bird(tab, "dazed"))
   tab.key_up("down")
   tab.key_down("c")
-  missed = biting_ticks(tab)
+  missed = ticks_drawn(tab).map(tick => standing().place(tick.patch))
   wait_for_sunset(tab)
 
   expect tab.texts(css(".sunset dd")) == ["0 pts", "0 pts", "0 pts", "0", "0", "0", "1"]
@@ -127,9 +116,9 @@ fn crusts_on_map(tab: BrowserTab) -> List<Spot> {
 test "the map shows the spots that ended crusted, the figures have the cracks, and a new day is fresh" {
   set_time_limit(120s)
   tab = start_day()
-  for tick in biting_ticks(tab) {
-    if standing().patch_at(tick)?.spot() == :back {
-      scramble_to(tab, tick)
+  for tick in ticks_drawn(tab) {
+    if tick.patch.spot() == :back {
+      scramble_to(tab, tick.patch.point)
       wait(400ms)
     }
   }

@@ -1,6 +1,5 @@
 import test_tabs { BrowserTab, becomes_true, css, wait }
-import ../helpers { hold_key, numbers_in, position_of, provoke, spots_drawn, start_day }
-import ../rules/anatomy { Patch }
+import ../helpers { hold_key, numbers_in, provoke, spots_drawn, start_day, ticks_drawn }
 import ../rules/herd { Buffalo }
 
 with test_tabs
@@ -16,10 +15,9 @@ test "each day begins with crusts of its own, and just the ticks under them are 
     dawns.add(crusted)
     expect crusted.size == crusts and tab.count(css(".part-body > .cake")) == crusts
     expect tab.count(css(".cake")) == crusts and tab.count(css(".tick")) == ticks
-    for n in 1..=tab.count(css(".part-body > .tick")) {
-      tick = ".part-body > .tick:nth-child({n} of .tick)"
-      is_buried = crusted.has(Patch { part: :body, point: position_of(tab, tick) }.spot())
-      expect tab.count(css("{tick} {if is_buried { ".lump" } else { ".bug" }}")) == 1
+    for tick in ticks_drawn(tab, parts: [:body]) {
+      look = if crusted.has(tick.patch.spot()) { ".lump" } else { ".bug" }
+      expect tab.count(css("{tick.selector} {look}")) == 1
     }
 
     tab.click("Pause")
