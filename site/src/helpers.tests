@@ -117,6 +117,13 @@ pub fn hold_key(tab: BrowserTab, key: Str, time: Duration) {
   tab.key_up(key)
 }
 
+// Waits, and returns how far to the right the bird has gone meanwhile.
+pub fn distance_rightward(tab: BrowserTab, time: Duration) -> F64 {
+  start = bird_on_body(tab)
+  wait(time)
+  bird_on_body(tab).x - start.x
+}
+
 // Paces to and fro on the spot until the buffalo takes aim.
 pub fn provoke(tab: BrowserTab) {
   for i in 0..40 {
