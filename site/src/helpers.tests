@@ -1,5 +1,5 @@
 // What the page tests share: beginning a day, reading the page back, and playing it.
-import test_tabs { BrowserTab, css, open_blank_tab, wait }
+import test_tabs { BrowserTab, css, open_blank_tab, role, wait }
 import ./rules/anatomy { Part, Patch, center_of }
 import ./rules/camera { Frame }
 import ./rules/herd { Buffalo }
@@ -111,6 +111,16 @@ pub fn nearest_lump(tab: BrowserTab) -> DrawnTick {
   nearest_tick(tab, bird_on_body(tab), class: "buried")
 }
 
+pub fn figure(tab: BrowserTab, id: Str) -> Text { tab.texts(css("#{id}")).join(" ") }
+
+pub fn advice(tab: BrowserTab) -> List<Text> { tab.texts(css(".advice :is(b, span)")) }
+
+pub fn is_paused(tab: BrowserTab) -> Bool { tab.is_visible(role(:dialog, "Paused")) }
+
+pub fn is_muted(tab: BrowserTab) -> Bool {
+  tab.attribute(css(".tools [aria-label=Mute]"), "aria-pressed") == "true"
+}
+
 pub fn hold_key(tab: BrowserTab, key: Str, time: Duration) {
   tab.key_down(key)
   wait(time)
@@ -124,20 +134,6 @@ pub fn distance_rightward(tab: BrowserTab, time: Duration) -> F64 {
   bird_on_body(tab).x - start.x
 }
 
-// Paces to and fro on the spot until the buffalo takes aim.
-pub fn provoke(tab: BrowserTab) {
-  for i in 0..40 {
-    if tab.count(css(".sights")) > 0 { return }
-    hold_key(tab, if i % 2 == 0 { "right" } else { "left" }, 150ms)
-  }
-
-  panic("the buffalo wasn't provoked")
-}
-
-pub fn figure(tab: BrowserTab, id: Str) -> Text { tab.texts(css("#{id}")).join(" ") }
-
-pub fn advice(tab: BrowserTab) -> List<Text> { tab.texts(css(".advice :is(b, span)")) }
-
 // Steers with the arrow keys until the bird is by a point on the body.
 pub fn scramble_to(tab: BrowserTab, goal: Vector) {
   for _ in 0..100 {
@@ -149,6 +145,16 @@ pub fn scramble_to(tab: BrowserTab, goal: Vector) {
   }
 
   panic("the bird didn't get there")
+}
+
+// Paces to and fro on the spot until the buffalo takes aim.
+pub fn provoke(tab: BrowserTab) {
+  for i in 0..40 {
+    if tab.count(css(".sights")) > 0 { return }
+    hold_key(tab, if i % 2 == 0 { "right" } else { "left" }, 150ms)
+  }
+
+  panic("the buffalo wasn't provoked")
 }
 
 // The walk to a spot on the body may provoke blows at others, which the bird grips through.

@@ -1,74 +1,97 @@
-import test_tabs { BrowserTab, becomes_true, css, role, wait }
+// The menu, and what a pause stops, keeps and lets go of. The keys that pause are in
+// shortcuts.tests, and the button is in tools.tests.
+import test_tabs { BrowserTab, becomes_true, css, wait }
 import ./helpers {
-  bird_on_body, bird_position, desktop, figure, grip_by_a_lump, hold_key, is_bird, phone, provoke,
+  bird_on_body, bird_position, figure, grip_by_a_lump, hold_key, is_bird, is_paused, provoke,
   start_day, transform_of,
 }
 import ./rules/vector { Transform, Vector }
 
 with test_tabs
 
-fn is_paused(tab: BrowserTab) -> Bool { tab.is_visible(role(:dialog, "Paused")) }
-
-fn is_muted(tab: BrowserTab) -> Bool {
-  tab.attribute(css(".tools [aria-label=Mute]"), "aria-pressed") == "true"
-}
-
-test "in the menu, M mutes and leaves the game paused, and a P that's held resumes it once" {
-  set_time_limit(120s)
-  tab = start_day()
-  tab.press("m")
-  wait(1500ms)
-  tab.press("p")
-  expect not is_muted(tab)
-  tab.press("m")
-  wait(2s)
-  expect is_muted(tab) and is_paused(tab) and figure(tab, "daylight") == "89 s"
-
-  tab.key_down("p")
-  for _ in 0..20 {
-    expect not is_paused(tab)
-    wait(100ms)
-    tab.key_repeat("p")
-  }
-
-  expect not is_paused(tab) and figure(tab, "daylight") == "87 s"
-}
-
-test "each shortcut toggles just its own thing, once, in play or in the menu, with Grip or not" {
-  set_time_limit(120s)
-  tab = start_day()
-  var should_be_paused = false, should_be_muted = true
-  for grip in [List<Text>(), ["shift"], ["c"]] {
-    for key in grip { tab.key_down(key) }
-
-    // Each key comes once in play and once in the menu.
-    for key in ["m", "p", "m", "escape", "escape", "p"] {
-      if key == "m" {
-        should_be_muted = not should_be_muted
-      } else {
-        should_be_paused = not should_be_paused
-      }
-
-      tab.key_down(key)
-      for _ in 0..3 {
-        expect (grip, key, is_paused(tab), is_muted(tab))
-          == (grip, key, should_be_paused, should_be_muted)
-        tab.key_repeat(key)
-      }
-
-      tab.key_up(key)
-    }
-
-    for key in grip { tab.key_up(key) }
-  }
-}
-
-fn is_blow_coming(tab: BrowserTab) -> Bool { tab.count(css(".threat")) == 1 }
-
 type WayBack = p | escape | keep_going
 
 fn resume(tab: BrowserTab, way: WayBack) {
   if way == :keep_going { tab.click("Keep going") } else { tab.press(way.name) }
+}
+
+fn is_blow_coming(tab: BrowserTab) -> Bool { tab.count(css(".threat")) == 1 }
+
+test "from a pause, the day can be started over or given up" {
+  tab = start_day()
+  hold_key(tab, "right", 3s)
+  tab.click("Pause")
+  tab.click("Start over")
+  expect figure(tab, "ticks") == "0 / 26" and figure(tab, "daylight") == "90 s"
+  tab.click("Pause")
+  tab.click("Choose a buffalo")
+  expect tab.is_checked("Old Dozy") and tab.is_focused("Hop on")
+}
+
+test "the menu explains mud, and its buttons stay in view in a small window" {
+  set_time_limit(120s)
+  tab = start_day()
+  for (width, height) in [(1280, 720), (390, 800), (800, 360)] {
+    tab.resize(width, height)
+    tab.press("p")
+    expect tab.texts(css("dialog dt"))[4..] == ["Crust", "Wet mud"]
+    expect tab.has_text(css("dialog"), "Stop by a lump and rap")
+    expect not tab.overflows_horizontally(css("dialog"))
+    button = tab.bounding_box("Keep going")
+    expect button.y + button.height < F64(height)
+    tab.click("Keep going")
+    expect not is_paused(tab)
+  }
+}
+
+test "a pause stops the clock, and forgets an arrow that was held" {
+  tab = start_day()
+  tab.key_down("right")
+  wait(500ms)
+  tab.press("p")
+  position = bird_position(tab)
+  wait(10s)
+  expect bird_position(tab) == position and figure(tab, "daylight") == "90 s"
+  tab.click("Keep going")
+  wait(1s)
+  expect figure(tab, "daylight") == "89 s" and not is_bird(tab, "scrambling")
+}
+
+test "a pause keeps the count of a rap" {
+  tab = start_day()
+  grip_by_a_lump(tab)
+  tab.key_up("c")
+  wait(600ms)
+  tab.press("p")
+  wait(1m)
+  tab.press("p")
+  wait(350ms)
+  expect is_bird(tab, "rapping") and tab.count(css(".sights")) == 0
+  wait(50ms)
+  expect tab.count(css(".sights")) == 1
+}
+
+test "a pause lets go of a Hop that hasn't happened yet, though it keeps Grip" {
+  tab = start_day()
+  tab.key_down("c")
+  tab.press("space")
+  tab.press("p")
+  tab.press("p")
+  wait(100ms)
+  expect is_bird(tab, "gripping")
+}
+
+test "a pause lets go of the fingers on Grip and on the picture" {
+  set_time_limit(120s)
+  tab = start_day()
+  tab.finger_down(css(".scene"), 100.0, -400.0, finger: 1)
+  tab.finger_down("Grip", 30.0, 30.0, finger: 2)
+  wait(100ms)
+  expect is_bird(tab, "gripping")
+  tab.press("p")
+  tab.press("p")
+  wait(100ms)
+  expect not is_bird(tab, "gripping") and not is_bird(tab, "scrambling")
 }
 
 test "a Shift that's held through a pause rides out the blow, however play is resumed" {
@@ -125,6 +148,18 @@ test "a C that's let go in the menu doesn't grip, and the blow launches the bird
   expect becomes_true(2s, () => is_bird(tab, "soaring"))
 }
 
+test "a Grip key that has been down since before the day began grips when play resumes" {
+  tab = start_day()
+  tab.press("p")
+  tab.click("Choose a buffalo")
+  tab.key_down("shift")
+  tab.click("Hop on")
+  expect tab.attribute("Grip", "aria-pressed") == "false"
+  tab.press("p")
+  tab.press("p")
+  expect tab.attribute("Grip", "aria-pressed") == "true"
+}
+
 test "leaving the window lets go of C, and the arrows move the bird afterward" {
   tab = start_day()
   tab.key_down("c")
@@ -146,41 +181,6 @@ test "leaving the window from the menu lets go of a key that went down there" {
   tab.show()
   tab.click("Keep going")
   expect tab.attribute("Grip", "aria-pressed") == "false"
-}
-
-test "a Grip key that has been down since before the day began grips when play resumes" {
-  tab = start_day()
-  tab.press("p")
-  tab.click("Choose a buffalo")
-  tab.key_down("shift")
-  tab.click("Hop on")
-  expect tab.attribute("Grip", "aria-pressed") == "false"
-  tab.press("p")
-  tab.press("p")
-  expect tab.attribute("Grip", "aria-pressed") == "true"
-}
-
-test "a pause lets go of a Hop that hasn't happened yet, though it keeps Grip" {
-  tab = start_day()
-  tab.key_down("c")
-  tab.press("space")
-  tab.press("p")
-  tab.press("p")
-  wait(100ms)
-  expect is_bird(tab, "gripping")
-}
-
-test "a pause lets go of the fingers on Grip and on the picture" {
-  set_time_limit(120s)
-  tab = start_day()
-  tab.finger_down(css(".scene"), 100.0, -400.0, finger: 1)
-  tab.finger_down("Grip", 30.0, 30.0, finger: 2)
-  wait(100ms)
-  expect is_bird(tab, "gripping")
-  tab.press("p")
-  tab.press("p")
-  wait(100ms)
-  expect not is_bird(tab, "gripping") and not is_bird(tab, "scrambling")
 }
 
 type Key = c | shift | right
@@ -253,131 +253,5 @@ test "in play the bird grips just while a Grip key is down, and in a pause nothi
       expect is_bird(tab, "gripping") == is_gripping
       expect (bird_on_body(tab).distance_to(patch) > 0.3) == (is_steering and not is_gripping)
     }
-  }
-}
-
-test "the menu explains mud, and its buttons stay in view in a small window" {
-  set_time_limit(120s)
-  tab = start_day()
-  for (width, height) in [(1280, 720), (390, 800), (800, 360)] {
-    tab.resize(width, height)
-    tab.press("p")
-    expect tab.texts(css("dialog dt"))[4..] == ["Crust", "Wet mud"]
-    expect tab.has_text(css("dialog"), "Stop by a lump and rap")
-    expect not tab.overflows_horizontally(css("dialog"))
-    button = tab.bounding_box("Keep going")
-    expect button.y + button.height < F64(height)
-    tab.click("Keep going")
-    expect not is_paused(tab)
-  }
-}
-
-test "a pause keeps the count of a rap" {
-  tab = start_day()
-  grip_by_a_lump(tab)
-  tab.key_up("c")
-  wait(600ms)
-  tab.press("p")
-  wait(1m)
-  tab.press("p")
-  wait(350ms)
-  expect is_bird(tab, "rapping") and tab.count(css(".sights")) == 0
-  wait(50ms)
-  expect tab.count(css(".sights")) == 1
-}
-
-// Where a finger is held while another one taps.
-type Perch = grip | picture | hop
-
-fn hold_finger_on(tab: BrowserTab, perch: Perch, finger: Int = 1) {
-  match perch {
-    :grip => tab.finger_down("Grip", 30.0, 30.0, finger: finger)
-    :picture => tab.finger_down(css(".scene"), 100.0, -600.0, finger: finger)
-    :hop => tab.finger_down("Hop", 30.0, 30.0, finger: finger)
-  }
-}
-
-fn tap_with(tab: BrowserTab, finger: Int, button: Str) {
-  tab.finger_down(css(".tools [aria-label={button}]"), 20.0, 20.0, finger: finger)
-  tab.finger_up(finger: finger)
-}
-
-test "a second finger can tap Pause, and the menu stays open as the first one lifts" {
-  set_time_limit(120s)
-  tab = start_day(window: phone)
-  wait(1s)
-  for perch in [Perch.grip, Perch.picture] {
-    hold_finger_on(tab, perch)
-    wait(100ms)
-    expect is_bird(tab, if perch == :grip { "gripping" } else { "scrambling" })
-    tap_with(tab, 2, "Pause")
-    expect is_paused(tab)
-    tab.finger_up()
-    wait(500ms)
-    expect is_paused(tab)
-    tab.tap("Keep going")
-    wait(100ms)
-    expect not is_paused(tab) and not is_bird(tab, "gripping") and not is_bird(tab, "scrambling")
-  }
-}
-
-test "a second finger can tap Mute while the first goes on steering, and each press acts once" {
-  set_time_limit(120s)
-  tab = start_day(window: phone)
-  wait(1s)
-  tab.press("m")
-  hold_finger_on(tab, :picture)
-  tap_with(tab, 2, "Mute")
-  wait(200ms)
-  expect is_muted(tab) and is_bird(tab, "scrambling")
-  tab.finger_up()
-  tab.tap("Mute")
-  expect not is_muted(tab)
-  tab.click("Mute")
-  expect is_muted(tab)
-  tab.press_in("Mute", "enter")
-  expect not is_muted(tab)
-}
-
-// On a phone the menu opens under the finger, and in a wide window its backdrop does.
-test "a tap on any button at the top acts once, whichever other fingers are down" {
-  set_time_limit(4m)
-  tab = start_day(window: each(phone, desktop))
-  wait(1s)
-  expect tab.count(css(".tools button")) == 2
-  for others in [List<Perch>(), [:grip], [:picture], [:hop], [:picture, :grip, :picture]] {
-    for i, perch in others { hold_finger_on(tab, perch, finger: i + 2) }
-    for should_be_muted in [false, true] {
-      tap_with(tab, 1, "Mute")
-      expect (others, is_muted(tab)) == (others, should_be_muted)
-    }
-
-    tap_with(tab, 1, "Pause")
-    for i in 0..others.size { tab.finger_up(finger: i + 2) }
-    wait(500ms)
-    expect (others, is_paused(tab)) == (others, true)
-    tab.tap("Start over")
-    wait(100ms)
-    expect is_bird(tab, "perching") or is_bird(tab, "tugging")
-  }
-}
-
-test "a finger that slides off a button at the top, onto one, or is interrupted, doesn't press it" {
-  set_time_limit(120s)
-  tab = start_day(window: phone)
-  wait(1s)
-  for button in ["Mute", "Pause"] {
-    tab.finger_down(button, 20.0, 20.0)
-    tab.finger_move(button, 20.0, 120.0)
-    tab.finger_up()
-    tab.finger_down(button, 20.0, 20.0)
-    tab.cancel_touch()
-    for perch in [Perch.grip, Perch.picture] {
-      hold_finger_on(tab, perch)
-      tab.finger_move(button, 20.0, 20.0)
-      tab.finger_up()
-    }
-
-    expect is_muted(tab) and not is_paused(tab)
   }
 }
