@@ -7,7 +7,7 @@ import ./rules/bird { Controls }
 import ./rules/camera { Camera }
 import ./rules/game { Game, day_length }
 import ./rules/herd { Buffalo }
-import ./rules/scatter { dawn_mud, scatter }
+import ./rules/scatter { dawn }
 import ./rules/temper { longest_slice }
 import ./rules/vector { Vector, at, ease, mix }
 import ./sound
@@ -48,10 +48,7 @@ pub live day = (
 
 live day_played = F64(@game.elapsed) / F64(day_length)
 
-fn new_game(chosen: Buffalo) -> Game {
-  seed = Random.below(1_000_000_000)
-  Game(chosen, scatter(chosen.tick_count, seed), dawn_mud(chosen.crust_count, seed))
-}
+fn new_game(chosen: Buffalo) -> Game { dawn(chosen, Random.below(1_000_000_000)) }
 
 pub fn show_title(chosen: Buffalo) {
   begin_day(chosen)

@@ -5,7 +5,7 @@ import ./anatomy { Part, Patch, center_of }
 import ./bird { Controls }
 import ./game { Game }
 import ./herd { Buffalo }
-import ./scatter { dawn_mud, scatter }
+import ./scatter { dawn }
 import ./ticks { Tick }
 import ./vector { Vector, at, polar }
 
@@ -89,7 +89,7 @@ fn choose_quarry(game: Game, leaning: Vector) -> Size {
 }
 
 fn play_day(buffalo: Buffalo, seed: Int, leaning: Vector, habit: Habit) -> Game {
-  var game = Game(buffalo, scatter(buffalo.tick_count, seed), dawn_mud(buffalo.crust_count, seed))
+  var game = dawn(buffalo, seed)
   var quarry = choose_quarry(game, leaning)
   while not game.is_over() {
     tick = game.ticks.all[quarry]

@@ -4,7 +4,7 @@ import ./camera { Camera }
 import ./herd { Buffalo }
 import ./moves { Spot }
 import ./mud { Mud }
-import ./scatter { dawn_mud, scatter }
+import ./scatter { dawn }
 import ./temper { Slice }
 import ./ticks { Kind, Tick, Ticks }
 import ./vector { at, polar }
@@ -20,10 +20,6 @@ data Stage { game: Game, screen: Screen, camera: Camera }
 
 fn stage_for(take game: Game, screen: Screen) -> Stage {
   Stage { screen, camera: Camera { focus: game.bird_position(), distance: 0.0 }, game }
-}
-
-fn dawn(buffalo: Buffalo, seed: Int) -> Game {
-  Game(buffalo, scatter(buffalo.tick_count, seed), dawn_mud(buffalo.crust_count, seed))
 }
 
 fn Stage.point_under(self, pixel: Vector) -> Vector {

@@ -1,6 +1,8 @@
 // Where the ticks and the crusts are at the start of a day.
 import random
 import ./anatomy { Part, Patch, horn }
+import ./game { Game }
+import ./herd { Buffalo }
 import ./moves { Spot }
 import ./mud { Mud, dawn_spots }
 import ./pose { Pose, standing }
@@ -19,8 +21,12 @@ data Site { patch: Patch, spot: Spot, position: Vector }
 
 const sites: List<Site> = find_sites()
 
-// Every spot gets one tick, and the rest go wherever there's room. The same seed gives the same
-// day.
+// The same seed gives the same day.
+pub fn dawn(buffalo: Buffalo, seed: Int) -> Game {
+  Game(buffalo, scatter(buffalo.tick_count, seed), dawn_mud(buffalo.crust_count, seed))
+}
+
+// Every spot gets one tick, and the rest go wherever there's room.
 pub fn scatter(count: Size, seed: Int) -> Ticks {
   var rng = random.new(seed), shuffled = copy sites, chosen = List<Site>()
   rng.shuffle(edit shuffled)
@@ -39,7 +45,7 @@ pub fn scatter(count: Size, seed: Int) -> Ticks {
   }))
 }
 
-pub fn dawn_mud(crust_count: Size, seed: Int) -> Mud {
+fn dawn_mud(crust_count: Size, seed: Int) -> Mud {
   var rng = random.stream(seed, 1)
   Mud(rng.sample(dawn_spots, crust_count))
 }

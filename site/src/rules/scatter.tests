@@ -1,5 +1,3 @@
-import ./herd { Buffalo }
-
 test "every day has its full count of ticks, with six fat ones and some on every spot" (
   buffalo: Buffalo,
   seed: Int,
