@@ -7,8 +7,10 @@ import ./rules/vector { Vector, at }
 
 with test_tabs
 
-// There's air between the legs and under the tail, so it goes by way of the body.
-fn waypoint(bird: Vector, goal: Vector) -> Vector {
+// There's air between the legs and under the tail, so it goes by way of the body. It can't use
+// rules/route.stet, which needs the game's own Pose and the bird's Patch, and it has only the
+// picture.
+fn next_point_by_sight(bird: Vector, goal: Vector) -> Vector {
   (is_on_tail, wants_tail) = (bird.x < -402.0, goal.x < -402.0)
   if wants_tail and not is_on_tail {
     return at(if bird.y < -385.0 { -440.0 } else { bird.x }, -400.0)
@@ -43,7 +45,7 @@ fn chase(tab: BrowserTab, quarry: DrawnTick, edit has_ridden: Bool) {
   while tab.count(css(quarry.selector)) > 0 and tab.count(css("#ticks")) > 0 {
     bird = bird_position(tab)
     is_busy = is_bird(tab, "tugging") or is_bird(tab, "soaring")
-    var keys = keys_for(waypoint(bird, place_of(tab, quarry.patch)) - bird)
+    var keys = keys_for(next_point_by_sight(bird, place_of(tab, quarry.patch)) - bird)
 
     // It paces over a lump, until the buffalo strikes there.
     if keys.is_empty() and tab.count(css("{quarry.selector}.buried")) > 0 { keys = ["up"] }

@@ -24,6 +24,19 @@ pub type Part =
   | far_ear
   | head
 
+// How the parts join: each hangs by its joint from this one, which is one nearer to the body.
+pub table parent_of(part: Part) -> Part? {
+  :body                 => none
+  :tail_tuft            => :tail_middle
+  :tail_middle          => :tail_root
+  :near_ear or :far_ear => :head
+  :hind_shin            => :thigh
+  :fore_shin            => :forearm
+  :far_hind_shin        => :far_thigh
+  :far_fore_shin        => :far_forearm
+  else                  => :body
+}
+
 // A patch of skin, named in a way that doesn't depend on how the buffalo is standing.
 pub data Patch { part: Part, point: Vector }
 

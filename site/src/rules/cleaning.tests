@@ -1,7 +1,7 @@
 // A careful player cleans each buffalo before sunset. It has only the arrow keys and Grip, changes
 // them ten times a second, and makes no use of hops or launches.
 import math { pi }
-import ./anatomy { Part, Patch, center_of }
+import ./anatomy { Part, Patch, center_of, parent_of }
 import ./bird { Controls }
 import ./game { Game }
 import ./herd { Buffalo }
@@ -12,26 +12,21 @@ import ./vector { Vector, at, polar }
 // How it gets a crust struck.
 type Habit = pacing | rapping
 
-// The part that's one nearer to the body.
-table parent_of(part: Part) -> Part {
-  :tail_tuft     => :tail_middle
-  :tail_middle   => :tail_root
-  :far_ear       => :head
-  :hind_shin     => :thigh
-  :fore_shin     => :forearm
-  :far_hind_shin => :far_thigh
-  :far_fore_shin => :far_forearm
-  else           => :body
+// The near ear hangs over the neck, so this player steps onto it from there and not from the head.
+fn gets_onto_from(part: Part) -> Part? {
+  if part == :near_ear { :body } else { parent_of(part) }
 }
 
 // The next part on the way out from `from` to `goal`, if the way leads outward.
 fn branch_toward(from: Part, goal: Part) -> Part? {
-  if goal == :body { return none }
-  if parent_of(goal) == from { goal } else { branch_toward(from, parent_of(goal)) }
+  before = try gets_onto_from(goal)
+  if before == from { goal } else { branch_toward(from, before) }
 }
 
-// There's air between the legs and under the tail, so it goes from joint to joint.
-fn waypoint(game: Game, from: Patch, goal: Patch) -> Vector {
+// It goes by the same joints as route.stet, but steers for itself, by lining up with each bone. It
+// stands for a person at the keys, who gets none of a finger's help. So a change to that help can't
+// make a day look easier to win, or alter the days that are pinned below.
+fn next_point_by_bones(game: Game, from: Patch, goal: Patch) -> Vector {
   if from.part == goal.part { return game.pose.place(goal) }
   if branch_toward(from.part, goal.part) is some(part) {
     joint = game.pose.transform(part).origin
@@ -71,7 +66,7 @@ fn choose_controls(game: Game, quarry: Tick, habit: Habit) -> Controls {
 
   // One that paces never stops at the middle of a crust, but goes to and fro over it.
   goal = if is_buried and habit == :pacing { center_of(quarry.patch.spot()) } else { quarry.patch }
-  Controls { steer: nearest_arrows(waypoint(game, patch, goal) - bird) }
+  Controls { steer: nearest_arrows(next_point_by_bones(game, patch, goal) - bird) }
 }
 
 // Whether the tick is under a crust that has been tickled enough to be struck.

@@ -1,21 +1,8 @@
 // The way over the hide from one patch to another. There's air between the legs, under the tail and
 // under an ear, so it goes by the joints, each of which is inside both of the parts that it joins.
-import ./anatomy { Part, Patch }
+import ./anatomy { Part, Patch, parent_of }
 import ./pose { Pose }
 import ./vector { Vector }
-
-// The part that's one nearer to the body.
-table parent_of(part: Part) -> Part? {
-  :body                 => none
-  :tail_tuft            => :tail_middle
-  :tail_middle          => :tail_root
-  :near_ear or :far_ear => :head
-  :hind_shin            => :thigh
-  :fore_shin            => :forearm
-  :far_hind_shin        => :far_thigh
-  :far_fore_shin        => :far_forearm
-  else                  => :body
-}
 
 // The point to head for next.
 pub fn waypoint(pose: Pose, from: Patch, goal: Patch) -> Vector {
