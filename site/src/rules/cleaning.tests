@@ -83,7 +83,9 @@ fn choose_quarry(game: Game, leaning: Vector) -> Size {
   }) else panic("the hide is clean")
 }
 
-fn play_day(buffalo: Buffalo, seed: Int, leaning: Vector, habit: Habit) -> Game {
+// Each route leans a different way.
+fn play_day(buffalo: Buffalo, seed: Int, route: Int, habit: Habit) -> Game {
+  leaning = polar(F64(route) * 2.4, 0.4)
   var game = dawn(buffalo, seed)
   var quarry = choose_quarry(game, leaning)
   while not game.is_over() {
@@ -98,13 +100,19 @@ fn play_day(buffalo: Buffalo, seed: Int, leaning: Vector, habit: Habit) -> Game 
 
 // This player often takes a poor route, and on Thunder most of its routes are, so it may try many.
 // That shows that the day can be won, and not that it's easy.
-fn can_be_cleaned(buffalo: Buffalo, seed: Int, habit: Habit) -> Bool {
+fn routes_needed(buffalo: Buffalo, seed: Int, habit: Habit) -> Int? {
   for route in 0..(if buffalo == :thunder { 64 } else { 16 }) {
-    game = play_day(buffalo, seed, polar(F64(route) * 2.4, 0.4), habit)
-    if game.elapsed < 90_000 and game.ticks.all.all(tick => not tick.is_biting()) { return true }
+    game = play_day(buffalo, seed, route, habit)
+    if game.elapsed < 90_000 and game.ticks.all.all(tick => not tick.is_biting()) {
+      return route + 1
+    }
   }
 
-  false
+  none
+}
+
+fn can_be_cleaned(buffalo: Buffalo, seed: Int, habit: Habit) -> Bool {
+  routes_needed(buffalo, seed, habit) is not none
 }
 
 test "each buffalo can be cleaned before sunset, however its ticks are scattered" (seed: Int) {
@@ -114,12 +122,19 @@ test "each buffalo can be cleaned before sunset, however its ticks are scattered
   }
 }
 
+// If a change to the rules or the player stops either of these two from being the day that its name
+// says, search the seeds for another.
 test "a day whose first route ends just as the sun sets is won by another" {
+  first = play_day(:thunder, 472, 0, :pacing)
+  expect first.elapsed == 90_000 and first.ticks.tally().is_clean()
+  expect routes_needed(:thunder, 472, :pacing) is some(routes) and routes > 1
+
+  // This was such a day under earlier rules.
   expect can_be_cleaned(:thunder, 329_180, :pacing)
 }
 
 test "the day that took the most routes, of 3000 on Thunder, can be won" {
-  expect can_be_cleaned(:thunder, 1873, :pacing)
+  expect routes_needed(:thunder, 1873, :pacing) == 41
 }
 
 test "each buffalo can be cleaned by a player who waits by lumps, and never paces" (seed: Int) {
@@ -132,7 +147,7 @@ test "each buffalo can be cleaned by a player who waits by lumps, and never pace
 // Of a hundred days, how many its first route wins.
 fn days_won(buffalo: Buffalo, habit: Habit) -> Int {
   List
-    .filled_by(100, seed => play_day(buffalo, seed, polar(0.0, 0.4), habit))
+    .filled_by(100, seed => play_day(buffalo, seed, 0, habit))
     .count(game => game.ticks.tally().is_clean())
 }
 
