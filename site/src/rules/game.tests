@@ -1,6 +1,7 @@
 import ./anatomy { center_of }
 import ./moves { Move, Spot }
 import ./mud { Coat }
+import ./route { waypoint }
 import ./scatter { scatter }
 import ./ticks { Kind }
 import ./vector { at, polar }
@@ -18,31 +19,26 @@ fn hold(edit game: Game, controls: Controls, ms: Int) -> List<Event> {
   events
 }
 
-fn toward(game: Game, patch: Patch) -> Controls {
-  offset = game.pose.place(patch) - game.bird_position()
-  Controls { steer: if offset.length() > 5.0 { offset.limited_to(1.0) } else { none } }
-}
+// Walks the bird there while time stands still, so that the buffalo doesn't notice.
+fn perch(edit game: Game, goal: Patch) {
+  for _ in 0..1000 {
+    patch = game.bird.patch() else break
+    if game.pose.place(goal).distance_to(game.bird_position()) <= 5.0 {
+      expect patch.spot() == goal.spot()
+      return
+    }
 
-// A day on which the bird has walked to a spot, unnoticed.
-fn walked_to(spot: Spot) -> Game {
-  waypoint = match spot {
-    :face | :far_ear => center_of(:face)
-    :tail => Patch { part: :tail_root, point: at(20, 0) }
-    else => center_of(spot)
+    way = waypoint(game.pose, patch, goal) - game.bird_position()
+    _ = game.bird.advance(game.pose, Controls { steer: way.limited_to(1.0) }, 20)
   }
 
-  var game = day_with([])
-  for goal in [waypoint, center_of(spot)] {
-    for _ in 0..500 { _ = game.bird.advance(game.pose, toward(game, goal), 20) }
-  }
-
-  expect game.bird.patch()?.spot() == spot
-  game
+  panic("the bird didn't get there")
 }
 
 // The bird's own spot has then begun to itch.
 fn itching_at(spot: Spot) -> Game {
-  var game = walked_to(spot)
+  var game = day_with([])
+  perch(edit game, center_of(spot))
   game.temper.tickle(spot, 5000)
   game
 }
@@ -161,7 +157,8 @@ fn plodding_controls(game: Game) -> Controls {
   biting = game.ticks.all.filter(tick => tick.is_biting())
   tick = biting.min_by(tick => game.pose.place(tick.patch).distance_to(bird))
     else return Controls {}
-  toward(game, tick.patch)
+  way = game.pose.place(tick.patch) - bird
+  Controls { steer: if way.length() > 5.0 { way.limited_to(1.0) } else { none } }
 }
 
 test "a player who only scrambles meets every move, and gets most of the ticks" {
@@ -178,8 +175,9 @@ test "a player who only scrambles meets every move, and gets most of the ticks" 
 }
 
 // Whether a bird that sits on a patch is thrown by the buffalo's answer to an itch.
-fn is_thrown(perch: Spot, itchy: Spot) -> Bool {
-  var game = walked_to(perch)
+fn is_thrown(seat: Spot, itchy: Spot) -> Bool {
+  var game = day_with([])
+  perch(edit game, center_of(seat))
   game.temper.tickle(itchy, 5000)
   hold(edit game, Controls {}, 3400).has(:launched)
 }
@@ -231,7 +229,8 @@ test "a step tickles for as long as it takes, and twice as much on the tail and 
     (:flank, 100), (:face, 100), (:tail, 200), (:near_ear, 200), (:far_ear, 200),
   ]
   for (spot, itch) in cases {
-    var game = walked_to(spot)
+    var game = day_with([])
+    perch(edit game, center_of(spot))
     _ = hold(edit game, Controls { steer: at(0, 1) }, 100)
     expect itches_of(game) == [(spot, itch)]
   }
@@ -272,16 +271,6 @@ test "footprints follow the bird, about a bird's stride apart" {
   for i, print in game.footprints {
     expect print.point.distance_to(at(-120.0, -450.0 + 18.9 * F64(i))) < 3.0
   }
-}
-
-// Puts the bird there at once, and unnoticed.
-fn perch(edit game: Game, patch: Patch) {
-  for _ in 0..500 {
-    if toward(game, patch).steer is none { return }
-    _ = game.bird.advance(game.pose, toward(game, patch), 20)
-  }
-
-  panic("the bird didn't get there")
 }
 
 fn spots_that_are(coat: Coat, game: Game) -> List<Spot> {
