@@ -259,9 +259,9 @@ fn Game.move_bird(edit self, controls: Controls, ms: Slice, edit events: List<Ev
   if (gap else footprint_gap) >= footprint_gap { @footprints.push(patch) }
 }
 
-// A launched bird snatches the ticks that it passes. A clinging one tugs at the nearest, unless
-// it's busy gripping. Both pass over the ticks that are buried. With nothing to tug, a bird that's
-// left alone raps at the nearest of those.
+// In each slice the beak does at most one of these, to one tick.
+type Chore = snatch(tick: Size) | tug(tick: Size) | rap(tick: Size)
+
 fn Game.hunt(edit self, controls: Controls, ms: Slice, edit events: List<Event>) {
   claim collected_once(old @ticks.all, @ticks.all) and only_itches_differ(old @temper, @temper)
   claim snatches_fairly(old self, self, @bird)
@@ -276,32 +276,44 @@ fn Game.hunt(edit self, controls: Controls, ms: Slice, edit events: List<Event>)
 
   claim identical(self, Game { ..old self, temper: @temper, ticks: @ticks, tug: @tug, rap: @rap })
 
-  last_tug = @tug.take()
-  last_rap = @rap.take()
-  if @bird.is_launched() {
-    if @nearest_tick(snatch_reach, :open) is some(tick) { @collect(tick, :snatched, edit events) }
-    return
-  }
+  chore = @choose_chore(controls)
 
-  if controls.grip or @bird.patch() is none { return }
-  tick = @nearest_tick(beak_reach, :open) else {
-    if controls.is_staying() { @rap_at_lump(last_rap, ms, edit events) }
-    return
-  }
+  // A tug or a rap only counts while it's unbroken, so a slice without it ends its count.
+  if chore is not some(:tug(_)) { @tug = none }
+  if chore is not some(:rap(_)) { @rap = none }
 
-  elapsed = ms + if last_tug is some(tug) and tug.tick == tick { tug.elapsed } else { 0 }
+  match chore {
+    some(:snatch(tick)) => @collect(tick, :snatched, edit events)
+    some(:tug(tick)) => @tug_at(tick, ms, edit events)
+    some(:rap(tick)) => @rap_at(tick, ms, edit events)
+    none => {}
+  }
+}
+
+// A launched bird snatches the ticks that it passes. A clinging one tugs at the nearest, unless
+// it's busy gripping. Both pass over the ticks that are buried. With nothing to tug, a bird that's
+// left alone raps at the nearest of those.
+fn Game.choose_chore(self, controls: Controls) -> Chore? {
+  if @bird.is_launched() { return :snatch(try @nearest_tick(snatch_reach, :open)) }
+  if controls.grip or @bird.patch() is none { return none }
+  if @nearest_tick(beak_reach, :open) is some(tick) { return :tug(tick) }
+  if controls.is_staying() { :rap(try @nearest_tick(beak_reach, :buried)) } else { none }
+}
+
+fn Game.tug_at(edit self, tick: Size, ms: Slice, edit events: List<Event>) {
+  so_far = if @tug is some(tug) and tug.tick == tick { tug.elapsed } else { 0 }
   @temper.tickle(@ticks.all[tick].patch.spot(), ms)
-  if elapsed < @ticks.all[tick].kind.tugging {
-    @tug = Tug { tick, elapsed }
+  if so_far + ms < @ticks.all[tick].kind.tugging {
+    @tug = Tug { tick, elapsed: so_far + ms }
   } else {
+    @tug = none
     @collect(tick, :pecked, edit events)
   }
 }
 
-fn Game.rap_at_lump(edit self, last_rap: Rap?, ms: Slice, edit events: List<Event>) {
-  tick = @nearest_tick(beak_reach, :buried) else return
+fn Game.rap_at(edit self, tick: Size, ms: Slice, edit events: List<Event>) {
   spot = @ticks.all[tick].patch.spot()
-  so_far = if last_rap is some(rap) and rap.spot == spot { rap.elapsed } else { 0 }
+  so_far = if @rap is some(rap) and rap.spot == spot { rap.elapsed } else { 0 }
   @temper.tickle(spot, ms)
   @rap = Rap { tick, spot, elapsed: so_far + ms }
   if so_far.ceil_div(knock_gap) < (so_far + ms).ceil_div(knock_gap) { events.push(:knocked) }
