@@ -5,8 +5,9 @@ import ./bird { Bird, Controls, Deed }
 import ./herd { Buffalo }
 import ./laws {
   coat_at, distance_to_tick, holds_only_hide, is_in_the_way, is_nearest, is_rapped, is_spotless,
-  is_tugged, is_within, itches_fairly, long_rapped, muddies_fairly, raps_fairly, snatches_fairly,
-  throws_fairly, tickle_of_beak, tickle_of_feet, tugs_fairly, turn_of, worth,
+  is_tugged, is_within, itches_fairly, long_rapped, loses_tug_only_to_mud, muddies_fairly,
+  raps_fairly, snatches_fairly, throws_fairly, tickle_of_beak, tickle_of_feet, tugs_fairly, turn_of,
+  worth,
 }
 import ./moves { Aim, Spot }
 import ./mud { Cover, Mud }
@@ -176,7 +177,8 @@ pub fn Game.advance(edit self, controls: Controls, ms: Slice) -> List<Event> {
   // A tick is collected only once, and only by a bird that has earned it.
   claim collected_once(old @ticks.all, @ticks.all)
   claim old @is_over() or snatches_fairly(old self, self, turn.bird)
-  claim old @is_over() or tugs_fairly(old self, self, turn.bird, controls.grip, ms, @elapsed)
+  claim old @is_over() or tugs_fairly(old self, self, turn.bird, controls.grip, ms)
+  claim old @is_over() or loses_tug_only_to_mud(old self, self, turn.bird, controls.grip)
 
   // A bird that's left alone by a lump raps at it.
   claim old @is_over() or raps_fairly(old self, self, turn.bird, controls, ms)
@@ -265,7 +267,11 @@ type Chore = snatch(tick: Size) | tug(tick: Size) | rap(tick: Size)
 fn Game.hunt(edit self, controls: Controls, ms: Slice, edit events: List<Event>) {
   claim collected_once(old @ticks.all, @ticks.all) and only_itches_differ(old @temper, @temper)
   claim snatches_fairly(old self, self, @bird)
-  claim tugs_fairly(old self, self, @bird, controls.grip, ms, none)
+  claim tugs_fairly(old self, self, @bird, controls.grip, ms)
+  claim every i, tick in @ticks.all {
+    if is_tugged(old self, @bird, controls.grip, i) and tick.is_biting() { @tug is not none }
+  }
+
   claim raps_fairly(old self, self, @bird, controls, ms)
   claim if @rap is not none { identical(@ticks, old @ticks) }
   claim every spot: Spot {

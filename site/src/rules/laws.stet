@@ -107,16 +107,8 @@ pub spec fn snatches_fairly(was: Game, now: Game, bird: Bird) -> Bool {
 }
 
 // If there's a tick to tug at, the bird tugs at it, and it comes out just when that has gone on for
-// long enough without a break. An unfinished tug is lost if the mud there has set by `time`,
-// which is none while the mud has yet to have its turn.
-pub spec fn tugs_fairly(
-  was: Game,
-  now: Game,
-  bird: Bird,
-  is_gripping: Bool,
-  ms: Int,
-  time: Int?,
-) -> Bool {
+// long enough without a break. Whether an unfinished tug is kept is for the next law to say.
+pub spec fn tugs_fairly(was: Game, now: Game, bird: Bird, is_gripping: Bool, ms: Int) -> Bool {
   ticks = was.ticks.all
   is_fair = every i in 0..ticks.size {
     effort = ms + if was.tug is some(tug) and tug.tick == i { tug.elapsed } else { 0 }
@@ -124,10 +116,9 @@ pub spec fn tugs_fairly(
       now.tug?.tick != i and not has_just_been(:pecked, was, now, i)
     } else if effort >= ticks[i].kind.tugging {
       now.tug is none and has_just_been(:pecked, was, now, i)
-    } else if time is some(end) and coat_at(end, was.mud, ticks[i].patch.spot()) == :crusted {
-      now.tug is none and not has_just_been(:pecked, was, now, i)
     } else {
-      now.tug?.tick == i and now.tug?.elapsed == effort and not has_just_been(:pecked, was, now, i)
+      not has_just_been(:pecked, was, now, i)
+        and if now.tug is some(tug) { tug.tick == i and tug.elapsed == effort }
     }
   }
 
@@ -136,6 +127,15 @@ pub spec fn tugs_fairly(
         and any tick in ticks { is_within(34.0, was, bird, tick, :open) } {
           any i in 0..ticks.size { is_tugged(was, bird, is_gripping, i) }
         }
+}
+
+// An unfinished tug is kept, unless the mud on its tick has set by the end of the slice.
+pub spec fn loses_tug_only_to_mud(was: Game, now: Game, bird: Bird, is_gripping: Bool) -> Bool {
+  every i, tick in was.ticks.all {
+    if is_tugged(was, bird, is_gripping, i) and not has_just_been(:pecked, was, now, i) {
+      (now.tug is none) == (coat_at(now.elapsed, was.mud, tick.patch.spot()) == :crusted)
+    }
+  }
 }
 
 spec fn can_rap(game: Game, bird: Bird, controls: Controls) -> Bool {
