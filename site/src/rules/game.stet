@@ -134,25 +134,30 @@ pub fn Game.has_lump_in_reach(self) -> Bool {
   @bird.patch() is not none and @nearest_tick(beak_reach, :buried) is not none
 }
 
+// The claims come a subject at a time. A law such as `throws_fairly` gives the exact rule, and the
+// plainer claims after it rule out a harm without relying on that law's wording.
 pub fn Game.advance(edit self, controls: Controls, ms: Slice) -> List<Event> {
   spec turn = turn_of(old self, controls, ms)
 
+  // Time. It passes as asked, until the day is over.
   claim if old @is_over() { identical(self, old self) } else { @elapsed == old @elapsed + ms }
 
-  // The buffalo aims at its most irritated spot with a move that can reach it, and winds up first.
+  // Aim. The buffalo aims at its most irritated spot with a move that can reach it, and winds up
+  // first.
   claim aims_well(old @temper, @temper)
   claim old @is_over() or follows(old @temper, @temper, ms)
   claim old @is_over() or answers(old @temper, @temper, ms, long_rapped(self))
 
+  // A rap never draws a blow to some other spot, whose itch the buffalo could have borne.
+  claim if old @temper.mood == :calm and @temper.mood is :winding_up(aim) {
+    @rap?.spot == aim.spot or @temper.itch(aim.spot) >= @temper.buffalo.patience
+  }
+
+  // Footing. The hide is the only ground.
+  claim if holds_only_hide(old @bird) { holds_only_hide(@bird) }
+
   // The pose that's drawn, and that the bird stands on, is the one for the buffalo's mood.
   claim old @is_over() or identical(@pose.posture, posture_of(@temper))
-
-  claim old @is_over() or throws_fairly(old self, self, turn.bird, controls.grip)
-
-  // Whatever the bird is doing, it's never thrown without warning, or while it grips.
-  claim if @bird.is_launched() and not old @bird.is_launched() {
-    old @temper.mood is :striking(_) and not controls.grip
-  }
 
   // A bird that stays put keeps its patch of skin. Only a blow that it's in the way of can shift
   // it, and not if it grips.
@@ -162,33 +167,34 @@ pub fn Game.advance(edit self, controls: Controls, ms: Slice) -> List<Event> {
     if is_hit { @bird.is_launched() } else { identical(@bird.stance, old @bird.stance) }
   }
 
-  // The hide is the only ground.
-  claim if holds_only_hide(old @bird) { holds_only_hide(@bird) }
+  // Launches. A blow throws a bird that's in its way and doesn't grip.
+  claim old @is_over() or throws_fairly(old self, self, turn.bird, controls.grip)
 
+  // The bird is never thrown without warning, or while it grips. `throws_fairly` begins after the
+  // bird's own move, so it would allow a move that launched the bird by itself. This doesn't.
+  claim if @bird.is_launched() and not old @bird.is_launched() {
+    old @temper.mood is :striking(_) and not controls.grip
+  }
+
+  // Tickles. An itch grows by just what the feet and the beak add.
   claim old @is_over() or itches_fairly(old self, self, turn, controls, ms)
 
   // Every step tickles, though a blow that lands there in the same instant relieves the itch.
+  // `itches_fairly` takes the bird's word that it stepped, where this goes by whether it has moved.
   claim if old @bird.stance is :clinging(from) and @bird.stance is :clinging(to) {
     identical(from, to)
       or @temper.itch(to.spot()) > old @temper.itch(to.spot())
       or blow_between(old @temper, @temper)?.spot == to.spot()
   }
 
-  // A tick is collected only once, and only by a bird that has earned it.
+  // Ticks. Each is collected only once, and only by a bird that has earned it.
   claim collected_once(old @ticks.all, @ticks.all)
   claim old @is_over() or snatches_fairly(old self, self, turn.bird)
   claim old @is_over() or tugs_fairly(old self, self, turn.bird, controls.grip, ms)
   claim old @is_over() or loses_tug_only_to_mud(old self, self, turn.bird, controls.grip)
 
-  // A bird that's left alone by a lump raps at it.
+  // Raps. A bird that's left alone by a lump raps at it.
   claim old @is_over() or raps_fairly(old self, self, turn.bird, controls, ms)
-
-  // Rapping collects no tick. Unless a blow lands, it earns nothing, and the mud only sets on time.
-  claim if @rap is not none { identical(@ticks, old @ticks) }
-  claim if not old @is_over() and @rap is not none and blow_between(old @temper, @temper) is none {
-    @score() == old @score()
-      and every spot: Spot { @mud.coat(spot) == coat_at(@elapsed, old @mud, spot) }
-  }
 
   // The bird never raps while it has a tick to tug, or while it moves or grips.
   claim if not old @is_over() and @rap is not none {
@@ -199,12 +205,14 @@ pub fn Game.advance(edit self, controls: Controls, ms: Slice) -> List<Event> {
       and every tick in old @ticks.all { not is_within(34.0, old self, turn.bird, tick, :open) }
   }
 
-  // A rap never draws a blow to some other spot, whose itch the buffalo could have borne.
-  claim if old @temper.mood == :calm and @temper.mood is :winding_up(aim) {
-    @rap?.spot == aim.spot or @temper.itch(aim.spot) >= @temper.buffalo.patience
+  // Rapping collects no tick. Unless a blow lands, it earns nothing, and the mud only sets on time.
+  claim if @rap is not none { identical(@ticks, old @ticks) }
+  claim if not old @is_over() and @rap is not none and blow_between(old @temper, @temper) is none {
+    @score() == old @score()
+      and every spot: Spot { @mud.coat(spot) == coat_at(@elapsed, old @mud, spot) }
   }
 
-  // Mud changes only by a crack, a roll or setting on time.
+  // Mud. It changes only by a crack, a roll or setting on time.
   claim old @is_over() or muddies_fairly(old self, self)
 
   // No tick is collected through a crust, and no crust outlasts a blow that's aimed at it.
@@ -217,6 +225,9 @@ pub fn Game.advance(edit self, controls: Controls, ms: Slice) -> List<Event> {
   if @is_over() { return [] }
   var events = List<Event>()
   @move_bird(controls, ms, edit events)
+
+  // The claims of `hunt` are about the game as it is now, and those above are about the game as it
+  // was. These two steps join them: the same tick is tugged, or rapped at, in both.
   prove every i: Size {
     is_tugged(self, @bird, controls.grip, i) == is_tugged(old self, turn.bird, controls.grip, i)
   }
