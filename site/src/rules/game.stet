@@ -19,24 +19,16 @@ import ./temper {
 import ./ticks { Fate, Tick, Ticks, collected_once }
 import ./vector { Vector }
 
+// `advance` plays a slice of time in four stages, which are in these parts. Each stage claims what
+// it does and what it leaves alone. The claims of `advance` follow from those, which keeps their
+// proofs short.
+part game/steps, game/hunt, game/raps, game/crusts, game/blows
+
 // In milliseconds.
 pub const day_length = 90_000
 
 pub const points_for_a_spare_second = 10
 pub const walking_speed = 62.0
-
-const beak_reach = 34.0
-const snatch_reach = 46.0
-const footprint_gap = 17.0
-
-// A landing tickles as much as this many milliseconds of scrambling.
-const landing_tickle = 320
-
-// No buffalo can stand this many milliseconds of rapping at one spot.
-const unbearable_rap = 1000
-
-// A rap begins with a knock, and has another after each of these many milliseconds.
-const knock_gap = 250
 
 // Something that the page may want to show or sound.
 pub type Event =
@@ -127,11 +119,6 @@ pub fn Game.bird_position(self) -> Vector {
   claim if @bird.stance is :clinging(patch) { identical(result, @pose.place(patch)) }
 
   @bird.position(@pose)
-}
-
-// Whether the bird clings within a beak's reach of a buried tick.
-pub fn Game.has_lump_in_reach(self) -> Bool {
-  @bird.patch() is not none and @nearest_tick(beak_reach, :buried) is not none
 }
 
 // The claims come a subject at a time. A law such as `throws_fairly` gives the exact rule, and the
@@ -240,191 +227,4 @@ pub fn Game.advance(edit self, controls: Controls, ms: Slice) -> List<Event> {
   @set_mud(ms)
   @move_buffalo(controls, ms, edit events)
   events
-}
-
-// Each of the four stages says what it does and what it leaves alone. The claims of `advance`
-// follow from those, which keeps their proofs short.
-fn Game.move_bird(edit self, controls: Controls, ms: Slice, edit events: List<Event>) {
-  spec turn = turn_of(old self, controls, ms)
-
-  claim identical(@bird, turn.bird) and only_itches_differ(old @temper, @temper)
-  claim if holds_only_hide(old @bird) { holds_only_hide(@bird) }
-  claim every spot: Spot {
-    @temper.itch(spot)
-      == old @temper.itch(spot) + spot.ticklishness * tickle_of_feet(turn, spot, ms)
-  }
-
-  claim identical(self, Game {
-    ..old self,
-    bird: @bird,
-    temper: @temper,
-    footprints: @footprints,
-    falls: @falls,
-  })
-
-  deed = @bird.advance(@pose, controls, ms) else return
-  if deed == :fell { @falls += 1 }
-  if deed != :stepped { events.push(:bird(deed)) }
-
-  patch = @bird.patch() else return
-  @temper.tickle(patch.spot(), if deed == :landed { landing_tickle } else { ms })
-  gap = @footprints.last().map(last => @pose.place(last).distance_to(@pose.place(patch)))
-  if (gap else footprint_gap) >= footprint_gap { @footprints.push(patch) }
-}
-
-// In each slice the beak does at most one of these, to one tick.
-type Chore = snatch(tick: Size) | tug(tick: Size) | rap(tick: Size)
-
-fn Game.hunt(edit self, controls: Controls, ms: Slice, edit events: List<Event>) {
-  claim collected_once(old @ticks.all, @ticks.all) and only_itches_differ(old @temper, @temper)
-  claim snatches_fairly(old self, self, @bird)
-  claim tugs_fairly(old self, self, @bird, controls.grip, ms)
-  claim every i, tick in @ticks.all {
-    if is_tugged(old self, @bird, controls.grip, i) and tick.is_biting() { @tug is not none }
-  }
-
-  claim raps_fairly(old self, self, @bird, controls, ms)
-  claim if @rap is not none { identical(@ticks, old @ticks) }
-  claim every spot: Spot {
-    @temper.itch(spot)
-      == old @temper.itch(spot)
-        + spot.ticklishness * tickle_of_beak(old self, @bird, controls, spot, ms)
-  }
-
-  claim identical(self, Game { ..old self, temper: @temper, ticks: @ticks, tug: @tug, rap: @rap })
-
-  chore = @choose_chore(controls)
-
-  // A tug or a rap only counts while it's unbroken, so a slice without it ends its count.
-  if chore is not some(:tug(_)) { @tug = none }
-  if chore is not some(:rap(_)) { @rap = none }
-
-  match chore {
-    some(:snatch(tick)) => @collect(tick, :snatched, edit events)
-    some(:tug(tick)) => @tug_at(tick, ms, edit events)
-    some(:rap(tick)) => @rap_at(tick, ms, edit events)
-    none => {}
-  }
-}
-
-// A launched bird snatches the ticks that it passes. A clinging one tugs at the nearest, unless
-// it's busy gripping. Both pass over the ticks that are buried. With nothing to tug, a bird that's
-// left alone raps at the nearest of those.
-fn Game.choose_chore(self, controls: Controls) -> Chore? {
-  if @bird.is_launched() { return :snatch(try @nearest_tick(snatch_reach, :open)) }
-  if controls.grip or @bird.patch() is none { return none }
-  if @nearest_tick(beak_reach, :open) is some(tick) { return :tug(tick) }
-  if controls.is_staying() { :rap(try @nearest_tick(beak_reach, :buried)) } else { none }
-}
-
-fn Game.tug_at(edit self, tick: Size, ms: Slice, edit events: List<Event>) {
-  so_far = if @tug is some(tug) and tug.tick == tick { tug.elapsed } else { 0 }
-  @temper.tickle(@ticks.all[tick].patch.spot(), ms)
-  if so_far + ms < @ticks.all[tick].kind.tugging {
-    @tug = Tug { tick, elapsed: so_far + ms }
-  } else {
-    @tug = none
-    @collect(tick, :pecked, edit events)
-  }
-}
-
-fn Game.rap_at(edit self, tick: Size, ms: Slice, edit events: List<Event>) {
-  spot = @ticks.all[tick].patch.spot()
-  so_far = if @rap is some(rap) and rap.spot == spot { rap.elapsed } else { 0 }
-  @temper.tickle(spot, ms)
-  @rap = Rap { tick, spot, elapsed: so_far + ms }
-  if so_far.ceil_div(knock_gap) < (so_far + ms).ceil_div(knock_gap) { events.push(:knocked) }
-}
-
-fn Game.collect(edit self, tick: Size, fate: Fate, edit events: List<Event>) {
-  if @ticks.collect(tick, fate) { events.push(:collected(tick)) }
-}
-
-fn Game.nearest_tick(self, reach: F64, cover: Cover) -> Size? {
-  claim if result is some(i) {
-    is_nearest(reach, self, @bird, i, cover)
-  } else {
-    every tick in @ticks.all { not is_within(reach, self, @bird, tick, cover) }
-  }
-
-  bird = @bird_position()
-  var nearest: Size? = none, shortest = reach
-  for i, tick in @ticks.all {
-    invariant if nearest is some(best) {
-      best < i
-        and is_within(reach, self, @bird, @ticks.all[best], cover)
-        and identical(shortest, @distance_to(@ticks.all[best]))
-    } else {
-      identical(shortest, reach)
-    }
-
-    invariant every j in 0..i {
-      if is_within(reach, self, @bird, @ticks.all[j], cover) {
-        nearest is some(best)
-          and if j < best {
-            shortest < @distance_to(@ticks.all[j])
-          } else {
-            shortest <= @distance_to(@ticks.all[j])
-          }
-      }
-    }
-
-    if not tick.is_biting() { continue }
-    distance = @pose.place(tick.patch).distance_to(bird)
-    if distance < shortest and @mud.buries(tick) == (cover == :buried) {
-      nearest = i
-      shortest = distance
-    }
-  }
-
-  nearest
-}
-
-spec fn Game.distance_to(self, tick: Tick) -> F64 { distance_to_tick(self, @bird, tick) }
-
-// A tug is lost as its tick is buried, even if a blow frees that again in the same instant.
-fn Game.set_mud(edit self, ms: Slice) {
-  claim every spot: Spot {
-    @mud.coat(spot) == coat_at(@elapsed + ms, old @mud, spot)
-      and @mud.has_cracked(spot) == old @mud.has_cracked(spot)
-  }
-
-  claim @mud.sets_at == old @mud.sets_at
-  claim @tug
-    == if old @tug is some(tug) and @mud.buries(@ticks.all[tug.tick]) { none } else { old @tug }
-  claim identical(self, Game { ..old self, mud: @mud, tug: @tug })
-
-  @mud.set_if_due(@elapsed + ms)
-  if @tug is some(tug) and @mud.buries(@ticks.all[tug.tick]) { @tug = none }
-}
-
-fn Game.move_buffalo(edit self, controls: Controls, ms: Slice, edit events: List<Event>) {
-  proved require every spot: Spot { coat_at(@elapsed + ms, @mud, spot) == @mud.coat(spot) }
-  claim muddies_fairly(old self, self)
-  claim follows(old @temper, @temper, ms) and answers(old @temper, @temper, ms, long_rapped(self))
-  claim aims_well(old @temper, @temper) and relieves(old @temper, @temper)
-  claim throws_fairly(old self, self, old @bird, controls.grip)
-  claim @elapsed == old @elapsed + ms and identical(@pose.posture, posture_of(@temper))
-  claim identical(@ticks, old @ticks) and @tug == old @tug and @rap == old @rap
-  claim @launches >= old @launches
-  claim if @bird.is_launched() and not old @bird.is_launched() { @launches > old @launches }
-
-  was_calm = @temper.mood == :calm
-  rapped = if @rap is some(rap) and rap.elapsed >= unbearable_rap { some(rap.spot) } else { none }
-  blow = @temper.advance(ms, rapped: rapped)
-  if was_calm and @temper.mood is :winding_up(aim) { events.push(:wound_up(aim)) }
-
-  // It slows to a stop as it kneels.
-  posture = posture_of(@temper)
-  @elapsed += ms
-  @walked += walking_speed * max(1.0 - 2.0 * posture.kneel, 0.0) * F64(ms) / 1000.0
-  @pose = Pose(posture, @walked, F64(@elapsed) / 1000.0)
-
-  aim = blow else return
-  events.push(:struck(aim))
-  if @mud.take_blow(aim, @elapsed) is some(earned) { events.push(:cracked(aim.spot, earned)) }
-  if @bird.take_blow(aim, @pose, controls.grip) {
-    @launches += 1
-    events.push(:launched)
-  }
 }
