@@ -25,23 +25,27 @@ const settling_time = 300
 // The tick that a pointer stays with, and how many launches there had been when it came to that.
 pub data Hold { tick: Size, launches: Int }
 
+// A slide's `mark` is where it last got more than a tremble further, and `marked_at` is the time of
+// play at which it did.
+type Motion = resting(rest: Vector) | sliding(mark: Vector, marked_at: Int)
+
 pub type Pointer {
   pub readonly id: Int,
   pub readonly pixel: Vector,
   pub readonly hold: Hold?,
   // Where it was last seen on the tick that it stays with.
   last_on_tick: Vector,
-  // Where it's at rest. In a slide, it's where that last got more than a tremble further.
-  anchor: Vector,
-  // In a slide, the time of play at which it got to the anchor.
-  slid_at: Int? = none,
+  // What it was doing at its latest move. No event comes as a slide settles, so `motion_at` says
+  // what it's doing now.
+  last_motion: Motion,
 }
 
 pub fn Pointer.new(id: Int, pixel: Vector, point: Vector, game: Game) -> Pointer {
   claim is_taken_at(result.hold, point, game)
   claim result.is_at_rest(game) and identical(result.rest(), pixel)
 
-  Pointer { id, pixel, hold: hold_at(point, game), last_on_tick: pixel, anchor: pixel }
+  hold = hold_at(point, game)
+  Pointer { id, pixel, hold, last_on_tick: pixel, last_motion: :resting(pixel) }
 }
 
 // Only a slide can catch or lose a tick, so none that passes under a resting finger does either.
@@ -66,29 +70,44 @@ pub fn Pointer.move_to(edit self, pixel: Vector, point: Vector, game: Game) {
   // A browser also reports a move when the picture moves under a pointer.
   if pixel == @pixel { return }
 
-  @track_slide(pixel, game.elapsed)
-  found = hold_at(point, game)
-  if @slid_at is not none and found?.tick != @hold?.tick {
-    // Its tick may scroll away while the finger is still slowing down.
-    if found is not none or pixel.distance_to(@last_on_tick) > slip { @hold = found }
-  }
+  @last_motion = @motion_on_moving_to(pixel, game.elapsed)
+  @pixel = pixel
+  match (@last_motion, hold_at(point, game)) {
+    // It's still on its own tick.
+    (_, some(found)) if found.tick == @hold?.tick => @last_on_tick = pixel
 
-  if found?.tick == @hold?.tick { @last_on_tick = pixel }
+    // At rest, it neither catches a tick nor loses one.
+    (:resting(_), _) => {}
+
+    // In a slide, it takes the tick that it's on.
+    (:sliding(_, _), some(found)) => {
+      @hold = found
+      @last_on_tick = pixel
+    }
+
+    // If it's on none, it may slip before it lets go, since a tick can scroll away from a finger
+    // that's still slowing down.
+    (:sliding(_, _), none) => if pixel.distance_to(@last_on_tick) > slip { @hold = none }
+  }
 }
 
-fn Pointer.track_slide(edit self, pixel: Vector, now: Int) {
-  if @slid_at is some(time) and now - time > settling_time {
-    @anchor = @pixel
-    @slid_at = none
+// A slide that has settled is at rest, right where it is.
+fn Pointer.motion_at(self, now: Int) -> Motion {
+  match @last_motion {
+    :sliding(_, marked_at) if now - marked_at > settling_time => :resting(@pixel)
+    else => @last_motion
+  }
+}
+
+// Going far enough begins a slide, or keeps one going.
+fn Pointer.motion_on_moving_to(self, pixel: Vector, now: Int) -> Motion {
+  motion = @motion_at(now)
+  is_far_enough = match motion {
+    :resting(rest) => pixel.distance_to(rest) > if @hold is none { tremble } else { slip }
+    :sliding(mark, _) => pixel.distance_to(mark) > tremble
   }
 
-  slack = if @slid_at is none and @hold is not none { slip } else { tremble }
-  if pixel.distance_to(@anchor) > slack {
-    @anchor = pixel
-    @slid_at = now
-  }
-
-  @pixel = pixel
+  if is_far_enough { :sliding(pixel, now) } else { motion }
 }
 
 pub fn Pointer.steer(self, point: Vector, game: Game) -> Vector? {
@@ -155,10 +174,10 @@ spec fn is_taken_at(hold: Hold?, point: Vector, game: Game) -> Bool {
 }
 
 spec fn Pointer.is_at_rest(self, game: Game) -> Bool {
-  if @slid_at is some(time) { game.elapsed - time > 300 }
+  if @last_motion is :sliding(_, marked_at) { game.elapsed - marked_at > 300 }
 }
 
 // Where a pointer that's at rest came to rest.
 spec fn Pointer.rest(self) -> Vector {
-  if @slid_at is none { @anchor } else { @pixel }
+  if @last_motion is :resting(rest) { rest } else { @pixel }
 }
