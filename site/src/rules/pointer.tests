@@ -22,6 +22,15 @@ fn stage_for(take game: Game, screen: Screen) -> Stage {
   Stage { screen, camera: Camera { focus: game.bird_position(), distance: 0.0 }, game }
 }
 
+// Old Dozy on a phone, with these ticks on the body, and one far away so that the day goes on.
+fn phone_with(ticks: [(F64, F64, Kind)], crusts: [Spot] = []) -> Stage {
+  near = ticks.map(((x, y, kind)) => Tick { patch: Patch { part: :body, point: at(x, y) }, kind })
+  far = Tick { patch: center_of(:far_ear), kind: :small }
+  stage_for(Game(:dozy, Ticks(near + [far]), Mud(crusts)), :phone)
+}
+
+fn phone_with_lump() -> Stage { phone_with([(100.0, -300.0, :small)], crusts: [:ribs]) }
+
 fn Stage.point_under(self, pixel: Vector) -> Vector {
   @camera.frame(@screen.size).point_under(pixel, @screen.size)
 }
@@ -35,10 +44,27 @@ fn Stage.gap_to(self, tick: Size) -> F64 {
   @game.pose.place(@game.ticks.all[tick].patch).distance_to(@game.bird_position())
 }
 
+// The unpicked tick that a pixel is on, or the nearest if there are several.
+fn Stage.tick_on(self, pixel: Vector) -> Size? {
+  gaps = @game.ticks.all.map(tick => @game.pose.place(tick.patch).distance_to(@point_under(pixel)))
+  List
+    .filled_by(gaps.size, i => i)
+    .filter(i => gaps[i] < 23.0 and @game.ticks.all[i].is_biting())
+    .min_by(i => gaps[i])
+}
+
 fn Stage.press(self, pixel: Vector) -> Pointer { Pointer(1, pixel, @point_under(pixel), @game) }
 
 fn Stage.move(self, edit finger: Pointer, pixel: Vector) {
   finger.move_to(pixel, @point_under(pixel), @game)
+}
+
+// Slides a finger straight down past the first tick, a pixel at a time, between these heights above
+// its middle.
+fn Stage.slide_down(self, from: Int, to: Int) -> Pointer {
+  var finger = @press(@pixel_of(0) - at(0.0, F64(from)))
+  for height in reverse to..from { @move(edit finger, @pixel_of(0) - at(0.0, F64(height))) }
+  finger
 }
 
 fn Stage.steer(self, finger: Pointer) -> Vector? { finger.steer(@point_under(finger.pixel), @game) }
@@ -47,6 +73,21 @@ fn Stage.advance(edit self, steer: Vector?, ms: Slice) {
   _ = @game.advance(Controls { steer }, ms)
   goal = Camera { focus: @game.bird_position(), distance: 0.0 }
   @camera = @camera.toward(goal, F64(ms) / 1000.0)
+}
+
+// Plays until something is so, which has to be within this many milliseconds.
+fn Stage.play_until(edit self, finger: Pointer, ms: Int, is_so: fn(Game) -> Bool) {
+  for _ in 0..ms / 20 {
+    if is_so(@game) { break }
+    @advance(@steer(finger), 20)
+  }
+
+  expect is_so(@game)
+}
+
+fn Stage.play(edit self, finger: Pointer, ms: Int) {
+  end = @game.elapsed + ms
+  @play_until(finger, ms, game => game.elapsed >= end)
 }
 
 // A finger is pressed on a tick, and kept there for this many seconds.
@@ -87,28 +128,6 @@ test "a bird that's sent to ticks by a still finger goes to each, stops there, a
   }
 
   expect stage.game.falls == 0
-}
-
-// Old Dozy on a phone, with these ticks on the body, and one far away so that the day goes on.
-fn phone_with(ticks: [(F64, F64, Kind)], crusts: [Spot] = []) -> Stage {
-  near = ticks.map(((x, y, kind)) => Tick { patch: Patch { part: :body, point: at(x, y) }, kind })
-  far = Tick { patch: center_of(:far_ear), kind: :small }
-  stage_for(Game(:dozy, Ticks(near + [far]), Mud(crusts)), :phone)
-}
-
-// Plays until something is so, which has to be within this many milliseconds.
-fn Stage.play_until(edit self, finger: Pointer, ms: Int, is_so: fn(Game) -> Bool) {
-  for _ in 0..ms / 20 {
-    if is_so(@game) { break }
-    @advance(@steer(finger), 20)
-  }
-
-  expect is_so(@game)
-}
-
-fn Stage.play(edit self, finger: Pointer, ms: Int) {
-  end = @game.elapsed + ms
-  @play_until(finger, ms, game => game.elapsed >= end)
 }
 
 test "a fat tick of the flank is tugged out, and the finger then steers nothing until it's moved" {
@@ -203,16 +222,6 @@ test "a still finger brings the bird to its tick from any other, with little wal
   }
 }
 
-// Slides a finger straight down past the first tick, a pixel at a time, between these heights above
-// its middle.
-fn Stage.slide_down(self, from: Int, to: Int) -> Pointer {
-  var finger = @press(@pixel_of(0) - at(0.0, F64(from)))
-  for height in reverse to..from { @move(edit finger, @pixel_of(0) - at(0.0, F64(height))) }
-  finger
-}
-
-fn phone_with_lump() -> Stage { phone_with([(100.0, -300.0, :small)], crusts: [:ribs]) }
-
 test "a finger that's slid to rest 5 pixels above a lump's middle brings the bird to rap there" {
   var stage = phone_with_lump()
   stage.play_until(stage.slide_down(each(40..=50), 5), 4000, game => game.rap?.tick == 0)
@@ -230,15 +239,6 @@ test "a finger that's slid right across a lump steers as usual" {
   stage = phone_with_lump()
   finger = stage.slide_down(each(40..=50), -40)
   expect finger.hold is none and stage.steer(finger) == stage.steer(stage.press(finger.pixel))
-}
-
-// The unpicked tick that a pixel is on, or the nearest if there are several.
-fn Stage.tick_on(self, pixel: Vector) -> Size? {
-  gaps = @game.ticks.all.map(tick => @game.pose.place(tick.patch).distance_to(@point_under(pixel)))
-  List
-    .filled_by(gaps.size, i => i)
-    .filter(i => gaps[i] < 23.0 and @game.ticks.all[i].is_biting())
-    .min_by(i => gaps[i])
 }
 
 // A straight slide that ends near a tick, with a frame after each move. Lengths are in pixels.
