@@ -18,11 +18,14 @@ table command_for(code: Str) -> Command? {
   else                                  => none
 }
 
-var held_keys = Set<Text>()
-var wants_to_hop = false
+// The keys that are acting on the bird. A pause, or any other change of screen, lets go of them.
+var keys_until_pause = Set<Text>()
 
-// The keys for Grip that are down. Unlike `held_keys`, this is kept up from screen to screen.
-var grip_keys_down = Set<Text>()
+// The keys for Grip that are down, on any screen. They do nothing from here, but are copied to
+// `keys_until_pause` as play resumes. So one that's gripping is in both.
+var grip_keys_across_pauses = Set<Text>()
+
+var wants_to_hop = false
 
 // Several fingers can be down at once. Of those on the picture, the newest is last, and steers.
 var pointers = List<Pointer>()
@@ -31,23 +34,23 @@ var ids_on_grip_button = Set<Int>()
 pub live newest_pointer = @pointers.last()
 pub live is_gripping = @ids_on_grip_button.size > 0 or is_held(:grip)
 
-fn is_held(command: Command) -> Bool { @held_keys.any(code => command_for(code) == command) }
+fn is_held(command: Command) -> Bool { @keys_until_pause.any(code => command_for(code) == command) }
 
 pub fn press_key(event: KeyEvent, is_playing: Bool) {
   if event.ctrl or event.meta or event.alt { return }
   command = command_for(event.code) else return
-  if command == :grip { @grip_keys_down.add(event.code) }
+  if command == :grip { @grip_keys_across_pauses.add(event.code) }
   if not is_playing { return }
   event.prevent_default()
-  @held_keys.add(event.code)
+  @keys_until_pause.add(event.code)
   if command == :hop and not event.repeat { hop() }
 }
 
 pub fn release_key(event: KeyEvent) {
   // Otherwise, letting go of Space would press whichever button has the focus.
-  if @held_keys.has(event.code) { event.prevent_default() }
-  _ = @held_keys.swap_remove(event.code)
-  _ = @grip_keys_down.swap_remove(event.code)
+  if @keys_until_pause.has(event.code) { event.prevent_default() }
+  _ = @keys_until_pause.swap_remove(event.code)
+  _ = @grip_keys_across_pauses.swap_remove(event.code)
 }
 
 // A browser presses a button again for each repeat of Enter, and closes a dialog for one of Escape.
@@ -79,17 +82,17 @@ pub fn release_grip_button(event: PointerEvent) { _ = @ids_on_grip_button.swap_r
 
 // Each change of screen calls this, so that a press that was meant for one doesn't act on the next.
 pub fn release_all() {
-  @held_keys = Set<Text>()
+  @keys_until_pause = Set<Text>()
   @pointers = []
   @ids_on_grip_button = Set<Int>()
   @wants_to_hop = false
 }
 
 // Play calls this as it resumes, since a key that's already down may send no further event.
-pub fn take_up_grip_keys() { @held_keys = @grip_keys_down }
+pub fn take_up_grip_keys() { @keys_until_pause = @grip_keys_across_pauses }
 
 // A key that's let go in another window is never reported, so leaving this one calls this.
-pub fn forget_grip_keys() { @grip_keys_down = Set<Text>() }
+pub fn forget_grip_keys() { @grip_keys_across_pauses = Set<Text>() }
 
 // Uses up any press of Hop. `by_pointer` is the way that the newest pointer steers, if any.
 pub fn take_controls(by_pointer: Vector?) -> Controls {

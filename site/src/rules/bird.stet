@@ -29,13 +29,13 @@ pub type Deed = stepped | hopped | flapped | landed | fell
 
 pub type Bird {
   pub readonly stance: Stance = :clinging(Patch { part: :body, point: at(-120, -452) }),
-  // How much longer it will be caked in mud, which slows it and stops it from fluttering.
-  mud: Int = 0,
+  // In how many milliseconds its muddy wings will be dry. Until then it's slow, and can't flutter.
+  wings_dry_in: Int = 0,
 }
 
 pub fn Bird.new() -> Bird { Bird {} }
 
-pub fn Bird.is_muddy(self) -> Bool { @mud > 0 }
+pub fn Bird.is_muddy(self) -> Bool { @wings_dry_in > 0 }
 
 pub fn Bird.is_launched(self) -> Bool { @stance is :flying(flight) and flight.is_launched }
 
@@ -81,7 +81,7 @@ pub fn Bird.advance(edit self, pose: Pose, controls: Controls, ms: Slice) -> Dee
   claim (result == some(Deed.fell)) == (old @stance is not :fallen(_) and @stance is :fallen(_))
 
   is_in_mud = @stance is :clinging(patch) and pose.is_in_mud(patch)
-  @mud = if is_in_mud { time_to_shed_mud } else { max(@mud - ms, 0) }
+  @wings_dry_in = if is_in_mud { time_to_shed_mud } else { max(@wings_dry_in - ms, 0) }
 
   seconds = F64(ms) / 1000.0
   match @stance {

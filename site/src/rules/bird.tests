@@ -176,7 +176,8 @@ test "even from the very edge of the hide, each blow that throws an idle bird la
   }
 }
 
-// Only the claims use `is_staying`, and they'd cover less if it were true less often.
+// Raps and the advice go by `is_staying`. So do the claims, which would cover less if it were true
+// less often.
 test "a bird stays put unless it hops, or steers without gripping" {
   expect Controls {}.is_staying() and Controls { grip: true }.is_staying()
   expect Controls { steer: at(1, 0), grip: true }.is_staying()

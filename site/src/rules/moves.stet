@@ -1,6 +1,6 @@
 // The spots where a buffalo can itch, and the moves that it answers with.
 
-// A ticklish spot counts every step twice.
+// A ticklish spot counts every tickle twice, whether that's a step, a landing, a tug or a rap.
 pub table Spot | label: Str  | ticklishness: Int {
   tail         | "tail"      | 2
   rump         | "rump"      | 1

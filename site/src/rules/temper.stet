@@ -76,7 +76,8 @@ fn Temper.target(self, rapped: Spot?) -> Spot? {
   if @itch(worst) >= @buffalo.patience { worst } else { none }
 }
 
-// How long this mood lasts. Calm lasts at least this long, and then until something itches enough.
+// How long this mood lasts. Calm lasts at least this long, and then until the buffalo is
+// provoked, by an itch that it can't bear or by a long rap.
 pub fn Temper.duration(self) -> Int {
   match @mood {
     :calm => @buffalo.rest
