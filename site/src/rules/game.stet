@@ -214,13 +214,18 @@ pub fn Game.advance(edit self, controls: Controls, ms: Slice) -> List<Event> {
   @move_bird(controls, ms, edit events)
 
   // The claims of `hunt` are about the game as it is now, and those above are about the game as it
-  // was. These two steps join them: the same tick is tugged, or rapped at, in both.
+  // was. These steps join them: in both, the beak works on the same tick and tickles the same spot.
   prove every i: Size {
     is_tugged(self, @bird, controls.grip, i) == is_tugged(old self, turn.bird, controls.grip, i)
   }
 
   prove every i: Size {
     is_rapped(self, @bird, controls, i) == is_rapped(old self, turn.bird, controls, i)
+  }
+
+  prove every spot: Spot {
+    tickle_of_beak(self, @bird, controls, spot, ms)
+      == tickle_of_beak(old self, turn.bird, controls, spot, ms)
   }
 
   @hunt(controls, ms, edit events)
